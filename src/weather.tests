@@ -1,0 +1,23 @@
+fn problem(text: Str) -> Text {
+  _ = parse(text) catch e { return e.message }
+  "none"
+}
+
+test "an hour without a column is dark" {
+  [day] = parse("name,12:00,07\nbright,900,100\n") else panic("it has one row")
+  expect day.name == "bright" and day.sunlight[12] == 900 and day.sunlight[7] == 100
+  expect day.total_sunlight() == 1000
+}
+
+test "the sample table runs from sunny to cloudy" {
+  days = parse(sample_table)
+  expect sunniest(days).name == "sunny" and dullest(days).name == "cloudy"
+}
+
+test "a mistake in the table is reported" {
+  expect problem("name\nx\n") == "there are no columns for hours"
+  expect problem("name,noon\nx,1\n") == "column noon isn't an hour from 0 to 23"
+  expect problem("name,24\nx,1\n") == "column 24 isn't an hour from 0 to 23"
+  expect problem("name,7,07\nx,1,2\n") == "hour 7 has two columns"
+  expect problem("name,12\nx,1501\n") == "line 2: column 12 must be a whole number from 0 to 1,500"
+}
