@@ -1,0 +1,70 @@
+// What a household runs, and what that asks of a kit in each hour.
+import ./hours { Hour, Hours }
+
+// The upper limits are far above any home's needs. They keep the arithmetic from overflowing.
+pub type Tenths = Decimal(1)
+pub type Watts = Tenths where 0.1 <= it <= 100_000
+pub type Count = Int where 1 <= it <= 1000
+pub type Percent = Int where 1 <= it <= 100
+
+pub type Name = Text where is_one_line(it) and not it.is_blank(), "must be one line of text"
+
+pub fn is_one_line(text: Str) -> Bool { not text.chars.any(char => char.is_unsafe_to_print()) }
+
+pub data Appliance {
+  name: Name,
+  count: Count = 1,
+  // What each one draws while it's running.
+  watts: Watts,
+  // How much of each hour of use it runs for. A refrigerator's motor rests most of the time.
+  running_percent: Percent = 100,
+  hours: Hours,
+  is_essential: Bool,
+}
+
+// Power is in milliwatts and energy in milliwatt-hours, so that nothing is ever rounded.
+pub data Demand { power: Size, energy: Size }
+
+// The demand in each hour on the clock.
+pub type Load = [Demand; 24]
+
+fn Appliance.power(self) -> Size { @watts.units * 100 * @count }
+
+pub fn Appliance.hourly_energy(self) -> Size { @watts.units * @count * @running_percent }
+
+pub fn Appliance.daily_energy(self) -> Size { @hourly_energy() * @hours.count() }
+
+pub fn Appliance.is_used(self) -> Bool { @hours.count() > 0 }
+
+pub fn Appliance.title(self) -> Text {
+  if @count == 1 { @name } else { "{@name} ({@count})" }
+}
+
+// Appliances that are used in the same hour are taken to be on at the same moment.
+pub fn demand_at(appliances: [Appliance], hour: Hour) -> Demand {
+  var power: Size = 0, energy: Size = 0
+  for appliance in appliances {
+    if appliance.hours.has(hour) {
+      power += appliance.power()
+      energy += appliance.hourly_energy()
+    }
+  }
+
+  Demand { power, energy }
+}
+
+pub fn load_of(appliances: [Appliance]) -> Load {
+  var load = [Demand { power: 0, energy: 0 }; 24]
+  for hour in 0..24 { load[hour] = demand_at(appliances, hour) }
+  load
+}
+
+pub fn essentials(appliances: [Appliance]) -> List<Appliance> {
+  appliances.filter(appliance => appliance.is_essential)
+}
+
+// Formats milliwatts as watts, or milliwatt-hours as watt-hours. It rounds up to a tenth, so a
+// demand is never shown as less than it is.
+pub fn in_whole_units(thousandths: Size) -> Text {
+  Tenths.units(thousandths.ceil_div(100)).text().without_trailing_zeros().with_commas()
+}
