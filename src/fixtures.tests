@@ -1,6 +1,9 @@
 // Values that several modules' tests share.
 import ./appliances { Appliance, Watts }
 import ./hours { Hours }
+import ./kits { Kit, Rating, Shillings }
+import ./trial { Conditions }
+import ./weather { Day, Sunlight }
 
 pub fn at(ranges: Str) -> Hours { Hours.read(ranges) else panic("those are hours") }
 
@@ -11,3 +14,27 @@ pub fn essential(name: Str, watts: Watts, ranges: Str) -> Appliance {
 pub fn extra(name: Str, watts: Watts, ranges: Str) -> Appliance {
   Appliance { name, watts, hours: at(ranges), is_essential: false }
 }
+
+pub fn kit(panel: Rating, battery: Rating, output: Rating, price: Shillings = 1000) -> Kit {
+  Kit {
+    name: "Kit {price}",
+    price,
+    panel_watts: panel,
+    battery_watt_hours: battery,
+    output_watts: output,
+  }
+}
+
+// A day whose sunlight is steady from 10:00 to 14:00, so that its harvest is easy to work out.
+fn steady_day(name: Str, level: Sunlight) -> Day {
+  var sunlight: [Sunlight; 24] = [0; 24]
+  for hour in 10..14 { sunlight[hour] = level }
+  Day { name, sunlight }
+}
+
+// Each watt of panel gives 3 Wh on a bright day, 0.6 Wh on a dull one and nothing on a dark one.
+pub const bright = steady_day("bright", 1000)
+pub const dull = steady_day("dull", 200)
+pub const dark = steady_day("dark", 0)
+
+pub fn through(days: [Day], shade: Str = "") -> Conditions { Conditions { days, shade: at(shade) } }
