@@ -1,5 +1,6 @@
 // What a household runs, and what that asks of a kit in each hour.
 import ./hours { Hour, Hours }
+import ./model
 
 // The upper limits are far above any home's needs. They keep the arithmetic from overflowing.
 pub type Tenths = Decimal(1)
@@ -42,6 +43,9 @@ pub fn Appliance.title(self) -> Text {
 
 // Appliances that are used in the same hour are taken to be on at the same moment.
 pub fn demand_at(appliances: [Appliance], hour: Hour) -> Demand {
+  claim result.power == model.power_drawn(appliances, hour)
+  claim result.energy == model.energy_used(appliances, hour)
+
   var power: Size = 0, energy: Size = 0
   for appliance in appliances {
     if appliance.hours.has(hour) {
@@ -54,6 +58,11 @@ pub fn demand_at(appliances: [Appliance], hour: Hour) -> Demand {
 }
 
 pub fn load_of(appliances: [Appliance]) -> Load {
+  claim every hour in 0..24 {
+    result[hour].power == model.power_drawn(appliances, hour)
+      and result[hour].energy == model.energy_used(appliances, hour)
+  }
+
   var load = [Demand { power: 0, energy: 0 }; 24]
   for hour in 0..24 { load[hour] = demand_at(appliances, hour) }
   load

@@ -5,6 +5,7 @@
 import ./appliances { Appliance, Demand, essentials, load_of }
 import ./hours { Hour, Hours, hour_after_dawn }
 import ./kits { Kit }
+import ./model
 import ./weather { Day }
 
 // How much of a panel's rating is left after heat, dust, wiring and charging.
@@ -38,11 +39,34 @@ fn run_hour(kit: Kit, available: Size, demand: Demand) -> Reading {
   }
 }
 
+// Up to and including the first outage, each reading says whether the power stayed on.
+spec fn is_true_record(
+  readings: [Reading],
+  kit: Kit,
+  appliances: [Appliance],
+  conditions: Conditions,
+) -> Bool {
+  every elapsed in 0..readings.size {
+    if model.stays_on_until(kit, appliances, conditions, elapsed) {
+      (readings[elapsed].outage is none) == model.stays_on(kit, appliances, conditions, elapsed)
+    }
+  }
+}
+
 // Returns a reading for each hour of the trial.
 pub fn run(kit: Kit, appliances: [Appliance], conditions: Conditions) -> List<Reading> {
+  claim result.size == conditions.days.size * 24
+  claim is_true_record(result, kit, appliances, conditions)
+
   load = load_of(appliances)
   var readings = List<Reading>(), charge = capacity(kit)
   for elapsed in 0..conditions.days.size * 24 {
+    invariant readings.size == elapsed
+    invariant is_true_record(readings, kit, appliances, conditions)
+    invariant if model.stays_on_until(kit, appliances, conditions, elapsed) {
+      charge == model.balance(kit, appliances, conditions, elapsed)
+    }
+
     hour = hour_after_dawn(elapsed)
     gained = harvest(kit, conditions.days[elapsed / 24], conditions.shade, hour)
     reading = run_hour(kit, charge + gained, load[hour])
@@ -54,7 +78,16 @@ pub fn run(kit: Kit, appliances: [Appliance], conditions: Conditions) -> List<Re
 }
 
 pub fn first_outage(kit: Kit, appliances: [Appliance], conditions: Conditions) -> Outage? {
+  claim (result is none) == model.lasts(kit, appliances, conditions)
+  claim if result is some(outage) {
+    outage.elapsed < conditions.days.size * 24
+      and model.stays_on_until(kit, appliances, conditions, outage.elapsed)
+      and not model.stays_on(kit, appliances, conditions, outage.elapsed)
+  }
+
   for elapsed, reading in run(kit, appliances, conditions) {
+    invariant model.stays_on_until(kit, appliances, conditions, elapsed)
+
     if reading.outage is some(cause) { return Outage { elapsed, cause } }
   }
 
@@ -62,13 +95,31 @@ pub fn first_outage(kit: Kit, appliances: [Appliance], conditions: Conditions) -
 }
 
 pub fn carries(kit: Kit, appliances: [Appliance], conditions: Conditions) -> Bool {
+  claim result == model.lasts(kit, appliances, conditions)
+
   first_outage(kit, appliances, conditions) is none
+}
+
+spec fn is_cheapest(
+  choice: Size?,
+  kits: [Kit],
+  appliances: [Appliance],
+  conditions: Conditions,
+) -> Bool {
+  chosen = choice else return every kit in kits { not model.lasts(kit, appliances, conditions) }
+  chosen < kits.size and model.lasts(kits[chosen], appliances, conditions) and every kit in kits {
+    if kit.price < kits[chosen].price { not model.lasts(kit, appliances, conditions) }
+  }
 }
 
 // Returns the position of the cheapest kit that carries the appliances. The earlier one wins a tie.
 pub fn cheapest(kits: [Kit], appliances: [Appliance], conditions: Conditions) -> Size? {
+  claim is_cheapest(result, kits, appliances, conditions)
+
   var best: Size? = none
   for index, kit in kits {
+    invariant is_cheapest(best, kits[..index], appliances, conditions)
+
     is_cheaper = if best is some(rival) { kit.price < kits[rival].price } else { true }
     if is_cheaper and carries(kit, appliances, conditions) { best = index }
   }
@@ -77,5 +128,7 @@ pub fn cheapest(kits: [Kit], appliances: [Appliance], conditions: Conditions) ->
 }
 
 pub fn recommend(kits: [Kit], household: [Appliance], conditions: Conditions) -> Size? {
+  claim is_cheapest(result, kits, household.filter(item => item.is_essential), conditions)
+
   cheapest(kits, essentials(household), conditions)
 }
