@@ -3,6 +3,7 @@
 //
 // Power is in milliwatts and energy in milliwatt-hours. Hour 0 of a test begins at 06:00.
 import ./appliances { Appliance }
+import ./hours { Hour, Hours }
 import ./kits { Kit }
 import ./trial { Conditions }
 
@@ -59,4 +60,85 @@ pub spec fn stays_on_until(
 
 pub spec fn lasts(kit: Kit, household: [Appliance], conditions: Conditions) -> Bool {
   stays_on_until(kit, household, conditions, conditions.days.size * 24)
+}
+
+// The rest of this file says that the model can't do harm, without using its hourly steps.
+
+// A kit that lasts is never asked for more than its output, at any hour on the clock.
+pub proof fn is_never_overloaded(
+  kit: Kit,
+  household: [Appliance],
+  conditions: Conditions,
+  hour: Hour,
+) {
+  require conditions.days.size > 0, lasts(kit, household, conditions)
+  claim power_drawn(household, hour) <= kit.output_watts * 1000
+
+  prove stays_on(kit, household, conditions, (hour + 18) % 24)
+}
+
+spec fn shortfall(
+  kit: Kit,
+  household: [Appliance],
+  conditions: Conditions,
+  from: Int,
+  to: Int,
+) -> Int {
+  range_list(from, to)
+    .sum(elapsed => energy_used(household, 6 + elapsed) - energy_made(kit, conditions, elapsed))
+}
+
+// A kit that lasts never counts on energy that isn't there. In any stretch of the test, the
+// household uses no more than one full battery and what the panel makes in that stretch.
+pub proof fn uses_only_real_energy(
+  kit: Kit,
+  household: [Appliance],
+  conditions: Conditions,
+  from: Int,
+  to: Int,
+) {
+  require 0 <= from < to <= conditions.days.size * 24, lasts(kit, household, conditions)
+  claim shortfall(kit, household, conditions, from, to) <= kit.battery_watt_hours * 1000
+
+  balance_covers_shortfall(kit, household, conditions, from, to)
+  prove stays_on(kit, household, conditions, to - 1)
+}
+
+proof fn balance_covers_shortfall(
+  kit: Kit,
+  household: [Appliance],
+  conditions: Conditions,
+  from: Int,
+  to: Int,
+) {
+  require 0 <= from <= to
+  claim balance(kit, household, conditions, to) + shortfall(kit, household, conditions, from, to)
+    <= kit.battery_watt_hours * 1000
+
+  if from < to {
+    balance_covers_shortfall(kit, household, conditions, from, to - 1)
+    prove range_list(from, to) == range_list(from, to - 1) + [to - 1]
+  }
+}
+
+spec fn hours_on(in_use: Hours, elapsed: Int) -> Int {
+  if elapsed <= 0 { return 0 }
+  hours_on(in_use, elapsed - 1) + if in_use.has((6 + elapsed - 1) % 24) { 1 } else { 0 }
+}
+
+spec fn energy_since_dawn(item: Appliance, elapsed: Int) -> Int {
+  claim result
+    == item.watts.units * item.count * item.running_percent * hours_on(item.hours, elapsed)
+
+  if elapsed <= 0 { return 0 }
+  energy_since_dawn(item, elapsed - 1) + energy_used([item], 6 + elapsed - 1)
+}
+
+// Over a test day, a use that crosses midnight costs its hours before midnight and its hours after.
+pub proof fn midnight_is_counted_once(item: Appliance, from: Hour, to: Hour) {
+  require from > to, item.hours == Hours.between(from, to)
+  claim energy_since_dawn(item, 24)
+    == item.watts.units * item.count * item.running_percent * ((24 - from) + to)
+
+  prove hours_on(item.hours, 24) == (24 - from) + to by { unfold hours_on(item.hours, 24) 25 }
 }
