@@ -100,6 +100,11 @@ pub fn carries(kit: Kit, appliances: [Appliance], conditions: Conditions) -> Boo
   first_outage(kit, appliances, conditions) is none
 }
 
+// Counts the hours in which the power is off, even for a part of the hour.
+pub fn hours_out(kit: Kit, appliances: [Appliance], conditions: Conditions) -> Size {
+  run(kit, appliances, conditions).count(reading => reading.outage is not none)
+}
+
 spec fn is_cheapest(
   choice: Size?,
   kits: [Kit],
