@@ -6,8 +6,7 @@ import io
 import screen_io { ScreenIo }
 import terminal
 import extra/term_ui as ui
-import ./app { App }
-import ./kits
+import ./app { App, Supplied }
 import ./view
 
 // Recommends a solar kit for a household.
@@ -19,9 +18,11 @@ const time_to_stop = 5s
 // Takes over the terminal, runs the view until it ends, and then puts the terminal back.
 fn run_on_screen(edit app: App) -> ui.Ending {
   (ending, received) = terminal.full_screen(time_to_stop, screen => with ScreenIo = screen.io() {
-    ui.run(edit app, (edit draft, edit provider) => with ui.View = edit provider {
-      view.show(edit draft)
-    })
+    ui.run(
+      edit app,
+      ui.Options { theme: view.theme, uses_alt: false },
+      (edit draft, edit provider) => with ui.View = edit provider { view.show(edit draft) },
+    )
   })
 
   // If a signal stopped the program, it exits by that signal once main has returned.
@@ -31,9 +32,7 @@ fn run_on_screen(edit app: App) -> ui.Ending {
 
 fn main() -> u8 {
   _ = cli.read<Options>("sitevisit") catch e { return cli.report(e) }
-  var app = App {
-    kits: kits.parse(kits.sample_table) catch _ { panic("the sample table is valid") },
-  }
+  var app = App.new(Supplied.samples())
 
   ending = run_on_screen(edit app) catch e {
     return io.report(1, "sitevisit: can't use the terminal: {e}")

@@ -1,25 +1,43 @@
 // What the screen shows, and what each key does.
-import extra/term_ui as ui
-import ./app { App }
-import ./kits { Kit }
+part home_view
 
-const kit_columns = [
-  ui.TableColumn { title: "Kit" },
-  ui.TableColumn { title: "Price", width: :fixed(13), align: :right },
-]
+import unicode
+import extra/term_ui as ui
+import extra/tui { Run, Style }
+import ./app { App }
+import ./appliances { Appliance, in_whole_units }
+import ./hours { Hour, Hours, hour_after_dawn }
+
+// A reversed row would turn its timeline inside out, so `row_title` marks the selection instead.
+pub const theme = ui.Theme { selection: Style { bold: true }, inactive_selection: Style {} }
+
+const muted = Style { dim: true }
+
+// Each timeline has a title this wide, and then two columns for each hour.
+const title_width = 30
 
 // This runs again after every key or timer, so change the state only inside a handler.
 pub fn show(edit app: App) {
-  app.selected_kit = ui.table_list(
-    "kits",
-    kit_columns,
-    app.kits.size,
-    app.selected_kit,
-    (row, column) => {
-      kit = app.kits[row]
-      if column == 0 { ui.label(kit.name) } else { ui.label(kit.price_text(), align: :right) }
-    },
-  )
+  ui.column(height: :fill, () => home_screen(edit app))
   if ui.is_pressed(:char('q'), help: "quit") { ui.quit() }
   ui.key_help()
+}
+
+fn fitted(text: Str, width: Int) -> Text { unicode.pad_end(unicode.truncate(text, width), width) }
+
+fn row_title(text: Str, is_selected: Bool) -> Run {
+  Run { text: fitted(text, title_width - 1), style: Style { reverse: is_selected } }
+}
+
+fn timeline_heading(title: Str) {
+  var heading = fitted(title, title_width)
+  for elapsed in 0..24 by 3 { heading.add(hour_after_dawn(elapsed).zero_pad(2).pad_end(6)) }
+  ui.label(heading, style: muted)
+}
+
+// Draws a title and a cell for each hour. `cell` is given the hours since dawn.
+fn timeline(take title: Run, cell: fn(Size) -> Run) {
+  var runs: List<Run> = [title, Run { text: " " }]
+  for elapsed in 0..24 { runs.push(cell(elapsed)) }
+  ui.styled_text(runs, wraps: false)
 }

@@ -1,7 +1,50 @@
 // A Session runs the view with no terminal.
+import ./app { Supplied }
+import ./fixtures { at, essential, extra }
 
-test "the kits are listed with their prices" {
-  var app = App { kits: kits.parse(kits.sample_table) }, session = ui.Session.new((80, 24))
-  frame = session.render((edit provider) => with ui.View = edit provider { show(edit app) })
-  expect frame.text().lines().any(line => line.contains("Taa 20") and line.contains("KSh 12,900"))
+const up = "\x1b[A"
+const down = "\x1b[B"
+const right = "\x1b[C"
+const left = "\x1b[D"
+
+type Form { app: App, session: ui.Session = ui.Session.new((80, 24), theme) }
+
+fn Form.new(household: [Appliance] = []) -> Form {
+  var form = Form { app: App.new(Supplied.samples()) }
+  form.app.visit.appliances = household
+  form
+}
+
+// Types the keys, and returns the text on the screen.
+fn Form.press(edit self, keys: Str) -> Text {
+  @session.send_keys(keys, uses_alt: false)
+  edit state = @app
+  @session.render((edit provider) => with ui.View = edit provider { show(edit state) }).text()
+}
+
+const lamp = essential("Lamp", 3, "18-22")
+const television = extra("Television", 30, "19-23")
+
+test "a night's use is one bar on the grid" {
+  var form = Form([essential("Yard lamp", 1.5, "22-2")])
+  screen = form.press(down)
+  expect screen.contains("06    09    12    15    18    21    00    03")
+  expect screen.contains(
+    "* Yard lamp             1.5 W · · · · · · · · · · · · []· · · ████████· · · ·"
+  )
+  expect screen.contains("[18:00] Yard lamp: 22:00-02:00, 6 Wh a day")
+}
+
+test "Space marks and clears the hour at the cursor" {
+  var form = Form([lamp, television])
+  _ = form.press("{left} {left} {down}{down}{up}{right} {right} ")
+  expect form.app.visit.shade == at("16-18")
+  expect form.app.visit.appliances[0].hours == at("17-18, 19-22")
+  expect form.app.visit.appliances[1] == television
+}
+
+test "e changes whether an appliance is essential" {
+  var form = Form([lamp, television])
+  _ = form.press("e{down}e{down}e")
+  expect form.app.visit.appliances.map(appliance => appliance.is_essential) == [false, true]
 }
