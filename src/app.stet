@@ -1,10 +1,15 @@
 // The state of the form, and what the agent can do to it. Nothing here knows about the screen.
-import ./hours { Hour }
+import unicode
+import ./draft { Draft, Mistake, Preset }
+import ./hours { Hour, Hours }
 import ./kits { Kit }
-import ./visit { Visit }
+import ./visit { Customer, Visit }
 import ./weather { Day }
 
 pub data Supplied { kits: List<Kit>, weather: List<Day> }
+
+// An appliance is named by its position in the visit, and a new one has none yet.
+pub type Dialog = appliance(Size?, Draft) | shade(Text) | customer(Text) | removal(Size)
 
 pub data App {
   supplied: Supplied,
@@ -12,6 +17,9 @@ pub data App {
   // The grid's first row is the roof's shade, and the appliances follow it.
   row: Size = 0,
   hour: Hour = 18,
+  dialog: Dialog? = none,
+  // Why the open dialog was last refused.
+  mistake: Mistake? = none,
 }
 
 pub fn Supplied.samples() -> Supplied {
@@ -44,3 +52,45 @@ pub fn App.toggle_essential(edit self) {
   edit appliance = @visit.appliances[@selected_appliance() else return]
   appliance.is_essential = not appliance.is_essential
 }
+
+pub fn App.begin_adding(edit self, preset: Preset) {
+  @dialog = :appliance(none, Draft.from_preset(preset))
+}
+
+pub fn App.begin_editing(edit self) {
+  @dialog = if @selected_appliance() is some(index) {
+    :appliance(index, Draft.from_appliance(@visit.appliances[index]))
+  } else {
+    :shade("{@visit.shade}")
+  }
+}
+
+// If there's a mistake, the dialog stays open and the visit is unchanged.
+pub fn App.submit_dialog(edit self) {
+  dialog = @dialog else return
+  @apply(dialog) catch mistake {
+    @mistake = mistake
+    return
+  }
+
+  @close_dialog()
+}
+
+fn App.apply(edit self, dialog: Dialog) fails Mistake {
+  match dialog {
+    :appliance(some(index), draft) => @visit.appliances[index] = draft.appliance()
+    :appliance(none, draft) => {
+      @visit.appliances.push(draft.appliance())
+      @row = @visit.appliances.size
+    }
+    :shade(ranges) => @visit.shade = Hours.read(ranges) else fail Mistake.bad_hours
+    :customer(name) =>
+      @visit.customer = Customer.of(copy unicode.trim(name)) else fail Mistake.bad_name
+    :removal(index) => {
+      _ = @visit.appliances.remove(index)
+      @row = min(@row, @visit.appliances.size)
+    }
+  }
+}
+
+pub fn App.close_dialog(edit self) { (@dialog, @mistake) = (none, none) }

@@ -2,14 +2,31 @@
 part of view
 
 fn home_screen(edit app: App) {
+  ui.label(
+    "Customer: {if app.visit.customer.is_empty() { "(press c)" } else { app.visit.customer }}"
+  )
   timeline_heading("* essential")
   app.row = ui.list("grid", app.visit.appliances.size + 1, app.row, row => grid_row(app, row))
   ui.text(selection_details(app))
 
+  for preset in Preset.all {
+    if ui.is_pressed(:char(preset.key), help: preset.name) {
+      app.begin_adding(preset)
+      if not preset.title.is_empty() { ui.focus(hours_field) }
+    }
+  }
+
+  if ui.is_pressed(:char('c'), help: "customer") { app.dialog = :customer(app.visit.customer) }
+  if ui.is_pressed(:enter, help: "edit") {
+    app.begin_editing()
+    ui.focus(hours_field)
+  }
+
   if ui.is_pressed(:left) { app.move_hour(-1) }
   if ui.is_pressed(:right) { app.move_hour(1) }
   if ui.is_pressed(:char(' '), help: "mark hour") { app.toggle_hour() }
-  if app.selected_appliance() is not none {
+  if app.selected_appliance() is some(index) {
+    if ui.is_pressed(:char('d'), help: "delete") { app.dialog = :removal(index) }
     if ui.is_pressed(:char('e'), help: "essential") { app.toggle_essential() }
   }
 }

@@ -1,17 +1,19 @@
 // What the screen shows, and what each key does.
-part home_view
+part dialog_view, home_view
 
 import unicode
 import extra/term_ui as ui
 import extra/tui { Run, Style }
-import ./app { App }
+import ./app { App, Dialog }
 import ./appliances { Appliance, in_whole_units }
+import ./draft { Draft, Preset }
 import ./hours { Hour, Hours, hour_after_dawn }
 
 // A reversed row would turn its timeline inside out, so `row_title` marks the selection instead.
 pub const theme = ui.Theme { selection: Style { bold: true }, inactive_selection: Style {} }
 
 const muted = Style { dim: true }
+const warning = Style { color: :red, bold: true }
 
 // Each timeline has a title this wide, and then two columns for each hour.
 const title_width = 30
@@ -21,6 +23,7 @@ pub fn show(edit app: App) {
   ui.column(height: :fill, () => home_screen(edit app))
   if ui.is_pressed(:char('q'), help: "quit") { ui.quit() }
   ui.key_help()
+  open_dialog(edit app)
 }
 
 fn fitted(text: Str, width: Int) -> Text { unicode.pad_end(unicode.truncate(text, width), width) }

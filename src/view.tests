@@ -6,6 +6,8 @@ const up = "\x1b[A"
 const down = "\x1b[B"
 const right = "\x1b[C"
 const left = "\x1b[D"
+const escape = "\x1b"
+const erase_line = "\x15"
 
 type Form { app: App, session: ui.Session = ui.Session.new((80, 24), theme) }
 
@@ -47,4 +49,45 @@ test "e changes whether an appliance is essential" {
   var form = Form([lamp, television])
   _ = form.press("e{down}e{down}e")
   expect form.app.visit.appliances.map(appliance => appliance.is_essential) == [false, true]
+}
+
+test "a letter, the hours and Enter add an appliance" {
+  var form = Form()
+  _ = form.press("l18-22\rt19-23\r")
+  expect form.app.visit.appliances == [lamp, television] and form.app.row == 2
+}
+
+test "every field of an appliance can be changed" {
+  var form = Form([lamp])
+  _ = form.press("{down}\r, 5-6{up} quiet{down}{down}2{down}.5{down}{erase_line}50{down} {up}\r")
+  expect form.app.visit.appliances
+    == [Appliance { ..extra("Lamp quiet", 3.5, "18-22, 5-6"), count: 12, running_percent: 50 }]
+}
+
+test "an appliance with no preset starts at its name" {
+  var form = Form()
+  _ = form.press("oRadio\t6-8\t\t4\r")
+  expect form.app.visit.appliances == [extra("Radio", 4, "6-8")]
+}
+
+test "a mistake is explained, and changes nothing" {
+  var form = Form([lamp])
+  expect form.press("{down}\rx\r").contains("Use whole hours")
+  expect not form.press(escape).contains("Use whole hours")
+  expect form.app.visit.appliances == [lamp] and form.app.dialog is none
+}
+
+test "the shade and the customer are typed" {
+  var form = Form()
+  expect form.press("\r6-9, 16-19\rcWanjikũ, Embu\r").contains("Customer: Wanjikũ, Embu")
+  expect form.app.visit.shade == at("6-9, 16-19")
+}
+
+test "an appliance is removed only after y" {
+  var form = Form([lamp, television])
+  expect form.press("d{down}{down}d").contains("Remove Television, used 19:00-23:00?")
+  _ = form.press(escape)
+  expect form.app.visit.appliances == [lamp, television]
+  _ = form.press("dy")
+  expect form.app.visit.appliances == [lamp] and form.app.row == 1
 }
