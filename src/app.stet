@@ -3,6 +3,7 @@ import unicode
 import ./draft { Draft, Mistake, Preset }
 import ./hours { Hour, Hours }
 import ./kits { Kit }
+import ./trial { Conditions }
 import ./visit { Customer, Visit }
 import ./weather { Day }
 
@@ -11,12 +12,19 @@ pub data Supplied { kits: List<Kit>, weather: List<Day> }
 // An appliance is named by its position in the visit, and a new one has none yet.
 pub type Dialog = appliance(Size?, Draft) | shade(Text) | customer(Text) | removal(Size)
 
+pub table Screen | key: Char | title: Str {
+  home           | '1'       | "Home"
+  days           | '2'       | "Test days"
+}
+
 pub data App {
   supplied: Supplied,
   visit: Visit,
+  screen: Screen = :home,
   // The grid's first row is the roof's shade, and the appliances follow it.
   row: Size = 0,
   hour: Hour = 18,
+  day: Size = 0,
   dialog: Dialog? = none,
   // Why the open dialog was last refused.
   mistake: Mistake? = none,
@@ -33,6 +41,24 @@ pub fn Supplied.samples() -> Supplied {
 
 pub fn App.new(take supplied: Supplied) -> App {
   App { visit: Visit.new(supplied.weather), supplied }
+}
+
+pub fn App.conditions(self) -> Conditions { @visit.conditions(@supplied.weather) }
+
+pub fn App.change_weather(edit self, step: Int) {
+  @visit.change_weather(@day, step, @supplied.weather)
+}
+
+pub fn App.repeat_day(edit self) {
+  @visit.test_days.insert(@day, @visit.test_days[@day])
+  @day += 1
+}
+
+pub fn App.remove_day(edit self) {
+  require @visit.test_days.size > 1
+
+  _ = @visit.test_days.remove(@day)
+  @day = min(@day, @visit.test_days.size - 1)
 }
 
 // Returns none on the shade's row.

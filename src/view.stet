@@ -1,13 +1,14 @@
 // What the screen shows, and what each key does.
-part dialog_view, home_view
+part days_view, dialog_view, home_view
 
 import unicode
 import extra/term_ui as ui
 import extra/tui { Run, Style }
-import ./app { App, Dialog }
+import ./app { App, Dialog, Screen }
 import ./appliances { Appliance, in_whole_units }
 import ./draft { Draft, Preset }
 import ./hours { Hour, Hours, hour_after_dawn }
+import ./weather { Day }
 
 // A reversed row would turn its timeline inside out, so `row_title` marks the selection instead.
 pub const theme = ui.Theme { selection: Style { bold: true }, inactive_selection: Style {} }
@@ -20,10 +21,35 @@ const title_width = 30
 
 // This runs again after every key or timer, so change the state only inside a handler.
 pub fn show(edit app: App) {
-  ui.column(height: :fill, () => home_screen(edit app))
+  screen_tabs(edit app)
+  ui.column(height: :fill, () => match app.screen {
+    :home => home_screen(edit app)
+    :days => days_screen(edit app)
+  })
+
   if ui.is_pressed(:char('q'), help: "quit") { ui.quit() }
   ui.key_help()
   open_dialog(edit app)
+}
+
+fn screen_tabs(edit app: App) {
+  ui.row(gap: 1, () => {
+    for screen in Screen.all {
+      ui.label(" {screen.key} {screen.title} ", style: Style { reverse: screen == app.screen })
+      if ui.is_pressed(:char(screen.key)) { app.screen = screen }
+    }
+
+    ui.spacer()
+    ui.label("Solar Home Site Visit", style: muted)
+  })
+
+  ui.separator()
+}
+
+// Draws an hour's cell as a bar, which is as tall as the row at `full` or above.
+fn bar(value: Size, full: Size) -> Text {
+  levels = ["__", "▁▁", "▂▂", "▃▃", "▄▄", "▅▅", "▆▆", "▇▇", "██"]
+  levels[(min(value, full) * 8).ceil_div(full)]
 }
 
 fn fitted(text: Str, width: Int) -> Text { unicode.pad_end(unicode.truncate(text, width), width) }

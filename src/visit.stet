@@ -1,6 +1,7 @@
 // All that the agent enters about one home.
 import ./appliances { Appliance, is_one_line }
 import ./hours { Hours }
+import ./trial { Conditions }
 import ./weather { Day }
 
 pub type Customer = Text where is_one_line(it), "must be one line of text"
@@ -19,4 +20,19 @@ pub data Visit {
 pub fn Visit.new(table: [Day]) -> Visit {
   dullest = weather.dullest(table).name
   Visit { test_days: [weather.sunniest(table).name, dullest, dullest] }
+}
+
+pub fn Visit.conditions(self, table: [Day]) -> Conditions {
+  days = @test_days.map(name => table[position_of(name, table)])
+  Conditions { days, shade: @shade }
+}
+
+// Moves a test day on to the weather that's `step` rows further down the table.
+pub fn Visit.change_weather(edit self, day: Size, step: Int, table: [Day]) {
+  row = (position_of(@test_days[day], table) + step).floor_mod(table.size)
+  @test_days[day] = table[row].name
+}
+
+fn position_of(name: Str, table: [Day]) -> Size {
+  table.find_where(day => day.name == name) else panic("every test day is in the weather table")
 }
