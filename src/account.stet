@@ -1,0 +1,77 @@
+// Says in plain words how a trial went, for the agent's screen and the customer's quote alike.
+import ./appliances { Appliance, demand_at, in_whole_units }
+import ./habits { Cut }
+import ./hours { Hours, clock, hour_after_dawn }
+import ./kits { Kit }
+import ./trial { Conditions, Outage }
+
+// Says whether the lights stay on. If they don't, it says when, why and what would help.
+pub fn of_trial(kit: Kit, household: [Appliance], conditions: Conditions) -> Text {
+  outage =
+    trial.first_outage(kit, household, conditions) else return reserve(kit, household, conditions)
+
+  var text = "The lights go out {when(outage, conditions)}, {why(outage, kit, household)}. "
+  text.add(advice(kit, household, conditions))
+  if trial.carries(kit, household, Conditions { ..conditions, shade: Hours.new() }) {
+    text.add(" Moving the panel out of the shade would be enough by itself.")
+  }
+
+  text
+}
+
+fn reserve(kit: Kit, household: [Appliance], conditions: Conditions) -> Text {
+  lowest = trial.run(kit, household, conditions).map(reading => reading.charge).min()
+    else panic("there's at least one test day")
+  "The lights stay on, and the battery never falls below {lowest * 100 / trial.capacity(kit)}%."
+}
+
+fn when(outage: Outage, conditions: Conditions) -> Text {
+  hour = hour_after_dawn(outage.elapsed)
+  index = outage.elapsed / 24
+  day = "day {index + 1} ({conditions.days[index].name})"
+
+  // An overload trips the kit at once, but a battery runs down partway through an hour.
+  time = match outage.cause {
+    :overload => "at {clock(hour)}"
+    :flat_battery => "between {clock(hour)} and {clock((hour + 1) % 24)}"
+  }
+
+  if hour < hours.dawn { "{time} in the night after {day}" } else { "{time} on {day}" }
+}
+
+fn why(outage: Outage, kit: Kit, household: [Appliance]) -> Text {
+  match outage.cause {
+    :flat_battery => "when the battery runs flat"
+    :overload => {
+      needed = in_whole_units(demand_at(household, hour_after_dawn(outage.elapsed)).power)
+      "when {needed} W is needed at once and the kit gives only {kit.output_watts.with_commas()} W"
+    }
+  }
+}
+
+fn advice(kit: Kit, household: [Appliance], conditions: Conditions) -> Text {
+  if habits.smallest_cure(kit, household, conditions) is some(cut) {
+    return "The habit that makes the difference is {habit(cut, household)}. {change(cut)} and the lights stay on."
+  }
+
+  cut = habits.greatest_help(kit, household, conditions)
+    else return "No one change of habit is enough."
+  before = trial.hours_out(kit, household, conditions)
+  after = trial.hours_out(kit, cut.applied_to(household), conditions)
+  "No one change of habit is enough. Going without {habit(cut, household)} helps most: "
+    + "the hours with a power cut fall from {before} to {after}."
+}
+
+fn habit(cut: Cut, household: [Appliance]) -> Text {
+  "{household[cut.appliance].title()} {cut.habit.in_words()}"
+}
+
+fn change(cut: Cut) -> Text {
+  if cut.dropped == cut.habit {
+    "Go without it"
+  } else if cut.dropped.start == cut.habit.start {
+    "Wait until {clock(cut.dropped.end())} to switch it on each day,"
+  } else {
+    "Switch it off at {clock(cut.dropped.start)} each day,"
+  }
+}

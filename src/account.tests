@@ -1,0 +1,45 @@
+import ./fixtures { bright, dark, essential, extra, kit, through }
+
+const lamp = essential("Lamp", 10, "18-22")
+
+test "a kit that lasts has its reserve given, rounded down" {
+  expect of_trial(kit(1, 60, 50), [lamp], through([dark]))
+    == "The lights stay on, and the battery never falls below 33%."
+}
+
+test "a flat battery is explained, with the habit to change" {
+  expect of_trial(kit(1, 260, 50), [lamp, extra("TV", 30, "19-23")], through([bright, dark]))
+    == "The lights go out between 21:00 and 22:00 on day 2 (dark), when the battery runs flat. "
+      + "The habit that makes the difference is TV 19:00-23:00. "
+      + "Switch it off at 22:00 each day, and the lights stay on."
+}
+
+test "an overload is explained in watts" {
+  expect of_trial(kit(1, 999, 50), [lamp, extra("TV", 40.5, "21-1")], through([dark]))
+    == "The lights go out at 21:00 on day 1 (dark), "
+      + "when 50.5 W is needed at once and the kit gives only 50 W. "
+      + "The habit that makes the difference is TV 21:00-01:00. "
+      + "Wait until 22:00 to switch it on each day, and the lights stay on."
+}
+
+test "an outage after midnight belongs to the night of the day before" {
+  text = of_trial(kit(1, 45, 50), [lamp, extra("Fan", 10, "2-3")], through([dark, dark]))
+  expect text.starts_with(
+    "The lights go out between 02:00 and 03:00 in the night after day 1 (dark),"
+  )
+  expect text.ends_with(
+    "is Lamp 18:00-22:00. Switch it off at 19:00 each day, and the lights stay on."
+  )
+}
+
+test "when no one habit is enough, the one that helps most is named" {
+  text = of_trial(kit(1, 35, 50), [lamp, extra("TV", 40, "16-18")], through([dark]))
+  expect text.ends_with(
+    "Going without TV 16:00-18:00 helps most: the hours with a power cut fall from 6 to 1."
+  )
+}
+
+test "the shade is blamed only when it's the cause" {
+  expect of_trial(kit(20, 50, 50), [lamp], through([bright, bright], "11-17")).contains("shade")
+  expect not of_trial(kit(20, 50, 50), [lamp], through([bright, dark], "11-17")).contains("shade")
+}
