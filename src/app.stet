@@ -3,7 +3,7 @@ import unicode
 import ./draft { Draft, Mistake, Preset }
 import ./hours { Hour, Hours }
 import ./kits { Kit }
-import ./trial { Conditions }
+import ./trial { Conditions, Recommendation }
 import ./visit { Customer, Visit }
 import ./weather { Day }
 
@@ -15,6 +15,7 @@ pub type Dialog = appliance(Size?, Draft) | shade(Text) | customer(Text) | remov
 pub table Screen | key: Char | title: Str {
   home           | '1'       | "Home"
   days           | '2'       | "Test days"
+  kits           | '3'       | "Kits"
 }
 
 pub data App {
@@ -25,6 +26,9 @@ pub data App {
   row: Size = 0,
   hour: Hour = 18,
   day: Size = 0,
+  kit: Size = 0,
+  // Whether the chart runs the whole household, or only its essentials.
+  shows_extras: Bool = true,
   dialog: Dialog? = none,
   // Why the open dialog was last refused.
   mistake: Mistake? = none,
@@ -44,6 +48,15 @@ pub fn App.new(take supplied: Supplied) -> App {
 }
 
 pub fn App.conditions(self) -> Conditions { @visit.conditions(@supplied.weather) }
+
+pub fn App.recommendation(self) -> Recommendation {
+  trial.recommend(@supplied.kits, @visit.appliances, @conditions())
+}
+
+pub fn App.go_to(edit self, screen: Screen) {
+  @screen = screen
+  if screen is :kits and @recommendation() is :kit(index) { @kit = index }
+}
 
 pub fn App.change_weather(edit self, step: Int) {
   @visit.change_weather(@day, step, @supplied.weather)

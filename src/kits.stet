@@ -34,3 +34,8 @@ pub fn parse(text: Str) -> List<Kit> {
 }
 
 pub fn Kit.price_text(self) -> Text { "KSh {@price.with_commas()}" }
+
+pub fn Kit.ratings_text(self) -> Text {
+  "{@panel_watts.with_commas()} W panel, {@battery_watt_hours.with_commas()} Wh battery, "
+    + "up to {@output_watts.with_commas()} W at once"
+}

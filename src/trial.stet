@@ -132,8 +132,16 @@ pub fn cheapest(kits: [Kit], appliances: [Appliance], conditions: Conditions) ->
   best
 }
 
-pub fn recommend(kits: [Kit], household: [Appliance], conditions: Conditions) -> Size? {
-  claim is_cheapest(result, kits, household.filter(item => item.is_essential), conditions)
+// With no essential use, every kit would pass, so none is recommended.
+pub type Recommendation = nothing_essential | no_kit | kit(Size)
 
-  cheapest(kits, essentials(household), conditions)
+pub fn recommend(kits: [Kit], household: [Appliance], conditions: Conditions) -> Recommendation {
+  spec needs = household.filter(item => item.is_essential)
+  claim (result is :nothing_essential) == every item in needs { item.hours.count() == 0 }
+  claim if result is :no_kit { is_cheapest(none, kits, needs, conditions) }
+  claim if result is :kit(index) { is_cheapest(index, kits, needs, conditions) }
+
+  needed = essentials(household)
+  if not needed.any(item => item.is_used()) { return :nothing_essential }
+  :kit(cheapest(kits, needed, conditions) else return :no_kit)
 }

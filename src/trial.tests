@@ -53,7 +53,12 @@ test "the cheapest kit that carries the essentials is recommended, wherever it's
     kit(50, 100, 50, price: 5000),
   ]
   days = through([bright, bright])
-  expect recommend(kits, [lamp, extra("TV", 60, "19-22")], days) == 2
-  expect recommend(kits, [lamp, essential("TV", 60, "19-22")], days) == 0
-  expect recommend(kits, [lamp, essential("Iron", 1000, "7-8")], days) is none
+  expect recommend(kits, [lamp, extra("TV", 60, "19-22")], days) == :kit(2)
+  expect recommend(kits, [lamp, essential("TV", 60, "19-22")], days) == :kit(0)
+  expect recommend(kits, [lamp, essential("Iron", 1000, "7-8")], days) is :no_kit
+}
+
+test "nothing is recommended until something essential is used" {
+  household = [extra("TV", 30, "19-22"), essential("Lamp", 3, "")]
+  expect recommend([kit(50, 100, 50)], household, through([bright])) is :nothing_essential
 }

@@ -1,19 +1,23 @@
 // What the screen shows, and what each key does.
-part days_view, dialog_view, home_view
+part days_view, dialog_view, home_view, kits_view
 
 import unicode
 import extra/term_ui as ui
 import extra/tui { Run, Style }
+import ./account
 import ./app { App, Dialog, Screen }
-import ./appliances { Appliance, in_whole_units }
+import ./appliances { Appliance, essentials, in_whole_units }
 import ./draft { Draft, Preset }
 import ./hours { Hour, Hours, hour_after_dawn }
+import ./kits { Kit }
+import ./trial { Conditions, Outage }
 import ./weather { Day }
 
 // A reversed row would turn its timeline inside out, so `row_title` marks the selection instead.
 pub const theme = ui.Theme { selection: Style { bold: true }, inactive_selection: Style {} }
 
 const muted = Style { dim: true }
+const good = Style { color: :green }
 const warning = Style { color: :red, bold: true }
 
 // Each timeline has a title this wide, and then two columns for each hour.
@@ -25,7 +29,11 @@ pub fn show(edit app: App) {
   ui.column(height: :fill, () => match app.screen {
     :home => home_screen(edit app)
     :days => days_screen(edit app)
+    :kits => kits_screen(edit app)
   })
+
+  ui.separator()
+  recommendation_line(app)
 
   if ui.is_pressed(:char('q'), help: "quit") { ui.quit() }
   ui.key_help()
@@ -36,7 +44,7 @@ fn screen_tabs(edit app: App) {
   ui.row(gap: 1, () => {
     for screen in Screen.all {
       ui.label(" {screen.key} {screen.title} ", style: Style { reverse: screen == app.screen })
-      if ui.is_pressed(:char(screen.key)) { app.screen = screen }
+      if ui.is_pressed(:char(screen.key)) { app.go_to(screen) }
     }
 
     ui.spacer()
@@ -44,6 +52,19 @@ fn screen_tabs(edit app: App) {
   })
 
   ui.separator()
+}
+
+fn recommendation_line(app: App) {
+  match app.recommendation() {
+    :nothing_essential =>
+      ui.label("Add an essential appliance and its hours to get a recommendation.")
+    :no_kit =>
+      ui.label("No listed kit carries the essentials through the test days.", style: warning)
+    :kit(index) => {
+      kit = app.supplied.kits[index]
+      ui.label("► Recommended: {kit.name}, {kit.price_text()}", style: Style { ..good, bold: true })
+    }
+  }
 }
 
 // Draws an hour's cell as a bar, which is as tall as the row at `full` or above.

@@ -109,3 +109,27 @@ test "shade is drawn over the sunlight" {
   var form = Form()
   expect form.press("\r6-9\r2").contains("░░░░░░▅▅▇▇▇▇██▇▇▇▇▅▅▄▄▂▂▁▁· ")
 }
+
+test "the recommendation follows every change" {
+  var form = Form()
+  expect form.press("").contains("Add an essential appliance")
+  expect form.press("l18-22\r").contains("Recommended: Taa 10, KSh 6,500")
+  expect form.press("t19-23\r").contains("Recommended: Taa 10, KSh 6,500")
+  expect form.press("e").contains("Recommended: Nyumba 100, KSh 48,000")
+  expect form.press("oIron\t7-8\t\t1000\re").contains("No listed kit carries the essentials")
+}
+
+test "the kits screen opens at the recommended kit, and charts its outages" {
+  var form = Form([Appliance { ..lamp, count: 2 }, television])
+  screen = form.press("3")
+  expect screen.contains("Taa 20: 20 W panel, 75 Wh battery, up to 30 W at once")
+  expect screen.contains("overload at 19:00") and screen.contains("!!!!!!")
+  expect form.press("e").contains("The lights stay on")
+  expect form.press(up).contains("The lights go out")
+}
+
+test "a long test scrolls" {
+  var form = Form([lamp])
+  expect not form.press("2{"a".repeat(12)}3").contains("Day 15, cloudy")
+  expect form.press("jjjj").contains("Day 15, cloudy")
+}

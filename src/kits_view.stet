@@ -1,0 +1,93 @@
+// Every kit's result, and the selected kit's battery hour by hour.
+part of view
+
+const kit_columns = [
+  ui.TableColumn { title: "  Kit" },
+  ui.TableColumn { title: "Price", width: :fixed(17), align: :right },
+  ui.TableColumn { title: "  Essentials", width: :fixed(22) },
+  ui.TableColumn { title: "Everything", width: :fixed(20) },
+]
+
+// A longer table scrolls, to leave room for the chart.
+const max_kit_rows = 7
+
+fn kits_screen(edit app: App) {
+  kit_table(edit app)
+  ui.separator()
+  kit = app.supplied.kits[app.kit]
+  household = if app.shows_extras { app.visit.appliances } else { essentials(app.visit.appliances) }
+  conditions = app.conditions()
+  ui.label("{kit.name}: {kit.ratings_text()}", style: Style { bold: true })
+  ui.scroll("trial", takes_focus: false, () => {
+    ui.text(account.of_trial(kit, household, conditions))
+    timeline_heading("Battery, with {if app.shows_extras { "everything" } else { "essentials" }}")
+    battery_chart(kit, household, conditions)
+    ui.label("Bars: charge at the hour's end   xx battery flat   !! overload", style: muted)
+  })
+
+  if ui.is_pressed(
+    :char('e'),
+    help: if app.shows_extras { "essentials only" } else { "everything" },
+  ) {
+    app.shows_extras = not app.shows_extras
+  }
+
+  if ui.is_pressed(:char('j'), help: "later days") { ui.scroll_by("trial", 3) }
+  if ui.is_pressed(:char('k'), help: "earlier days") { ui.scroll_by("trial", -3) }
+}
+
+fn kit_table(edit app: App) {
+  kits = app.supplied.kits
+  conditions = app.conditions()
+  recommendation = app.recommendation()
+  height: ui.Length = :fixed(min(kits.size, max_kit_rows) + 1)
+  app.kit = ui.table_list(
+    "kits",
+    kit_columns,
+    kits.size,
+    app.kit,
+    height: height,
+    (row, column) => {
+      kit = kits[row]
+      match column {
+        0 => {
+          mark = if recommendation == :kit(row) { "►" } else { " " }
+          ui.label("{mark} {kit.name}", style: Style { reverse: row == app.kit })
+        }
+        1 => ui.label(kit.price_text(), align: :right)
+        2 => result_cell(
+          "  ",
+          trial.first_outage(kit, essentials(app.visit.appliances), conditions),
+        )
+        else => result_cell("", trial.first_outage(kit, app.visit.appliances, conditions))
+      }
+    },
+  )
+}
+
+fn result_cell(indent: Str, result: Outage?) {
+  outage = result else return ui.label("{indent}stays on", style: good)
+  hour = hour_after_dawn(outage.elapsed)
+  time = hours.clock(hour)
+  period = if hour < hours.dawn { "night" } else { "day" }
+  text = match outage.cause {
+    :overload => "overload at {time}"
+    :flat_battery => "flat {period} {outage.elapsed / 24 + 1}, {time}"
+  }
+
+  ui.label("{indent}{text}", style: Style { color: :red })
+}
+
+fn battery_chart(kit: Kit, household: [Appliance], conditions: Conditions) {
+  readings = trial.run(kit, household, conditions)
+  for index, day in conditions.days {
+    timeline(row_title(day_title(index, day), false), elapsed => {
+      reading = readings[index * 24 + elapsed]
+      match reading.outage {
+        none => Run { text: bar(reading.charge, trial.capacity(kit)), style: good }
+        some(:flat_battery) => Run { text: "xx", style: warning }
+        some(:overload) => Run { text: "!!", style: warning }
+      }
+    })
+  }
+}
