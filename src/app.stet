@@ -2,12 +2,9 @@
 import unicode
 import ./draft { Draft, Mistake, Preset }
 import ./hours { Hour, Hours }
-import ./kits { Kit }
+import ./supplied { Supplied }
 import ./trial { Conditions, Recommendation }
 import ./visit { Customer, Visit }
-import ./weather { Day }
-
-pub data Supplied { kits: List<Kit>, weather: List<Day> }
 
 // An appliance is named by its position in the visit, and a new one has none yet.
 pub type Dialog = appliance(Size?, Draft) | shade(Text) | customer(Text) | removal(Size)
@@ -32,15 +29,6 @@ pub data App {
   dialog: Dialog? = none,
   // Why the open dialog was last refused.
   mistake: Mistake? = none,
-}
-
-pub fn Supplied.samples() -> Supplied {
-  Supplied {
-    kits: kits.parse(kits.sample_table),
-    weather: weather.parse(weather.sample_table),
-  } catch _ {
-    panic("the sample tables are valid")
-  }
 }
 
 pub fn App.new(take supplied: Supplied) -> App {

@@ -41,6 +41,11 @@ pub fn Appliance.title(self) -> Text {
   if @count == 1 { @name } else { "{@name} ({@count})" }
 }
 
+pub fn Appliance.rating_text(self) -> Text {
+  watts = "{@watts.text().without_trailing_zeros().with_commas()} W"
+  if @count == 1 { watts } else { "{@count} × {watts}" }
+}
+
 // Appliances that are used in the same hour are taken to be on at the same moment.
 pub fn demand_at(appliances: [Appliance], hour: Hour) -> Demand {
   claim result.power == model.power_drawn(appliances, hour)

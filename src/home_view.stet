@@ -39,15 +39,10 @@ fn grid_row(app: App, row: Size) {
 
   appliance = app.visit.appliances[row - 1]
   mark = if appliance.is_essential { "*" } else { " " }
-  rating = rating_text(appliance)
+  rating = appliance.rating_text()
   name = fitted(appliance.name, title_width - 4 - unicode.display_width(rating))
   color: tui.Color = if appliance.is_essential { :yellow } else { :cyan }
   hours_row("{mark} {name} {rating}", appliance.hours, color, cursor)
-}
-
-fn rating_text(appliance: Appliance) -> Text {
-  watts = "{appliance.watts.text().without_trailing_zeros()} W"
-  if appliance.count == 1 { watts } else { "{appliance.count} × {watts}" }
 }
 
 fn hours_row(title: Str, marked: Hours, color: tui.Color, cursor: Hour?) {

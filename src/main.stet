@@ -6,7 +6,8 @@ import io
 import screen_io { ScreenIo }
 import terminal
 import extra/term_ui as ui
-import ./app { App, Supplied }
+import ./app { App }
+import ./supplied { Supplied }
 import ./view
 
 // Recommends a solar kit for a household.

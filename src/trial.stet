@@ -24,8 +24,14 @@ pub fn capacity(kit: Kit) -> Size { kit.battery_watt_hours * 1000 }
 
 // A panel's rating is for 1,000 W/m², so its watts times the sunlight are milliwatts. A little
 // shade can stop a whole panel, so a shaded hour gives nothing.
-pub fn harvest(kit: Kit, day: Day, shade: Hours, hour: Hour) -> Size {
+fn harvest(kit: Kit, day: Day, shade: Hours, hour: Hour) -> Size {
   if shade.has(hour) { 0 } else { kit.panel_watts * day.sunlight[hour] * harvest_percent / 100 }
+}
+
+pub fn daily_harvest(kit: Kit, day: Day, shade: Hours) -> Size {
+  var total: Size = 0
+  for hour in 0..24 { total += harvest(kit, day, shade, hour) }
+  total
 }
 
 fn run_hour(kit: Kit, available: Size, demand: Demand) -> Reading {

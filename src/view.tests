@@ -1,6 +1,6 @@
 // A Session runs the view with no terminal.
-import ./app { Supplied }
 import ./fixtures { at, essential, extra }
+import ./supplied { Supplied }
 
 const up = "\x1b[A"
 const down = "\x1b[B"

@@ -1,0 +1,151 @@
+// The customer's quote: the recommended kit, and a plain account of what it can run.
+import time
+import unicode
+import unicode/wrapping
+import ./account
+import ./appliances { Appliance, essentials, in_whole_units }
+import ./kits { Kit }
+import ./model
+import ./supplied { Supplied }
+import ./trial { Conditions }
+import ./visit { Visit }
+
+const page_width = 76
+
+data Plan { runs: List<Appliance>, left_out: List<Appliance> }
+
+// Starts from the essentials, and adds each extra in turn if the kit can run it as well.
+fn plan_for(kit: Kit, household: [Appliance], conditions: Conditions) -> Plan {
+  proved require model.lasts(kit, household.filter(item => item.is_essential), conditions)
+  claim model.lasts(kit, result.runs, conditions)
+  claim result.runs.filter(item => item.is_essential) == household.filter(item => item.is_essential)
+
+  var plan = Plan { runs: essentials(household), left_out: [] }
+  for item in household {
+    if item.is_essential { continue }
+    wider = plan.runs + [item]
+    if trial.carries(kit, wider, conditions) { plan.runs = wider } else { plan.left_out.push(item) }
+  }
+
+  plan
+}
+
+// Returns none if nothing essential has been entered.
+pub fn write(visit: Visit, supplied: Supplied, today: time.Date) -> Text? {
+  conditions = visit.conditions(supplied.weather)
+  var page = Page { text: "SOLAR KIT QUOTE, {today}\n" }
+  if not visit.customer.is_empty() { page.add("For {visit.customer}") }
+  match trial.recommend(supplied.kits, visit.appliances, conditions) {
+    :nothing_essential => return none
+    :no_kit => page.add_refusal(supplied.kits, essentials(visit.appliances), conditions)
+    :kit(index) => page.add_offer(supplied.kits[index], visit.appliances, conditions, supplied)
+  }
+
+  page.add_method(visit, supplied)
+  page.text
+}
+
+type Page { text: Text }
+
+// Adds a paragraph. Its first line begins with `bullet`, and the others line up after that.
+fn Page.add(edit self, paragraph: Str, bullet: Str = "") {
+  lines = wrapping.at_spaces(
+    paragraph,
+    F64(page_width - bullet.size),
+    part => F64(unicode.display_width(part)),
+  )
+  for index, line in lines {
+    @text.add("{if index == 0 { bullet } else { " ".repeat(bullet.size) }}{line}\n")
+  }
+}
+
+fn Page.add_heading(edit self, heading: Str) {
+  @text.add("\n")
+  @add(heading)
+}
+
+fn Page.add_offer(
+  edit self,
+  kit: Kit,
+  household: [Appliance],
+  conditions: Conditions,
+  supplied: Supplied,
+) {
+  proved require model.lasts(kit, household.filter(item => item.is_essential), conditions)
+
+  @add_heading("{kit.name}: {kit.price_text()}")
+  @add(kit.ratings_text())
+  @add(
+    "This is the cheapest of our kits that keeps your essential appliances on through the test days."
+  )
+
+  plan = plan_for(kit, household, conditions)
+  @add_heading("WHAT IT CAN RUN, ALL TOGETHER, EVERY DAY")
+  for item in plan.runs.filter(item => item.is_used()) { @add(describe(item), "- ") }
+  @add(account.of_trial(kit, plan.runs, conditions))
+  if drain_warning(kit, plan.runs, conditions, supplied) is some(warning) { @add_heading(warning) }
+
+  if plan.left_out.is_empty() { return }
+  @add_heading("WHAT IT CANNOT RUN AS WELL")
+  for item in plan.left_out {
+    @add(describe(item), "- ")
+    @add(account.of_trial(kit, copy plan.runs + [item], conditions), "  ")
+  }
+
+  @add_heading(
+    if trial.cheapest(supplied.kits, household, conditions) is some(index) {
+      "To run everything, you would need {supplied.kits[index].name}, at {supplied.kits[index].price_text()}."
+    } else {
+      "None of our kits can run everything."
+    }
+  )
+}
+
+fn describe(item: Appliance) -> Text {
+  need = if item.is_essential { "essential" } else { "extra" }
+  "{item.name}, {item.rating_text()}, {item.hours.in_words()} ({need})"
+}
+
+// A battery that starts full can hide a panel that's too small, or too shaded, for a few days.
+fn drain_warning(kit: Kit, runs: [Appliance], conditions: Conditions, supplied: Supplied) -> Text? {
+  used = runs.sum(item => item.daily_energy())
+  if supplied.weather.any(day => trial.daily_harvest(kit, day, conditions.shade) >= used) {
+    return none
+  }
+
+  "WARNING: These use {in_whole_units(used)} Wh a day, which is more than the panel makes here even on "
+    + "the best day. The battery lasts through the test days, but sooner or later it will run flat."
+}
+
+fn Page.add_refusal(edit self, kits: [Kit], needs: [Appliance], conditions: Conditions) {
+  @add_heading("None of our kits keeps your essential appliances on through the test days:")
+  for item in needs.filter(item => item.is_used()) { @add(describe(item), "- ") }
+
+  closest = kits.min_by(kit => (trial.hours_out(kit, needs, conditions), kit.price))
+    else panic("a table has at least one row")
+  @add_heading("The closest is {closest.name}, at {closest.price_text()}.")
+  @add(account.of_trial(closest, needs, conditions))
+}
+
+fn Page.add_method(edit self, visit: Visit, supplied: Supplied) {
+  @add_heading("HOW IT WAS TESTED")
+  @add(
+    "Hour by hour, from a full battery at 06:00, through these days: {visit.test_days.join(", ")}.",
+    "- ",
+  )
+  shade = if visit.shade.count() == 0 { "never shaded" } else { "shaded {visit.shade.in_words()}" }
+  @add("Your roof is {shade}.", "- ")
+  @add("We count on {trial.harvest_percent}% of the panel's rating, and on nothing in shade.", "- ")
+  @add("More use, or more cloud than this, can put the lights out.", "- ")
+  for item in visit.appliances.filter(item => not item.is_used()) {
+    @add("{item.title()} was not tested, since it has no hours of use.", "- ")
+  }
+
+  if supplied.has_sample_kits {
+    @add("The kits and prices are samples, and not an offer.", "- ")
+  }
+
+  if supplied.has_sample_weather {
+    @add("The sunlight figures are samples, and not measurements.", "- ")
+  }
+}
