@@ -1,7 +1,9 @@
 // The state of the form, and what the agent can do to it. Nothing here knows about the screen.
+import time
 import unicode
 import ./draft { Draft, Mistake, Preset }
 import ./hours { Hour, Hours }
+import ./quote
 import ./supplied { Supplied }
 import ./trial { Conditions, Recommendation }
 import ./visit { Customer, Visit }
@@ -13,11 +15,13 @@ pub table Screen | key: Char | title: Str {
   home           | '1'       | "Home"
   days           | '2'       | "Test days"
   kits           | '3'       | "Kits"
+  quote          | '4'       | "Quote"
 }
 
 pub data App {
   supplied: Supplied,
   visit: Visit,
+  today: time.Date,
   screen: Screen = :home,
   // The grid's first row is the roof's shade, and the appliances follow it.
   row: Size = 0,
@@ -26,13 +30,15 @@ pub data App {
   kit: Size = 0,
   // Whether the chart runs the whole household, or only its essentials.
   shows_extras: Bool = true,
+  // Written when the quote's screen opens, where the visit can't be changed. It's none elsewhere.
+  quote: Text? = none,
   dialog: Dialog? = none,
   // Why the open dialog was last refused.
   mistake: Mistake? = none,
 }
 
-pub fn App.new(take supplied: Supplied) -> App {
-  App { visit: Visit.new(supplied.weather), supplied }
+pub fn App.new(take supplied: Supplied, today: time.Date) -> App {
+  App { visit: Visit.new(supplied.weather), supplied, today }
 }
 
 pub fn App.conditions(self) -> Conditions { @visit.conditions(@supplied.weather) }
@@ -44,6 +50,7 @@ pub fn App.recommendation(self) -> Recommendation {
 pub fn App.go_to(edit self, screen: Screen) {
   @screen = screen
   if screen is :kits and @recommendation() is :kit(index) { @kit = index }
+  @quote = if screen is :quote { quote.write(@visit, @supplied, @today) } else { none }
 }
 
 pub fn App.change_weather(edit self, step: Int) {

@@ -1,9 +1,12 @@
 // Values that several modules' tests share.
+import time
 import ./appliances { Appliance, Watts }
 import ./hours { Hours }
 import ./kits { Kit, Rating, Shillings }
 import ./trial { Conditions }
 import ./weather { Day, Sunlight }
+
+pub const today = time.Date.read("2027-01-07") else panic("that's a date")
 
 pub fn at(ranges: Str) -> Hours { Hours.read(ranges) else panic("those are hours") }
 

@@ -5,6 +5,7 @@ import cli
 import io
 import screen_io { ScreenIo }
 import terminal
+import time
 import extra/term_ui as ui
 import ./app { App }
 import ./supplied { Supplied }
@@ -15,6 +16,9 @@ data Options is cli.Cli {}
 
 // How long the program has to finish after a signal such as SIGTERM.
 const time_to_stop = 5s
+
+// Kenya is three hours ahead of UTC all year.
+const kenya_offset = 3h
 
 // Takes over the terminal, runs the view until it ends, and then puts the terminal back.
 fn run_on_screen(edit app: App) -> ui.Ending {
@@ -33,7 +37,7 @@ fn run_on_screen(edit app: App) -> ui.Ending {
 
 fn main() -> u8 {
   _ = cli.read<Options>("sitevisit") catch e { return cli.report(e) }
-  var app = App.new(Supplied.samples())
+  var app = App.new(Supplied.samples(), time.date(Clock.now() + kenya_offset))
 
   ending = run_on_screen(edit app) catch e {
     return io.report(1, "sitevisit: can't use the terminal: {e}")

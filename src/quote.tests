@@ -1,4 +1,4 @@
-import ./fixtures { at, bright, dull, essential, extra, kit, through }
+import ./fixtures { at, bright, dull, essential, extra, kit, through, today }
 
 const lamp = essential("Lamp", 10, "18-22")
 const stock = [kit(100, 400, 100, price: 40_000), kit(20, 100, 50, price: 12_000)]
@@ -11,7 +11,6 @@ fn quote_for(household: [Appliance], shade: Str = "") -> Text {
     test_days: ["bright", "dull"],
   }
 
-  today = time.Date.read("2027-01-07") else panic("that's a date")
   write(visit, Supplied { kits: stock, weather: [bright, dull] }, today) else "none"
 }
 

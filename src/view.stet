@@ -30,6 +30,7 @@ pub fn show(edit app: App) {
     :home => home_screen(edit app)
     :days => days_screen(edit app)
     :kits => kits_screen(edit app)
+    :quote => quote_screen(app)
   })
 
   ui.separator()
@@ -52,6 +53,13 @@ fn screen_tabs(edit app: App) {
   })
 
   ui.separator()
+}
+
+fn quote_screen(app: App) {
+  text =
+    app.quote else return ui.text("There's nothing to quote for yet. Press 1 to enter appliances.")
+  lines = text.lines()
+  ui.scroll_list("quote", lines.size, index => ui.label(" {lines[index]}"))
 }
 
 fn recommendation_line(app: App) {

@@ -12,7 +12,7 @@ const erase_line = "\x15"
 type Form { app: App, session: ui.Session = ui.Session.new((80, 24), theme) }
 
 fn Form.new(household: [Appliance] = []) -> Form {
-  var form = Form { app: App.new(Supplied.samples()) }
+  var form = Form { app: App.new(Supplied.samples(), fixtures.today) }
   form.app.visit.appliances = household
   form
 }
@@ -132,4 +132,35 @@ test "a long test scrolls" {
   var form = Form([lamp])
   expect not form.press("2{"a".repeat(12)}3").contains("Day 15, cloudy")
   expect form.press("jjjj").contains("Day 15, cloudy")
+}
+
+test "the quote is for the visit as it is now" {
+  var form = Form()
+  expect form.press("4").contains("nothing to quote")
+  expect form.press("1l18-22\r4").contains("Taa 10: KSh 6,500")
+  expect form.press("1t19-23\re4").contains("Nyumba 100: KSh 48,000")
+  expect form.press(down.repeat(10)).contains("The kits and prices are samples")
+}
+
+// The view would undo an event that panicked, but a Session doesn't, so a panic fails this test.
+test "no keys or clicks break the form" (choices: List<u8>) {
+  var form = Form([lamp, television])
+  _ = form.press("")
+  for choice in choices {
+    events = form.session.active_events()
+    form.session.send_event(events[choice % events.size])
+    _ = form.press("")
+    expect form.app.row <= form.app.visit.appliances.size
+    expect form.app.day < form.app.visit.test_days.size
+  }
+}
+
+test "every screen can be drawn at any size, with any appliance" (
+  columns: u8,
+  rows: u8,
+  item: Appliance,
+) {
+  var form = Form([lamp, item])
+  form.session.resize((Int(columns), Int(rows)))
+  for keys in ["2", "3", "4", "1", "{down}{down}", "\r", escape, "d"] { _ = form.press(keys) }
 }
