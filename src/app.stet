@@ -32,13 +32,15 @@ pub data App {
   shows_extras: Bool = true,
   // Written when the quote's screen opens, where the visit can't be changed. It's none elsewhere.
   quote: Text? = none,
+  quote_notice: Text? = none,
+  save_failure: Text? = none,
   dialog: Dialog? = none,
   // Why the open dialog was last refused.
   mistake: Mistake? = none,
 }
 
-pub fn App.new(take supplied: Supplied, today: time.Date) -> App {
-  App { visit: Visit.new(supplied.weather), supplied, today }
+pub fn App.new(take supplied: Supplied, take visit: Visit, today: time.Date) -> App {
+  App { supplied, visit, today }
 }
 
 pub fn App.conditions(self) -> Conditions { @visit.conditions(@supplied.weather) }
@@ -49,6 +51,7 @@ pub fn App.recommendation(self) -> Recommendation {
 
 pub fn App.go_to(edit self, screen: Screen) {
   @screen = screen
+  @quote_notice = none
   if screen is :kits and @recommendation() is :kit(index) { @kit = index }
   @quote = if screen is :quote { quote.write(@visit, @supplied, @today) } else { none }
 }

@@ -1,46 +1,97 @@
-// sitevisit
+// sitevisit FOLDER
 //
 // A field agent's form, which recommends a solar kit for a household.
 import cli
 import io
 import screen_io { ScreenIo }
+import system
 import terminal
 import time
 import extra/term_ui as ui
 import ./app { App }
+import ./records { Problem }
 import ./supplied { Supplied }
 import ./view
+import ./visit { Visit }
 
-// Recommends a solar kit for a household.
-data Options is cli.Cli {}
+// Recommends a solar kit for a household. The visit is saved in FOLDER as it's entered.
+data Options { folder: cli.File }
+
+Options is cli.Cli { folder as "FOLDER" }
 
 // How long the program has to finish after a signal such as SIGTERM.
 const time_to_stop = 5s
 
+const save_interval = 250ms
+
 // Kenya is three hours ahead of UTC all year.
 const kenya_offset = 3h
 
-// Takes over the terminal, runs the view until it ends, and then puts the terminal back.
-fn run_on_screen(edit app: App) -> ui.Ending {
+// `saved` is the visit that the next run would start with. It's none after a save has failed, since
+// the file may then hold either version.
+type State { app: App, saved: Visit? }
+
+fn save_changes(folder: Path, edit state: State) {
+  if state.app.visit == state.saved { return }
+
+  state.saved = none
+  records.save_visit(folder, state.app.visit)
+  state.saved = state.app.visit
+}
+
+// The agent can carry on while saves fail, and each is tried again.
+fn handle_saving(folder: Path, edit state: State) {
+  if state.app.visit != state.saved and ui.every("save", save_interval) {
+    state.app.save_failure = none
+    save_changes(folder, edit state) catch e {
+      state.app.save_failure = "The visit isn't saved: {e}"
+    }
+  }
+
+  if state.app.quote is some(quote) and ui.is_pressed(:char('w'), help: "write quote.txt") {
+    state.app.quote_notice = "The quote is in quote.txt, in the visit's folder."
+    records.save_quote(folder, quote) catch e {
+      state.app.quote_notice = "The quote isn't saved: {e}"
+    }
+  }
+}
+
+// Takes over the terminal, runs the form until it ends, and then puts the terminal back.
+fn run_on_screen(folder: Path, edit state: State) -> ui.Ending {
+  options = ui.Options { theme: view.theme, uses_alt: false }
   (ending, received) = terminal.full_screen(time_to_stop, screen => with ScreenIo = screen.io() {
-    ui.run(
-      edit app,
-      ui.Options { theme: view.theme, uses_alt: false },
-      (edit draft, edit provider) => with ui.View = edit provider { view.show(edit draft) },
-    )
-  })
+    ui.run(edit state, options, (edit draft, edit provider) => with ui.View = edit provider {
+      view.show(edit draft.app)
+      handle_saving(folder, edit draft)
+    })
+  }) catch e {
+    fail Problem { message: "can't use the terminal: {e}" }
+  }
 
   // If a signal stopped the program, it exits by that signal once main has returned.
   if received is some(signal) { Signals.exit_with_signal(signal) }
   ending
 }
 
-fn main() -> u8 {
-  _ = cli.read<Options>("sitevisit") catch e { return cli.report(e) }
-  var app = App.new(Supplied.samples(), time.date(Clock.now() + kenya_offset))
+fn run(options: Options) -> ui.Ending {
+  supplied = Supplied.samples()
+  folder = options.folder.path()
+  _lock = records.claim_folder(folder)
+  saved = records.load_visit(folder, supplied.weather)
+  var state = State { app: App.new(supplied, saved, time.date(Clock.now() + kenya_offset)), saved }
+  ending = run_on_screen(folder, edit state)
+  save_changes(folder, edit state) catch e {
+    Console.print(state.app.visit.to_json())
+    fail Problem { message: "can't save the visit, so it's printed above: {e}" }
+  }
 
-  ending = run_on_screen(edit app) catch e {
-    return io.report(1, "sitevisit: can't use the terminal: {e}")
+  ending
+}
+
+fn main() -> u8 {
+  options = cli.read<Options>("sitevisit") catch e { return cli.report(e) }
+  ending = run(options) catch problem {
+    return io.report(1, "sitevisit: {system.unquoted_line(problem.message)}")
   }
 
   match ending {

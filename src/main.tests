@@ -1,14 +1,19 @@
 // These tests run the real main on a fake terminal. Time is simulated, so waiting takes no time.
 import sockets { FakeSignals }
-import system { FakeEnv, FakeLog, FakeStdin, FakeStdout }
+import system { FakeDisk, FakeEnv, FakeLog, FakeStdin, FakeStdout }
 import unix { FakeTerminal }
 
-with Env = FakeEnv.new(),
+with Env = FakeEnv { vars: Map(), arguments: ["amina"] },
+  Fs, Disk, FileInfo, FileControl = FakeDisk.new(),
   Log = FakeLog.new(),
   Signals = FakeSignals.new(),
   Stdin = FakeStdin { input: [], stays_open: true },
   Stdout, Console = FakeStdout.new(),
   Terminal = FakeTerminal.new()
+
+fn saved_names() -> List<Text> {
+  records.load_visit("amina", Supplied.samples().weather).appliances.map(item => item.name)
+}
 
 test "q quits, and the terminal is put back" {
   // If the q were lost, the program would rightly keep running.
@@ -18,20 +23,56 @@ test "q quits, and the terminal is put back" {
   expect Stdout.out.contains("Roof is shaded")
 }
 
-test "Ctrl-C isn't a success" {
+test "Ctrl-C isn't a success, but it saves" {
   run_as_written()
-  Stdin.after(1s, "\x03")
-  expect main() == 130
+  Stdin.after(1s, "l18-22\r\x03")
+  expect main() == 130 and saved_names() == ["Lamp"]
 }
 
-test "the terminal is put back after SIGTERM" {
+test "the visit is saved and the terminal is put back after SIGTERM" {
   run_as_written()  // If the signal were lost, the program would rightly keep running.
+  Stdin.after(990ms, "l18-22\r")
   Signals.after(1s, :term)
   _ = main()
   expect Terminal.mode is :normal and Signals.exit_signal == :term
+  expect saved_names() == ["Lamp"]
 }
 
 test "it says so if there's no terminal" {
   Terminal.attached = false
   expect main() == 1 and Log.lines.any(line => line.contains("can't use the terminal"))
+}
+
+test "a visit carries on where it was, and w writes its quote" {
+  run_as_written()
+  Stdin.after(1s, "l18-22\rq")
+  expect main() == 0 and not Fs.files.has("amina/quote.txt")
+  Stdin.after(1s, "p12-14\r4wq")
+  expect main() == 0 and saved_names() == ["Lamp", "Phone"]
+  expect Fs.files["amina/quote.txt"].contains("Taa 10: KSh 6,500")
+}
+
+test "a failed save is shown, and the visit is printed at the end" {
+  run_as_written()
+  Fs.free_bytes = 0
+  Stdin.after(1s, "l18-22\r4w")
+  Stdin.after(2s, "q")
+  expect main() == 1 and Stdout.out.contains(`"hours": "18-22"`)
+  expect Stdout.out.contains("The visit isn't saved")
+    and Stdout.out.contains("The quote isn't saved")
+}
+
+test "a file that can't be used is left alone" {
+  run_as_written()
+  contents = each(
+    "shopping list",
+    `{"test_days": []}`,
+    `{"test_days": ["snow"]}`,
+    `{"test_days": ["sunny"], "shade": "9-25"}`,
+    `{"test_days": ["sunny"], "from_a_later_version": 1}`,
+  )
+  io.make_folders("amina")
+  io.save("amina/visit.json", contents)
+  Stdin.after(1s, "l18-22\rq")
+  expect main() == 1 and Fs.files["amina/visit.json"] == contents
 }

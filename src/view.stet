@@ -35,6 +35,7 @@ pub fn show(edit app: App) {
 
   ui.separator()
   recommendation_line(app)
+  if app.save_failure is some(failure) { ui.text(failure, style: warning) }
 
   if ui.is_pressed(:char('q'), help: "quit") { ui.quit() }
   ui.key_help()
@@ -60,6 +61,7 @@ fn quote_screen(app: App) {
     app.quote else return ui.text("There's nothing to quote for yet. Press 1 to enter appliances.")
   lines = text.lines()
   ui.scroll_list("quote", lines.size, index => ui.label(" {lines[index]}"))
+  if app.quote_notice is some(notice) { ui.text(notice, style: Style { reverse: true }) }
 }
 
 fn recommendation_line(app: App) {

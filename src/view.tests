@@ -1,6 +1,7 @@
 // A Session runs the view with no terminal.
 import ./fixtures { at, essential, extra }
 import ./supplied { Supplied }
+import ./visit { Visit }
 
 const up = "\x1b[A"
 const down = "\x1b[B"
@@ -12,9 +13,9 @@ const erase_line = "\x15"
 type Form { app: App, session: ui.Session = ui.Session.new((80, 24), theme) }
 
 fn Form.new(household: [Appliance] = []) -> Form {
-  var form = Form { app: App.new(Supplied.samples(), fixtures.today) }
-  form.app.visit.appliances = household
-  form
+  supplied = Supplied.samples()
+  visit = Visit { ..Visit.new(supplied.weather), appliances: household }
+  Form { app: App.new(supplied, visit, fixtures.today) }
 }
 
 // Types the keys, and returns the text on the screen.

@@ -1,4 +1,5 @@
 // All that the agent enters about one home.
+import json { Json }
 import ./appliances { Appliance, is_one_line }
 import ./hours { Hours }
 import ./trial { Conditions }
@@ -16,10 +17,19 @@ pub data Visit {
   test_days: TestDays,
 }
 
+pub Visit is Json { is_saved = true }
+
+pub fn Visit.to_json(self) -> Text { "{json.pretty(json.encode(self))}\n" }
+
 // A new visit is tested on a good day, and then on two bad ones.
 pub fn Visit.new(table: [Day]) -> Visit {
   dullest = weather.dullest(table).name
   Visit { test_days: [weather.sunniest(table).name, dullest, dullest] }
+}
+
+// A saved visit may have been made with another weather table.
+pub fn Visit.unknown_day(self, table: [Day]) -> Text? {
+  @test_days.first_where(name => not table.any(day => day.name == name))
 }
 
 pub fn Visit.conditions(self, table: [Day]) -> Conditions {

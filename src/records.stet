@@ -1,0 +1,46 @@
+// Keeps a visit and its quote in the visit's folder.
+import io
+import json
+import ./visit { Visit }
+import ./weather { Day }
+
+// Something that stops the program, in words for the agent.
+pub data Problem { message: Text }
+
+// Creates the folder if it's new, and keeps other runs out of it until the lock is dropped.
+pub fn claim_folder(folder: Path) -> io.Lock {
+  {
+    io.make_folders(folder)
+    io.lock("{folder}/", 0s)
+  } catch e {
+    if e.reason is :busy {
+      fail Problem { message: "that visit is already open in another window" }
+    }
+
+    fail Problem { message: "can't use the visit's folder: {e}" }
+  }
+}
+
+// Returns a new visit only if none has been saved, so a file that can't be read is never replaced.
+pub fn load_visit(folder: Path, table: [Day]) -> Visit {
+  saved = io.read("{folder}/visit.json") catch e {
+    if e.reason is :missing { return Visit.new(table) }
+    fail Problem { message: "can't read the visit: {e}" }
+  }
+
+  visit = json.decode_saved<Visit>(saved) catch e {
+    fail Problem { message: "visit.json doesn't hold a valid visit: {e}" }
+  }
+
+  if visit.unknown_day(table) is some(name) {
+    fail Problem {
+      message: "the visit has a test day called {name}, but the weather table doesn't",
+    }
+  }
+
+  visit
+}
+
+pub fn save_visit(folder: Path, visit: Visit) { io.save("{folder}/visit.json", visit.to_json()) }
+
+pub fn save_quote(folder: Path, quote: Str) { io.save("{folder}/quote.txt", quote) }
