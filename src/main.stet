@@ -15,7 +15,11 @@ import ./view
 import ./visit { Visit }
 
 // Recommends a solar kit for a household. The visit is saved in FOLDER as it's entered.
-data Options { folder: cli.File }
+data Options {
+  folder: cli.File,
+  kits: cli.File?,     // a CSV table of the kits in stock, in place of the sample
+  weather: cli.File?,  // a CSV table of each kind of day's sunlight, in place of the sample
+}
 
 Options is cli.Cli { folder as "FOLDER" }
 
@@ -74,7 +78,7 @@ fn run_on_screen(folder: Path, edit state: State) -> ui.Ending {
 }
 
 fn run(options: Options) -> ui.Ending {
-  supplied = Supplied.samples()
+  supplied = Supplied.load(options.kits?.path(), options.weather?.path())
   folder = options.folder.path()
   _lock = records.claim_folder(folder)
   saved = records.load_visit(folder, supplied.weather)

@@ -76,3 +76,24 @@ test "a file that can't be used is left alone" {
   Stdin.after(1s, "l18-22\rq")
   expect main() == 1 and Fs.files["amina/visit.json"] == contents
 }
+
+test "the supplied tables take the place of the samples" {
+  run_as_written()
+  io.save("kits.csv", "\u{feff}name,price_ksh,panel_w,battery_wh,output_w\r\nJua,999,40,12,3\r\n")
+  io.save("days.csv", "name,12\nmist,400\nclear,900\n")
+  Env.arguments = ["amina", "--kits", "kits.csv", "--weather", "days.csv"]
+  Stdin.after(1s, "l18-22\r4wq")
+  expect main() == 0
+  quote = io.read_text("amina/quote.txt")
+  expect quote.contains("Jua: KSh 999")
+    and quote.contains("mist, mist")
+    and not quote.contains("sample")
+}
+
+test "a table that's missing or wrong stops the program" {
+  run_as_written()
+  Env.arguments = ["amina", each("--kits", "--weather"), "table.csv"]
+  expect main() == 1 and Log.lines.any(line => line.contains("can't read a table"))
+  io.save("table.csv", "name\n")
+  expect main() == 1 and Log.lines.any(line => line.contains("table.csv: the table has no rows"))
+}
