@@ -63,7 +63,9 @@ fn advice(kit: Kit, household: [Appliance], conditions: Conditions) -> Text {
 }
 
 fn habit(cut: Cut, household: [Appliance]) -> Text {
-  "{household[cut.appliance].title()} {cut.habit.in_words()}"
+  title = household[cut.appliance].title()
+  if cut.habit.length == 24 { return "the always-on {title}" }
+  "the {title} from {clock(cut.habit.start)} to {clock(cut.habit.end())}"
 }
 
 fn change(cut: Cut) -> Text {

@@ -10,7 +10,7 @@ test "a kit that lasts has its reserve given, rounded down" {
 test "a flat battery is explained, with the habit to change" {
   expect of_trial(kit(1, 260, 50), [lamp, extra("TV", 30, "19-23")], through([bright, dark]))
     == "The lights go out between 21:00 and 22:00 on day 2 (dark), when the battery runs flat. "
-      + "The habit that makes the difference is TV 19:00-23:00. "
+      + "The habit that makes the difference is the TV from 19:00 to 23:00. "
       + "Switch it off at 22:00 each day, and the lights stay on."
 }
 
@@ -18,7 +18,7 @@ test "an overload is explained in watts" {
   expect of_trial(kit(1, 999, 50), [lamp, extra("TV", 40.5, "21-1")], through([dark]))
     == "The lights go out at 21:00 on day 1 (dark), "
       + "when 50.5 W is needed at once and the kit gives only 50 W. "
-      + "The habit that makes the difference is TV 21:00-01:00. "
+      + "The habit that makes the difference is the TV from 21:00 to 01:00. "
       + "Wait until 22:00 to switch it on each day, and the lights stay on."
 }
 
@@ -28,18 +28,23 @@ test "an outage after midnight belongs to the night of the day before" {
     "The lights go out between 02:00 and 03:00 in the night after day 1 (dark),"
   )
   expect text.ends_with(
-    "is Lamp 18:00-22:00. Switch it off at 19:00 each day, and the lights stay on."
+    "is the Lamp from 18:00 to 22:00. Switch it off at 19:00 each day, and the lights stay on."
   )
 }
 
 test "when no one habit is enough, the one that helps most is named" {
   text = of_trial(kit(1, 35, 50), [lamp, extra("TV", 40, "16-18")], through([dark]))
   expect text.ends_with(
-    "Going without TV 16:00-18:00 helps most: the hours with a power cut fall from 6 to 1."
+    "Going without the TV from 16:00 to 18:00 helps most: the hours with a power cut fall from 6 to 1."
   )
 }
 
 test "the shade is blamed only when it's the cause" {
   expect of_trial(kit(20, 50, 50), [lamp], through([bright, bright], "11-17")).contains("shade")
   expect not of_trial(kit(20, 50, 50), [lamp], through([bright, dark], "11-17")).contains("shade")
+}
+
+test "what's never switched off has no hours to name" {
+  expect of_trial(kit(1, 50, 50), [lamp, extra("Fridge", 20, "0-24")], through([dark]))
+    .ends_with("is the always-on Fridge. Go without it and the lights stay on.")
 }

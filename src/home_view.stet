@@ -1,12 +1,20 @@
 // The household's day, as a grid with a row for the shade and for each appliance.
 part of view
 
+const getting_started = """
+  Press l, p, t or r to add each lamp, phone, television or refrigerator.
+  Press Enter on the first row to type when the roof is shaded.
+  The arrows move around the grid, and 1 to 4 change the screen.
+
+  """
+
 fn home_screen(edit app: App) {
   ui.label(
     "Customer: {if app.visit.customer.is_empty() { "(press c)" } else { app.visit.customer }}"
   )
   timeline_heading("* essential")
   app.row = ui.list("grid", app.visit.appliances.size + 1, app.row, row => grid_row(app, row))
+  if app.visit.appliances.is_empty() { ui.text(getting_started) }
   ui.text(selection_details(app))
 
   for preset in Preset.all {

@@ -35,8 +35,8 @@ test "the whole quote" {
     WHAT IT CANNOT RUN AS WELL
     - TV, 30 W, 19:00-21:00 (extra)
       The lights go out between 18:00 and 19:00 on day 2 (dull), when the
-      battery runs flat. The habit that makes the difference is TV 19:00-21:00.
-      Go without it and the lights stay on.
+      battery runs flat. The habit that makes the difference is the TV from
+      19:00 to 21:00. Go without it and the lights stay on.
 
     To run everything, you would need Kit 40000, at KSh 40,000.
 

@@ -165,3 +165,9 @@ test "every screen can be drawn at any size, with any appliance" (
   form.session.resize((Int(columns), Int(rows)))
   for keys in ["2", "3", "4", "1", "{down}{down}", "\r", escape, "d"] { _ = form.press(keys) }
 }
+
+test "an empty form says how to start" {
+  var form = Form()
+  expect form.press("").contains("Press l, p, t or r")
+  expect not form.press("l18-22\r").contains("Press l, p, t or r")
+}
