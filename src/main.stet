@@ -77,18 +77,25 @@ fn run_on_screen(folder: Path, edit state: State) -> ui.Ending {
   ending
 }
 
+fn save_or_print(folder: Path, edit state: State) {
+  save_changes(folder, edit state) catch e {
+    Console.print(state.app.visit.to_json())
+    fail Problem { message: "can't save the visit, so it's printed above: {e}" }
+  }
+}
+
 fn run(options: Options) -> ui.Ending {
   supplied = Supplied.load(options.kits?.path(), options.weather?.path())
   folder = options.folder.path()
   _lock = records.claim_folder(folder)
   saved = records.load_visit(folder, supplied.weather)
   var state = State { app: App.new(supplied, saved, time.date(Clock.now() + kenya_offset)), saved }
-  ending = run_on_screen(folder, edit state)
-  save_changes(folder, edit state) catch e {
-    Console.print(state.app.visit.to_json())
-    fail Problem { message: "can't save the visit, so it's printed above: {e}" }
+  ending = run_on_screen(folder, edit state) catch problem {
+    save_or_print(folder, edit state)
+    fail problem
   }
 
+  save_or_print(folder, edit state)
   ending
 }
 

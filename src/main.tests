@@ -97,3 +97,11 @@ test "a table that's missing or wrong stops the program" {
   io.save("table.csv", "name\n")
   expect main() == 1 and Log.lines.any(line => line.contains("table.csv: the table has no rows"))
 }
+
+test "the visit is saved if the terminal goes away" {
+  run_as_written()
+  Stdin.input = copy "l18-22\r".bytes
+  Stdin.stays_open = false
+  _ = main()
+  expect saved_names() == ["Lamp"]
+}
