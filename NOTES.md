@@ -13,3 +13,20 @@
 5. What the quote says that the kit can run, it can run, all together.
 6. If I'm told that changing a habit keeps the lights on, it does.
 7. A visit that I've entered isn't lost or overwritten without my being told.
+
+## Other rules
+- A test day runs from 06:00 to 06:00, so the last night is tested to its end. All 24 hours take their sunlight from that day's row.
+- A panel gives 75% of its rating at 1,000 W/m², and in proportion at other levels. It gives nothing in a shaded hour. The 75% stands for all losses.
+- Within an hour, sunlight and use are netted against each other. A battery that's exactly used up, or demand exactly at the output, passes.
+- Appliances that share an hour are taken to be on at the same moment, at their full watts. The running percentage lowers only the energy. A motor's starting surge isn't modeled.
+- In an hour of overload the kit supplies nothing, and goes on charging.
+- Of two kits at one price, the one listed first is recommended.
+- Nothing is recommended or quoted until an essential appliance has some hours. If no kit will do, the quote offers none, and names the one with the fewest hours of outage.
+- Lamps and phones start as essential, and other appliances as extras. The quote tries the extras in the order entered, each on top of those that fitted.
+- A habit is one unbroken stretch of one appliance's use. The advice stops it earlier, starts it later or drops it. Extras give way first, and then the change of the fewest hours. What's on all day is only ever dropped whole.
+- Overlapping ranges merge. A range such as `6-6` is refused as unclear.
+- A new visit is tested on the table's sunniest day, and then its dullest twice. There's always at least one test day.
+- An appliance is 0.1 to 100,000 W, with up to 1,000 on a row. A kit's ratings go up to 1,000,000, its price to KSh 1,000,000,000, and sunlight to 1,500 W/m².
+- A change is saved within about a quarter of a second, and at exit. What's typed in a box counts only after Enter. If the last save fails, the visit is printed and the exit code is 1.
+- A visit isn't opened if its file is damaged, if it names weather that isn't in the table, or if another window has it open.
+- quote.txt changes only at `w`, so it stays as it was given to the customer. Its date is the day in Kenya when the form was opened.
