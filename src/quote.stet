@@ -87,6 +87,10 @@ fn Page.add_offer(
 
   if plan.left_out.is_empty() { return }
   @add_heading("WHAT IT CANNOT RUN AS WELL")
+  if plan.left_out.size > 1 {
+    @add("Each was tried alone with the list above, so its advice doesn't allow for the others.")
+  }
+
   for item in plan.left_out {
     @add(describe(item), "- ")
     @add(account.of_trial(kit, copy plan.runs + [item], conditions), "  ")

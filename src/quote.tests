@@ -89,3 +89,8 @@ test "every appliance is accounted for" (household: [Appliance; 3]) {
       or (text.contains("None of our kits keeps") and not item.is_essential)
   }
 }
+
+test "advice for two extras isn't offered as if both could be followed" {
+  text = quote_for([lamp, extra("TV", 30, "19-21"), extra("Fan", 30, "22-24")])
+  expect text.contains("Each was tried alone")
+}
