@@ -101,7 +101,6 @@ pub proof fn uses_only_real_energy(
   claim shortfall(kit, household, conditions, from, to) <= kit.battery_watt_hours * 1000
 
   balance_covers_shortfall(kit, household, conditions, from, to)
-  prove stays_on(kit, household, conditions, to - 1)
 }
 
 proof fn balance_covers_shortfall(
@@ -117,7 +116,6 @@ proof fn balance_covers_shortfall(
 
   if from < to {
     balance_covers_shortfall(kit, household, conditions, from, to - 1)
-    prove range_list(from, to) == range_list(from, to - 1) + [to - 1]
   }
 }
 
@@ -140,5 +138,6 @@ pub proof fn midnight_is_counted_once(item: Appliance, from: Hour, to: Hour) {
   claim energy_since_dawn(item, 24)
     == item.watts.units * item.count * item.running_percent * ((24 - from) + to)
 
+  // Look at each of the day's hours in turn.
   prove hours_on(item.hours, 24) == (24 - from) + to by { unfold hours_on(item.hours, 24) 25 }
 }

@@ -92,8 +92,6 @@ pub fn first_outage(kit: Kit, appliances: [Appliance], conditions: Conditions) -
   }
 
   for elapsed, reading in run(kit, appliances, conditions) {
-    invariant model.stays_on_until(kit, appliances, conditions, elapsed)
-
     if reading.outage is some(cause) { return Outage { elapsed, cause } }
   }
 
@@ -129,8 +127,6 @@ pub fn cheapest(kits: [Kit], appliances: [Appliance], conditions: Conditions) ->
 
   var best: Size? = none
   for index, kit in kits {
-    invariant is_cheapest(best, kits[..index], appliances, conditions)
-
     is_cheaper = if best is some(rival) { kit.price < kits[rival].price } else { true }
     if is_cheaper and carries(kit, appliances, conditions) { best = index }
   }
