@@ -42,7 +42,7 @@ table dialog_title(dialog: Dialog) -> Str {
   :removal(_)      => "Remove"
 }
 
-// Returns true when Enter is pressed in any of the fields.
+// Returns true when Enter is pressed in any of the fields, or on the tick box.
 fn appliance_fields(edit draft: Draft) -> Bool {
   entered = [
     field("Name", edit draft.name),
@@ -52,7 +52,9 @@ fn appliance_fields(edit draft: Draft) -> Bool {
     field("Running, % of the hour", edit draft.running_percent),
   ]
   ui.checkbox("essential", "Essential: the kit must keep it on", edit draft.is_essential)
-  entered.has(true)
+
+  // A text field takes Enter itself, but the tick box passes it on.
+  ui.is_pressed(:enter) or entered.has(true)
 }
 
 fn field(title: Str, edit value: Text, placeholder: Str = "") -> Bool {

@@ -171,3 +171,25 @@ test "an empty form says how to start" {
   expect form.press("").contains("Press l, p, t or r")
   expect not form.press("l18-22\r").contains("Press l, p, t or r")
 }
+
+test "Enter accepts an appliance from the Essential tick box" {
+  var form = Form()
+  _ = form.press("t19-22{down.repeat(4)} \r")
+  expect form.app.visit.appliances == [essential("Television", 30, "19-22")]
+  expect form.app.dialog is none
+}
+
+test "Enter accepts an appliance once, or explains its mistake, from any field" {
+  moves = down.repeat(each(0..6))
+  var form = Form()
+  _ = form.press("t19-23{moves}\r")
+  expect form.app.visit.appliances == [television] and form.app.dialog is none
+  expect form.press("t7pm{moves}\r").contains("Use whole hours")
+  expect form.app.visit.appliances == [television]
+}
+
+test "Enter doesn't confirm a removal" {
+  var form = Form([lamp])
+  expect form.press("{down}d\r").contains("Remove Lamp")
+  expect form.app.visit.appliances == [lamp]
+}
