@@ -62,6 +62,33 @@ pub spec fn lasts(kit: Kit, household: [Appliance], conditions: Conditions) -> B
   stays_on_until(kit, household, conditions, conditions.days.size * 24)
 }
 
+pub spec fn is_overloaded(kit: Kit, household: [Appliance], elapsed: Int) -> Bool {
+  power_drawn(household, 6 + elapsed) > kit.output_watts * 1000
+}
+
+// What the battery really holds, even after an outage. It can't go below empty, and a kit that's
+// overloaded supplies nothing.
+pub spec fn charge(kit: Kit, household: [Appliance], conditions: Conditions, elapsed: Int) -> Int {
+  full = kit.battery_watt_hours * 1000
+  if elapsed <= 0 { return full }
+  last = elapsed - 1
+  drawn = if is_overloaded(kit, household, last) { 0 } else { energy_used(household, 6 + last) }
+  before = charge(kit, household, conditions, last)
+  max(0, min(full, before + energy_made(kit, conditions, last) - drawn))
+}
+
+// Whether the power fails in an hour, even if it has failed before.
+pub spec fn is_out(kit: Kit, household: [Appliance], conditions: Conditions, elapsed: Int) -> Bool {
+  is_overloaded(kit, household, elapsed)
+    or energy_used(household, 6 + elapsed)
+      > charge(kit, household, conditions, elapsed) + energy_made(kit, conditions, elapsed)
+}
+
+pub spec fn hours_out(kit: Kit, household: [Appliance], conditions: Conditions) -> Int {
+  range_list(0, conditions.days.size * 24)
+    .count(elapsed => is_out(kit, household, conditions, elapsed))
+}
+
 // The rest of this file says that the model can't do harm, without using its hourly steps.
 
 // A kit that lasts is never asked for more than its output, at any hour on the clock.
@@ -75,6 +102,29 @@ pub proof fn is_never_overloaded(
   claim power_drawn(household, hour) <= kit.output_watts * 1000
 
   prove stays_on(kit, household, conditions, (hour + 18) % 24)
+}
+
+// The chart and the verdict agree: a kit lasts exactly when it has no hour of outage.
+pub proof fn lasts_unless_out(kit: Kit, household: [Appliance], conditions: Conditions) {
+  claim lasts(kit, household, conditions) == (hours_out(kit, household, conditions) == 0)
+
+  charge_follows_balance(kit, household, conditions, conditions.days.size * 24)
+}
+
+proof fn charge_follows_balance(
+  kit: Kit,
+  household: [Appliance],
+  conditions: Conditions,
+  end: Int,
+) {
+  require end >= 0
+  claim stays_on_until(kit, household, conditions, end)
+    == every elapsed in 0..end { not is_out(kit, household, conditions, elapsed) }
+  claim if stays_on_until(kit, household, conditions, end) {
+    charge(kit, household, conditions, end) == balance(kit, household, conditions, end)
+  }
+
+  if end > 0 { charge_follows_balance(kit, household, conditions, end - 1) }
 }
 
 spec fn shortfall(

@@ -59,10 +59,26 @@ spec fn is_true_record(
   }
 }
 
+// The reading has the hour's closing charge, and says whether and why the power failed in it.
+pub spec fn is_reading_of(
+  reading: Reading,
+  kit: Kit,
+  appliances: [Appliance],
+  conditions: Conditions,
+  elapsed: Int,
+) -> Bool {
+  reading.charge == model.charge(kit, appliances, conditions, elapsed + 1)
+    and (reading.outage is not none) == model.is_out(kit, appliances, conditions, elapsed)
+    and (reading.outage is some(:overload)) == model.is_overloaded(kit, appliances, elapsed)
+}
+
 // Returns a reading for each hour of the trial.
 pub fn run(kit: Kit, appliances: [Appliance], conditions: Conditions) -> List<Reading> {
   claim result.size == conditions.days.size * 24
   claim is_true_record(result, kit, appliances, conditions)
+  claim every elapsed, reading in result {
+    is_reading_of(reading, kit, appliances, conditions, elapsed)
+  }
 
   load = load_of(appliances)
   var readings = List<Reading>(), charge = capacity(kit)
@@ -71,6 +87,11 @@ pub fn run(kit: Kit, appliances: [Appliance], conditions: Conditions) -> List<Re
     invariant is_true_record(readings, kit, appliances, conditions)
     invariant if model.stays_on_until(kit, appliances, conditions, elapsed) {
       charge == model.balance(kit, appliances, conditions, elapsed)
+    }
+
+    invariant charge == model.charge(kit, appliances, conditions, elapsed)
+    invariant every at, earlier in readings {
+      is_reading_of(earlier, kit, appliances, conditions, at)
     }
 
     hour = hour_after_dawn(elapsed)
@@ -89,6 +110,7 @@ pub fn first_outage(kit: Kit, appliances: [Appliance], conditions: Conditions) -
     outage.elapsed < conditions.days.size * 24
       and model.stays_on_until(kit, appliances, conditions, outage.elapsed)
       and not model.stays_on(kit, appliances, conditions, outage.elapsed)
+      and (outage.cause is :overload) == model.is_overloaded(kit, appliances, outage.elapsed)
   }
 
   for elapsed, reading in run(kit, appliances, conditions) {
@@ -106,19 +128,25 @@ pub fn carries(kit: Kit, appliances: [Appliance], conditions: Conditions) -> Boo
 
 // Counts the hours in which the power is off, even for a part of the hour.
 pub fn hours_out(kit: Kit, appliances: [Appliance], conditions: Conditions) -> Size {
+  claim result == model.hours_out(kit, appliances, conditions)
+
   run(kit, appliances, conditions).count(reading => reading.outage is not none)
 }
 
-spec fn is_cheapest(
+pub spec fn is_cheapest(
   choice: Size?,
   kits: [Kit],
   appliances: [Appliance],
   conditions: Conditions,
 ) -> Bool {
   chosen = choice else return every kit in kits { not model.lasts(kit, appliances, conditions) }
-  chosen < kits.size and model.lasts(kits[chosen], appliances, conditions) and every kit in kits {
-    if kit.price < kits[chosen].price { not model.lasts(kit, appliances, conditions) }
-  }
+  chosen < kits.size
+    and model.lasts(kits[chosen], appliances, conditions)
+    and every index, kit in kits {
+      if kit.price < kits[chosen].price or (kit.price == kits[chosen].price and index < chosen) {
+        not model.lasts(kit, appliances, conditions)
+      }
+    }
 }
 
 // Returns the position of the cheapest kit that carries the appliances. The earlier one wins a tie.

@@ -44,6 +44,14 @@ test "a kit is rejected if demand at one time is above its output" {
     == Outage { elapsed: 15, cause: :overload }
 }
 
+test "an overloaded kit supplies nothing, and goes on charging" {
+  household = [essential("Radio", 10, "6-10"), essential("Iron", 101, "10-12")]
+  readings = run(kit(20, 50, 100), household, through([bright]))
+  expect readings[3] == Reading { charge: 10_000, outage: none }
+  expect readings[4] == Reading { charge: 25_000, outage: :overload }
+  expect hours_out(kit(20, 50, 100), household, through([bright])) == 2
+}
+
 test "the cheapest kit that carries the essentials is recommended, wherever it's listed" {
   kits = [
     kit(100, 500, 100, price: 9000),
