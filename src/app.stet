@@ -46,6 +46,13 @@ pub fn App.new(take supplied: Supplied, take visit: Visit, today: time.Date) -> 
 pub fn App.conditions(self) -> Conditions { @visit.conditions(@supplied.weather) }
 
 pub fn App.recommendation(self) -> Recommendation {
+  claim trial.is_right_recommendation(
+    result,
+    @supplied.kits,
+    @visit.appliances,
+    @visit.conditions(@supplied.weather),
+  )
+
   trial.recommend(@supplied.kits, @visit.appliances, @conditions())
 }
 

@@ -11,19 +11,14 @@ const kit_columns = [
 // A longer table scrolls, to leave room for the chart.
 const max_kit_rows = 7
 
+spec fn is_as_entered(conditions: Conditions, app: App) -> Bool {
+  conditions == app.visit.conditions(app.supplied.weather)
+}
+
 fn kits_screen(edit app: App) {
   kit_table(edit app)
   ui.separator()
-  kit = app.supplied.kits[app.kit]
-  household = if app.shows_extras { app.visit.appliances } else { essentials(app.visit.appliances) }
-  conditions = app.conditions()
-  ui.label("{kit.name}: {kit.ratings_text()}", style: Style { bold: true })
-  ui.scroll("trial", takes_focus: false, () => {
-    ui.text(account.of_trial(kit, household, conditions))
-    timeline_heading("Battery, with {if app.shows_extras { "everything" } else { "essentials" }}")
-    battery_chart(kit, household, conditions)
-    ui.label("Bars: charge at the hour's end   xx battery flat   !! overload", style: muted)
-  })
+  selected_trial(app)
 
   if ui.is_pressed(
     :char('e'),
@@ -36,7 +31,41 @@ fn kits_screen(edit app: App) {
   if ui.is_pressed(:char('k'), help: "earlier days") { ui.scroll_by("trial", -3) }
 }
 
+spec fn is_selected_trial(
+  kit: Kit,
+  household: [Appliance],
+  conditions: Conditions,
+  app: App,
+) -> Bool {
+  kit == app.supplied.kits[app.kit]
+    and household == app.visit.appliances.filter(item => item.is_essential or app.shows_extras)
+    and is_as_entered(conditions, app)
+}
+
+fn selected_trial(app: App) {
+  // The account and the chart are of the selected kit, in the home that was entered.
+  claim before account.of_trial(told, load, tested) { is_selected_trial(told, load, tested, app) }
+  claim before battery_chart(drawn, load, tested) { is_selected_trial(drawn, load, tested, app) }
+
+  kit = app.supplied.kits[app.kit]
+  household = if app.shows_extras { app.visit.appliances } else { essentials(app.visit.appliances) }
+  conditions = app.conditions()
+  ui.label("{kit.name}: {kit.ratings_text()}", style: Style { bold: true })
+  ui.scroll("trial", takes_focus: false, () => {
+    ui.text(account.of_trial(kit, household, conditions))
+    timeline_heading("Battery, with {if app.shows_extras { "everything" } else { "essentials" }}")
+    battery_chart(kit, household, conditions)
+    ui.label("Bars: charge at the hour's end   xx battery flat   !! overload", style: muted)
+  })
+}
+
 fn kit_table(edit app: App) {
+  claim before trial.first_outage(_, household, tested) {
+    everything = (old app).visit.appliances
+    is_as_entered(tested, old app)
+      and (household == everything or household == everything.filter(item => item.is_essential))
+  }
+
   kits = app.supplied.kits
   conditions = app.conditions()
   recommendation = app.recommendation()

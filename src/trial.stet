@@ -165,11 +165,23 @@ pub fn cheapest(kits: [Kit], appliances: [Appliance], conditions: Conditions) ->
 // With no essential use, every kit would pass, so none is recommended.
 pub type Recommendation = nothing_essential | no_kit | kit(Size)
 
+pub spec fn is_right_recommendation(
+  recommendation: Recommendation,
+  kits: [Kit],
+  household: [Appliance],
+  conditions: Conditions,
+) -> Bool {
+  needs = household.filter(item => item.is_essential)
+  has_use = any item in needs { item.hours.count() > 0 }
+  match recommendation {
+    :nothing_essential => not has_use
+    :no_kit => has_use and is_cheapest(none, kits, needs, conditions)
+    :kit(index) => has_use and is_cheapest(index, kits, needs, conditions)
+  }
+}
+
 pub fn recommend(kits: [Kit], household: [Appliance], conditions: Conditions) -> Recommendation {
-  spec needs = household.filter(item => item.is_essential)
-  claim (result is :nothing_essential) == every item in needs { item.hours.count() == 0 }
-  claim if result is :no_kit { is_cheapest(none, kits, needs, conditions) }
-  claim if result is :kit(index) { is_cheapest(index, kits, needs, conditions) }
+  claim is_right_recommendation(result, kits, household, conditions)
 
   needed = essentials(household)
   if not needed.any(item => item.is_used()) { return :nothing_essential }

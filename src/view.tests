@@ -133,6 +133,7 @@ test "a long test scrolls" {
   var form = Form([lamp])
   expect not form.press("2{"a".repeat(12)}3").contains("Day 15, cloudy")
   expect form.press("jjjj").contains("Day 15, cloudy")
+  expect form.press("kkkk").contains("Day 1, sunny")
 }
 
 test "the quote is for the visit as it is now" {
@@ -192,4 +193,37 @@ test "Enter doesn't confirm a removal" {
   var form = Form([lamp])
   expect form.press("{down}d\r").contains("Remove Lamp")
   expect form.app.visit.appliances == [lamp]
+}
+
+// Returns the line that has this text, with single spaces between its words.
+fn line_with(screen: Str, text: Str) -> Text {
+  (screen.lines().first_where(line => line.contains(text)) else "").words().list().join(" ")
+}
+
+test "the shade counts on every screen" {
+  var form = Form([essential("Lamp", 3, "18-23"), extra("Radio", 2, "1-3")])
+  expect line_with(form.press("3"), "► Taa 10") == "► Taa 10 KSh 6,500 stays on stays on"
+  expect form.press("1\r6-19\r").contains("Recommended: Taa 20")
+  expect form.press("3").contains("Taa 20: 20 W panel")
+
+  screen = form.press(up)
+  expect line_with(screen, "Taa 10") == "Taa 10 KSh 6,500 flat day 3, 19:00 flat night 2, 01:00"
+  expect line_with(screen, "Taa 20") == "► Taa 20 KSh 12,900 stays on stays on"
+  expect screen.contains("between 01:00 and 02:00 in the night after day 2 (cloudy)")
+  expect line_with(screen, "Day 3")
+    == "Day 3, cloudy ________________________xxxxxxxxxx____xxxx______"
+  expect line_with(form.press("e"), "Day 3")
+    == "Day 3, cloudy ▂▂▂▂▂▂▂▂▂▂▂▂▂▂▂▂▂▂▂▂▂▂▂▂▁▁xxxxxxxx______________"
+  expect form.press("4").contains("Taa 20: KSh 12,900")
+}
+
+test "the last day of a long test counts on every screen" {
+  var form = Form([essential("Lamp", 6, "18-23")])
+  form.app.visit.test_days = List.filled(400, "sunny")
+  expect form.press("").contains("Recommended: Taa 10")
+  form.app.visit.test_days.push("cloudy")
+  expect form.press("").contains("Recommended: Taa 20")
+  expect line_with(form.press("3"), "Taa 10")
+    == "Taa 10 KSh 6,500 flat day 401, 20:00 flat day 401, 20:00"
+  expect form.press("4").contains("Taa 20: KSh 12,900")
 }

@@ -29,10 +29,18 @@ pub fn Visit.new(table: [Day]) -> Visit {
 
 // A saved visit may have been made with another weather table.
 pub fn Visit.unknown_day(self, table: [Day]) -> Text? {
+  claim (result is none) == every name in @test_days {
+    any day in table { day.name == name }
+  }
+
   @test_days.first_where(name => not table.any(day => day.name == name))
 }
 
 pub fn Visit.conditions(self, table: [Day]) -> Conditions {
+  // The kits are tested in the shade that was entered, and on every test day in its turn.
+  claim result.shade == @shade and result.days.size == @test_days.size
+  claim every index, day in result.days { day.name == @test_days[index] and table.has(day) }
+
   days = @test_days.map(name => table[position_of(name, table)])
   Conditions { days, shade: @shade }
 }
