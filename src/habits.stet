@@ -3,7 +3,7 @@
 // A habit is one unbroken stretch of one appliance's use, such as the television from 19:00 to
 // 23:00.
 import ./appliances { Appliance }
-import ./hours { Span }
+import ./hours { Hour, Span }
 import ./kits { Kit }
 import ./model
 import ./trial { Conditions }
@@ -11,7 +11,41 @@ import ./trial { Conditions }
 // Gives up the `dropped` hours of a habit, every day. `appliance` is a position in the household.
 pub data Cut { appliance: Size, habit: Span, dropped: Span }
 
+// The cut gives up the whole of its habit, or its first or last hours.
+pub spec fn Cut.is_well_formed(self) -> Bool {
+  is_at_one_end = @dropped.start == @habit.start or @dropped.end() == @habit.end()
+  @dropped == @habit or (is_at_one_end and @dropped.length < @habit.length < 24)
+}
+
+// The habit is also one that the household has.
+pub spec fn Cut.is_possible(self, household: [Appliance]) -> Bool {
+  @is_well_formed()
+    and @appliance < household.size
+    and household[@appliance].hours.has_stretch(@habit)
+}
+
+// The household as it would be after the cut.
+pub spec fn Cut.followed_by(self, household: [Appliance]) -> [Appliance] {
+  item = household.get(@appliance) else return household
+  household.with_item_at(@appliance, Appliance { ..item, hours: item.hours.minus(@dropped) })
+}
+
+pub spec fn Cut.is_cure(self, kit: Kit, household: [Appliance], conditions: Conditions) -> Bool {
+  @is_possible(household) and model.lasts(kit, @followed_by(household), conditions)
+}
+
+// Whether this cut should be advised in preference to the other.
+spec fn Cut.is_gentler(self, other: Cut, household: [Appliance]) -> Bool {
+  mine = household.get(@appliance) else return false
+  theirs = household.get(other.appliance) else return false
+  if mine.is_essential != theirs.is_essential { return theirs.is_essential }
+  if @dropped.length != other.dropped.length { return @dropped.length < other.dropped.length }
+  mine.watts.units * mine.count * mine.running_percent
+    > theirs.watts.units * theirs.count * theirs.running_percent
+}
+
 pub fn Cut.applied_to(self, household: [Appliance]) -> List<Appliance> {
+  claim result == @followed_by(household)
   claim result.size == household.size
   claim every index in 0..household.size {
     if index == @appliance {
@@ -29,6 +63,11 @@ pub fn Cut.applied_to(self, household: [Appliance]) -> List<Appliance> {
 
 // Returns a cut for each habit, which gives up all of it.
 fn whole_habits(household: [Appliance]) -> List<Cut> {
+  claim every cut in result { cut.is_possible(household) and cut.dropped == cut.habit }
+  claim every cut: Cut {
+    if cut.is_possible(household) and cut.dropped == cut.habit { result.has(cut) }
+  }
+
   var cuts = List<Cut>()
   for appliance, item in household {
     for habit in item.hours.spans() { cuts.push(Cut { appliance, habit, dropped: habit }) }
@@ -40,10 +79,28 @@ fn whole_habits(household: [Appliance]) -> List<Cut> {
 // Returns the ways to stop a habit earlier, start it later or give it up. What runs around the
 // clock, such as a refrigerator, has no start or end to move.
 fn ways_to_shorten(whole: Cut) -> List<Cut> {
+  claim every cut in result {
+    cut.appliance == whole.appliance and cut.habit == whole.habit
+  }
+
+  claim if whole.dropped == whole.habit {
+    every cut in result { cut.is_well_formed() }
+  }
+
+  claim every cut: Cut {
+    if cut.is_well_formed() and whole == Cut { ..cut, dropped: cut.habit } { result.has(cut) }
+  }
+
   habit = whole.habit
   var cuts: List<Cut> = [whole]
   if habit.length == 24 { return cuts }
   for length in 1..habit.length {
+    invariant every cut: Cut {
+      if cut.is_well_formed() and whole == Cut { ..cut, dropped: cut.habit } {
+        if cut == whole or cut.dropped.length < length { cuts.has(cut) }
+      }
+    }
+
     cuts.push(Cut { ..whole, dropped: Span { start: (habit.end() + 24 - length) % 24, length } })
     cuts.push(Cut { ..whole, dropped: Span { start: habit.start, length } })
   }
@@ -57,14 +114,35 @@ fn Cut.sacrifice(self, household: [Appliance]) -> (Bool, Int, Int) {
   (item.is_essential, @dropped.length, -item.hourly_energy())
 }
 
-// Returns the smallest change to one habit that keeps the power on, if there is one.
-pub fn smallest_cure(kit: Kit, household: [Appliance], conditions: Conditions) -> Cut? {
-  claim if result is some(cut) { model.lasts(kit, cut.applied_to(household), conditions) }
+fn worth_trying(kit: Kit, household: [Appliance], conditions: Conditions) -> List<Cut> {
+  claim every cut in result { cut.is_possible(household) }
+  claim every cut: Cut {
+    if cut.is_cure(kit, household, conditions) { result.has(cut) }
+  }
 
   // Shortening a habit can't be enough unless giving it up is.
   promising =
     whole_habits(household).filter(cut => trial.carries(kit, cut.applied_to(household), conditions))
-  for cut in promising.flat_map(ways_to_shorten).sorted_by(cut => cut.sacrifice(household)) {
+  prove every cut in promising { cut.is_possible(household) and cut.dropped == cut.habit }
+  prove every cut: Cut {
+    if cut.is_cure(kit, household, conditions) { promising.has(Cut { ..cut, dropped: cut.habit }) }
+  } by {
+    giving_up_is_enough(cut, kit, household, conditions)
+  }
+
+  promising.flat_map(ways_to_shorten)
+}
+
+// Returns the smallest change to one habit that keeps the power on, if there is one.
+pub fn smallest_cure(kit: Kit, household: [Appliance], conditions: Conditions) -> Cut? {
+  claim if result is some(cut) { cut.is_cure(kit, household, conditions) }
+  claim every other: Cut {
+    if other.is_cure(kit, household, conditions) {
+      result is some(cut) and not other.is_gentler(cut, household)
+    }
+  }
+
+  for cut in worth_trying(kit, household, conditions).sorted_by(cut => cut.sacrifice(household)) {
     if trial.carries(kit, cut.applied_to(household), conditions) { return cut }
   }
 
@@ -73,10 +151,38 @@ pub fn smallest_cure(kit: Kit, household: [Appliance], conditions: Conditions) -
 
 // Returns the habit whose loss leaves the fewest hours without power, unless none of them helps.
 pub fn greatest_help(kit: Kit, household: [Appliance], conditions: Conditions) -> Cut? {
+  spec hours_out = model.hours_out(kit, household, conditions)
+  claim if result is some(cut) {
+    cut.is_possible(household)
+      and cut.dropped == cut.habit
+      and model.hours_out(kit, cut.followed_by(household), conditions) < hours_out
+  }
+
+  claim every other: Cut {
+    remaining = model.hours_out(kit, other.followed_by(household), conditions)
+    if other.is_possible(household) and other.dropped == other.habit and remaining < hours_out {
+      result is some(cut)
+        and model.hours_out(kit, cut.followed_by(household), conditions) <= remaining
+    }
+  }
+
   best = try whole_habits(household).min_by(cut => {
     (trial.hours_out(kit, cut.applied_to(household), conditions), cut.sacrifice(household))
   })
 
   remaining = trial.hours_out(kit, best.applied_to(household), conditions)
   if remaining < trial.hours_out(kit, household, conditions) { best } else { none }
+}
+
+proof fn giving_up_is_enough(cut: Cut, kit: Kit, household: [Appliance], conditions: Conditions) {
+  require cut.is_cure(kit, household, conditions)
+  claim Cut { ..cut, dropped: cut.habit }.is_cure(kit, household, conditions)
+
+  whole = Cut { ..cut, dropped: cut.habit }
+  prove every hour: Hour {
+    if cut.dropped.has(hour) { cut.habit.has(hour) }
+  }
+
+  prove model.asks_no_more(whole.followed_by(household), cut.followed_by(household))
+  model.less_use_lasts(kit, whole.followed_by(household), cut.followed_by(household), conditions)
 }

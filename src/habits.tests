@@ -23,6 +23,14 @@ test "an extra gives way before an essential, even if it loses more hours" {
     == "Lamp 21:00-22:00"
 }
 
+test "of two equally short changes, the one that saves more energy is chosen" {
+  radio = extra("Radio", 10, "12-14")
+  fan = Appliance { ..extra("Fan", 8, "15-17"), count: 2 }
+  pump = Appliance { ..extra("Pump", 40, "8-10"), running_percent: 25 }
+  expect cure(65, each([radio, fan, pump], [fan, pump, radio], [pump, radio, fan]))
+    == "Fan 16:00-17:00"
+}
+
 test "starting later can avoid an overload" {
   expect cure(1000, [lamp, extra("TV", 45, "21-1")]) == "TV 21:00-22:00"
 }
@@ -42,6 +50,11 @@ test "when no one change is enough, the habit that matters most is found" {
 
   two_irons = [extra("Iron", 900, "7-8"), extra("Kettle", 900, "7-8")]
   expect greatest_help(kit(1, 40, 50), two_irons, one_night) is none
+}
+
+test "of two habits that help equally, the extra is named" {
+  household = [essential("Iron", 900, "7-8"), extra("Kettle", 800, "9-10")]
+  expect greatest_help(kit(1, 40, 50), household, one_night)?.appliance == 1
 }
 
 type Small = Int where 1 <= it <= 30

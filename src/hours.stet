@@ -71,16 +71,47 @@ pub fn Hours.minus(self, span: Span) -> Hours {
   Hours { is_on }
 }
 
+// All of the span is among these hours, and the hour on each side of it isn't. The whole day has no
+// sides, and starts at midnight.
+pub spec fn Hours.has_stretch(self, span: Span) -> Bool {
+  (every hour: Hour {
+    if span.has(hour) { @has(hour) }
+  })
+    and if span.length == 24 {
+      span.start == 0
+    } else {
+      not @has((span.start + 23) % 24) and not @has((span.start + span.length) % 24)
+    }
+}
+
 // Returns the longest runs that make up these hours, in the order that they start after dawn.
 pub fn Hours.spans(self) -> List<Span> {
+  claim every span in result { @has_stretch(span) }
+  claim every span: Span {
+    if @has_stretch(span) { result.has(span) }
+  }
+
   if @count() == 24 { return [Span { start: 0, length: 24 }] }
 
   var spans = List<Span>()
   for elapsed in 0..24 {
+    invariant every span in spans { @has_stretch(span) }
+    invariant every span: Span {
+      if @has_stretch(span) and (span.start + 18) % 24 < elapsed { spans.has(span) }
+    }
+
     start = hour_after_dawn(elapsed)
     if not @has(start) or @has((start + 23) % 24) { continue }
     var length = 1
-    while @has((start + length) % 24) { length += 1 }
+    while @has((start + length) % 24) {
+      invariant 1 <= length <= 23
+      invariant every hour: Hour {
+        if (hour + 24 - start) % 24 < length { @has(hour) }
+      }
+
+      length += 1
+    }
+
     spans.push(Span { start, length })
   }
 

@@ -104,6 +104,51 @@ pub proof fn is_never_overloaded(
   prove stays_on(kit, household, conditions, (hour + 18) % 24)
 }
 
+pub spec fn asks_no_more(lighter: [Appliance], heavier: [Appliance]) -> Bool {
+  every hour: Hour {
+    power_drawn(lighter, hour) <= power_drawn(heavier, hour)
+      and energy_used(lighter, hour) <= energy_used(heavier, hour)
+  }
+}
+
+// Using less than was tested never puts the lights out.
+pub proof fn less_use_lasts(
+  kit: Kit,
+  lighter: [Appliance],
+  heavier: [Appliance],
+  conditions: Conditions,
+) {
+  require asks_no_more(lighter, heavier), lasts(kit, heavier, conditions)
+  claim lasts(kit, lighter, conditions)
+
+  less_use_leaves_more(kit, lighter, heavier, conditions, conditions.days.size * 24)
+}
+
+proof fn less_use_leaves_more(
+  kit: Kit,
+  lighter: [Appliance],
+  heavier: [Appliance],
+  conditions: Conditions,
+  end: Int,
+) {
+  require asks_no_more(lighter, heavier)
+  claim balance(kit, lighter, conditions, end) >= balance(kit, heavier, conditions, end)
+  claim if stays_on_until(kit, heavier, conditions, end) {
+    stays_on_until(kit, lighter, conditions, end)
+  }
+
+  if end > 0 {
+    less_use_leaves_more(kit, lighter, heavier, conditions, end - 1)
+    hour = (6 + end - 1) % 24
+    prove power_drawn(lighter, hour) <= power_drawn(heavier, hour)
+    prove energy_used(lighter, hour) <= energy_used(heavier, hour)
+    prove power_drawn(lighter, hour) == power_drawn(lighter, 6 + end - 1)
+    prove power_drawn(heavier, hour) == power_drawn(heavier, 6 + end - 1)
+    prove energy_used(lighter, hour) == energy_used(lighter, 6 + end - 1)
+    prove energy_used(heavier, hour) == energy_used(heavier, 6 + end - 1)
+  }
+}
+
 // The chart and the verdict agree: a kit lasts exactly when it has no hour of outage.
 pub proof fn lasts_unless_out(kit: Kit, household: [Appliance], conditions: Conditions) {
   claim lasts(kit, household, conditions) == (hours_out(kit, household, conditions) == 0)
