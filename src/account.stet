@@ -1,4 +1,5 @@
 // Says in plain words how a trial went, for the agent's screen and the customer's quote alike.
+import unicode
 import ./appliances { Appliance, demand_at, in_whole_units }
 import ./habits { Cut }
 import ./hours { Hours, clock, hour_after_dawn }
@@ -63,9 +64,27 @@ fn advice(kit: Kit, household: [Appliance], conditions: Conditions) -> Text {
 }
 
 fn habit(cut: Cut, household: [Appliance]) -> Text {
-  title = household[cut.appliance].title()
+  title = distinct_title(cut, household)
   if cut.habit.length == 24 { return "the always-on {title}" }
   "the {title} from {clock(cut.habit.start)} to {clock(cut.habit.end())}"
+}
+
+// Two rows may have the same name and hours, as every lamp starts out as "Lamp". The advice
+// wouldn't work on the wrong one, so they're told apart by what they draw.
+fn distinct_title(cut: Cut, household: [Appliance]) -> Text {
+  item = household[cut.appliance]
+  key = unicode.name_key(item.title())
+  namesakes = household.filter(other => {
+    other.hours.spans().has(cut.habit) and unicode.name_key(other.title()) == key
+  })
+
+  if namesakes.any(other => other.running_percent != item.running_percent) {
+    "{item.name} ({item.rating_text()}, running {item.running_percent}% of the time)"
+  } else if namesakes.any(other => other.rating_text() != item.rating_text()) {
+    "{item.name} ({item.rating_text()})"
+  } else {
+    item.title()
+  }
 }
 
 fn change(cut: Cut) -> Text {

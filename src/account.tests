@@ -48,3 +48,21 @@ test "what's never switched off has no hours to name" {
   expect of_trial(kit(1, 50, 50), [lamp, extra("Fridge", 20, "0-24")], through([dark]))
     .ends_with("is the always-on Fridge. Go without it and the lights stay on.")
 }
+
+test "of two appliances with one name and the same hours, the advice says which" {
+  bulb = essential("lamp", 1, "18-22, 5-6")
+  expect of_trial(kit(1, 35, 50), [bulb, lamp], through([dark]))
+    .contains("is the Lamp (10 W) from 18:00 to 22:00. Switch it off at 21:00")
+
+  fridge = extra("Fridge", 10, "0-24")
+  expect of_trial(kit(1, 50, 50), [Appliance { ..fridge, running_percent: 10 }, fridge], through([
+    dark,
+  ])).contains("is the always-on Fridge (10 W, running 100% of the time). Go without it")
+}
+
+test "a rating isn't given if the hours tell two appliances apart, or either would do" {
+  other = each(essential("Lamp", 1, "18-23"), lamp)
+  expect of_trial(kit(1, 44, 50), [Appliance { ..lamp, is_essential: false }, other], through([
+    dark,
+  ])).contains("is the Lamp from 18:00 to 22:00.")
+}
