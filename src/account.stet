@@ -2,12 +2,23 @@
 import unicode
 import ./appliances { Appliance, demand_at, in_whole_units }
 import ./habits { Cut }
-import ./hours { Hours, clock, hour_after_dawn }
+import ./hours { Hour, Hours, Span, clock, hour_after_dawn }
 import ./kits { Kit }
+import ./model
 import ./trial { Conditions, Outage }
 
 // Says whether the lights stay on. If they don't, it says when, why and what would help.
 pub fn of_trial(kit: Kit, household: [Appliance], conditions: Conditions) -> Text {
+  // The lights are said to stay on only if they do, and a change is advised only if it works.
+  claim before reserve(told, load, tested) {
+    told == kit
+      and load == household
+      and tested == conditions
+      and model.lasts(kit, household, conditions)
+  }
+
+  claim before change(cut) { cut.is_cure(kit, household, conditions) }
+
   outage =
     trial.first_outage(kit, household, conditions) else return reserve(kit, household, conditions)
 
@@ -87,7 +98,23 @@ fn distinct_title(cut: Cut, household: [Appliance]) -> Text {
   }
 }
 
+// Whoever follows these words to the letter gives up exactly the hours that were tested.
+spec fn is_instruction_for(words: Str, cut: Cut) -> Bool {
+  if words == "Go without it" { return cut.dropped == cut.habit }
+  any time: Hour {
+    cut.habit.has(time)
+      and time != cut.habit.start
+      and ((words == "Wait until {clock(time)} to switch it on each day,"
+          and cut.dropped == Span.between(cut.habit.start, time))
+        or (words == "Switch it off at {clock(time)} each day,"
+          and cut.dropped == Span.between(time, cut.habit.end())))
+  }
+}
+
 fn change(cut: Cut) -> Text {
+  proved require cut.is_well_formed()
+  claim is_instruction_for(result, cut)
+
   if cut.dropped == cut.habit {
     "Go without it"
   } else if cut.dropped.start == cut.habit.start {

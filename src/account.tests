@@ -1,4 +1,5 @@
-import ./fixtures { bright, dark, essential, extra, kit, through }
+import random
+import ./fixtures { at, between, bright, dark, dull, essential, extra, kit, through }
 
 const lamp = essential("Lamp", 10, "18-22")
 
@@ -65,4 +66,76 @@ test "a rating isn't given if the hours tell two appliances apart, or either wou
   expect of_trial(kit(1, 44, 50), [Appliance { ..lamp, is_essential: false }, other], through([
     dark,
   ])).contains("is the Lamp from 18:00 to 22:00.")
+}
+
+test "a later start is named however many hours must go, even past midnight" {
+  night_lamp = essential("Lamp", 10, "20-1")
+  expect of_trial(kit(1, 999, 50), [night_lamp, extra("TV", 45, "22-4")], through([dark]))
+    .ends_with("Wait until 01:00 to switch it on each day, and the lights stay on.")
+}
+
+// The household of a customer who knows only the words "the APPLIANCE from HH:00 to HH:00" and
+// "the always-on APPLIANCE", and what the rest of the text says to do about that habit.
+fn obeying(household: [Appliance], named_habit: Str, text: Str) -> List<Appliance> {
+  is_always_on = named_habit.starts_with("the always-on ")
+  var from = if is_always_on { "0" } else { between(named_habit, " from ", ":") }
+  var to = if is_always_on { "24" } else { between(named_habit, " to ", ":") }
+  if text.contains("Wait until ") { to = between(text, "Wait until ", ":") }
+  if text.contains("Switch it off at ") { from = between(text, "Switch it off at ", ":") }
+
+  var changed = copy household
+  edit item = changed.first_where(item => named_habit.contains(item.name)) else panic("it's named")
+  for span in at("{from}-{to}").spans() { item.hours = item.hours.minus(span) }
+  changed
+}
+
+test "a customer who follows the words gets what they promise" {
+  var seen = Set<Text>()
+  for seed in 0..400 {
+    var rng = random.new(seed)
+    household = fixtures.some_household(edit rng)
+    small = fixtures.some_kit(edit rng)
+    days = fixtures.some_conditions(edit rng)
+    text = of_trial(small, household, days)
+    lasts = trial.carries(small, household, days)
+    expect text.starts_with(if lasts { "The lights stay on" } else { "The lights go out" })
+    expect text.contains("out of the shade")
+      == (not lasts and trial.carries(small, household, through(days.days)))
+
+    if text.contains(" and the lights stay on.") {
+      habit = between(text, "makes the difference is ", ".")
+      expect trial.carries(small, obeying(household, habit, text), days)
+    } else if text.contains("helps most") {
+      changed = obeying(household, between(text, "Going without ", " helps most"), text)
+      expect between(text, "fall from ", ".")
+        == "{trial.hours_out(small, household, days)} to {trial.hours_out(small, changed, days)}"
+    }
+
+    for phrase in phrases {
+      if text.contains(phrase) { seen.add(phrase) }
+    }
+  }
+
+  expect seen == Set.of(phrases)
+}
+
+const phrases: List<Text> = [
+  "never falls", "Wait until", "Switch it off", "Go without", "always-on", "helps most", "shade",
+]
+
+test "an outage is put on the right day, at the turn of the day and of the night" {
+  days = through([bright, dull, dark])
+  expect when(Outage { elapsed: 17, cause: :flat_battery }, days)
+    == "between 23:00 and 00:00 on day 1 (bright)"
+  expect when(Outage { elapsed: 18, cause: :overload }, days)
+    == "at 00:00 in the night after day 1 (bright)"
+  expect when(Outage { elapsed: 47, cause: :overload }, days)
+    == "at 05:00 in the night after day 2 (dull)"
+  expect when(Outage { elapsed: 48, cause: :overload }, days) == "at 06:00 on day 3 (dark)"
+}
+
+test "the reserve is the lowest charge of the whole test, rounded down" {
+  expect of_trial(kit(100, 120, 50), [lamp], through([bright, dark, bright]))
+    .ends_with("below 33%.")
+  expect of_trial(kit(100, 120, 50), [lamp], through([bright])).ends_with("below 66%.")
 }

@@ -1,7 +1,8 @@
 // Values that several modules' tests share.
+import random
 import time
-import ./appliances { Appliance, Watts }
-import ./hours { Hours }
+import ./appliances { Appliance, Tenths, Watts }
+import ./hours { Hours, Span }
 import ./kits { Kit, Rating, Shillings }
 import ./trial { Conditions }
 import ./weather { Day, Sunlight }
@@ -41,3 +42,49 @@ pub const dull = steady_day("dull", 200)
 pub const dark = steady_day("dark", 0)
 
 pub fn through(days: [Day], shade: Str = "") -> Conditions { Conditions { days, shade: at(shade) } }
+
+// Generated values lean toward the ends of their ranges, where every kit passes or every kit fails.
+// These homes and kits are of like size, so that each outcome is common.
+pub fn some_hours(edit rng: random.Rng) -> Hours {
+  if rng.below(10) == 0 { return at("0-24") }
+  var hours = Hours.new()
+  for _ in 0..=rng.below(2) {
+    hours = hours.plus(Span { start: rng.below(24), length: 1 + rng.below(7) })
+  }
+
+  hours
+}
+
+// Its appliances are called Thing0, Thing1 and so on.
+pub fn some_household(edit rng: random.Rng) -> List<Appliance> {
+  List.filled_by(2 + rng.below(4), index => Appliance {
+    name: "Thing{index}",
+    count: if rng.below(4) == 0 { 2 } else { 1 },
+    watts: Tenths.units(10 + rng.below(150)),
+    running_percent: if rng.below(4) == 0 { 35 } else { 100 },
+    hours: some_hours(edit rng),
+    is_essential: rng.below(5) < 2,
+  })
+}
+
+pub fn some_kit(edit rng: random.Rng) -> Kit {
+  kit(
+    5 + rng.below(120),
+    20 + rng.below(400),
+    10 + rng.below(50),
+    price: 1000 + 1000 * rng.below(5),
+  )
+}
+
+pub fn some_conditions(edit rng: random.Rng) -> Conditions {
+  Conditions {
+    days: List.filled_by(1 + rng.below(3), _ => [bright, dull, dark][rng.below(3)]),
+    shade: if rng.below(2) == 0 { some_hours(edit rng) } else { Hours.new() },
+  }
+}
+
+// Returns the text after the first `opening`, as far as the next `closing`.
+pub fn between(text: Str, opening: Str, closing: Str) -> Str {
+  rest = text.cut_text(opening).1 else panic("{opening} isn't in: {text}")
+  rest.cut_text(closing).0
+}

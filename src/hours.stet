@@ -22,7 +22,12 @@ pub fn hour_after_dawn(elapsed: Size) -> Hour {
   (dawn + elapsed) % 24
 }
 
-pub fn clock(hour: Hour) -> Text { "{hour.zero_pad(2)}:00" }
+pub fn clock(hour: Hour) -> Text {
+  claim result.size == 5 and result[0] == '0' + hour / 10 and result[1] == '0' + hour % 10
+  claim result.ends_with(":00")
+
+  "{hour.zero_pad(2)}:00"
+}
 
 // If `from` and `to` are the same, it's the whole day.
 pub fn Span.between(from: Hour, to: Hour) -> Span {
