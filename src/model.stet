@@ -6,6 +6,7 @@ import ./appliances { Appliance }
 import ./hours { Hour, Hours }
 import ./kits { Kit }
 import ./trial { Conditions }
+import ./weather { Day }
 
 pub spec fn power_drawn(household: [Appliance], hour: Int) -> Int {
   household.sum(item => if item.hours.has(hour.floor_mod(24)) {
@@ -28,6 +29,18 @@ pub spec fn energy_made(kit: Kit, conditions: Conditions, elapsed: Int) -> Int {
   hour = (6 + elapsed) % 24
   if conditions.shade.has(hour) { return 0 }
   kit.panel_watts * conditions.days[elapsed / 24].sunlight[hour] * 3 / 4
+}
+
+pub spec fn daily_use(household: [Appliance]) -> Int {
+  range_list(0, 24).sum(hour => energy_used(household, hour))
+}
+
+pub spec fn daily_yield(kit: Kit, day: Day, shade: Hours) -> Int {
+  range_list(0, 24).sum(hour => if shade.has(hour.floor_mod(24)) {
+    0
+  } else {
+    kit.panel_watts * day.sunlight[hour.floor_mod(24)] * 3 / 4
+  })
 }
 
 // What the battery would hold if every demand so far had been met. Below zero, one can't have been.

@@ -3,42 +3,37 @@ import time
 import unicode
 import unicode/wrapping
 import ./account
-import ./appliances { Appliance, essentials, in_whole_units }
-import ./kits { Kit }
-import ./model
+import ./appliances { Appliance, in_whole_units }
 import ./supplied { Supplied }
 import ./trial { Conditions }
+import ./verdict { Offer, Refusal }
 import ./visit { Visit }
 
 const page_width = 76
 
-data Plan { runs: List<Appliance>, left_out: List<Appliance> }
-
-// Starts from the essentials, and adds each extra in turn if the kit can run it as well.
-fn plan_for(kit: Kit, household: [Appliance], conditions: Conditions) -> Plan {
-  proved require model.lasts(kit, household.filter(item => item.is_essential), conditions)
-  claim model.lasts(kit, result.runs, conditions)
-  claim result.runs.filter(item => item.is_essential) == household.filter(item => item.is_essential)
-
-  var plan = Plan { runs: essentials(household), left_out: [] }
-  for item in household {
-    if item.is_essential { continue }
-    wider = plan.runs + [item]
-    if trial.carries(kit, wider, conditions) { plan.runs = wider } else { plan.left_out.push(item) }
-  }
-
-  plan
-}
-
 // Returns none if nothing essential has been entered.
 pub fn write(visit: Visit, supplied: Supplied, today: time.Date) -> Text? {
+  // All that the page is told is true of the visit as it was entered.
+  claim before Page.add_offer(_, offer, tested) {
+    tested == visit.conditions(supplied.weather)
+      and offer.is_true(supplied, visit.appliances, tested)
+  }
+
+  claim before Page.add_refusal(_, refusal, tested) {
+    tested == visit.conditions(supplied.weather)
+      and refusal.is_true(supplied.kits, visit.appliances, tested)
+  }
+
+  claim (result is none)
+    == every item in visit.appliances { not item.is_essential or item.hours.count() == 0 }
+
   conditions = visit.conditions(supplied.weather)
   var page = Page { text: "SOLAR KIT QUOTE, {today}\n" }
   if not visit.customer.is_empty() { page.add("For {visit.customer}") }
-  match trial.recommend(supplied.kits, visit.appliances, conditions) {
+  match verdict.reach(supplied, visit.appliances, conditions) {
     :nothing_essential => return none
-    :no_kit => page.add_refusal(supplied.kits, essentials(visit.appliances), conditions)
-    :kit(index) => page.add_offer(supplied.kits[index], visit.appliances, conditions, supplied)
+    :refusal(refusal) => page.add_refusal(refusal, conditions)
+    :offer(offer) => page.add_offer(offer, conditions)
   }
 
   page.add_method(visit, supplied)
@@ -64,26 +59,18 @@ fn Page.add_heading(edit self, heading: Str) {
   @add(heading)
 }
 
-fn Page.add_offer(
-  edit self,
-  kit: Kit,
-  household: [Appliance],
-  conditions: Conditions,
-  supplied: Supplied,
-) {
-  proved require model.lasts(kit, household.filter(item => item.is_essential), conditions)
-
+fn Page.add_offer(edit self, offer: Offer, conditions: Conditions) {
+  Offer { kit, plan, .. } = offer
   @add_heading("{kit.name}: {kit.price_text()}")
   @add(kit.ratings_text())
   @add(
     "This is the cheapest of our kits that keeps your essential appliances on through the test days."
   )
 
-  plan = plan_for(kit, household, conditions)
   @add_heading("WHAT IT CAN RUN, ALL TOGETHER, EVERY DAY")
   for item in plan.runs.filter(item => item.is_used()) { @add(describe(item), "- ") }
   @add(account.of_trial(kit, plan.runs, conditions))
-  if drain_warning(kit, plan.runs, conditions, supplied) is some(warning) { @add_heading(warning) }
+  if offer.unmet_use is some(used) { @add_heading(drain_warning(used)) }
 
   if plan.left_out.is_empty() { return }
   @add_heading("WHAT IT CANNOT RUN AS WELL")
@@ -97,8 +84,8 @@ fn Page.add_offer(
   }
 
   @add_heading(
-    if trial.cheapest(supplied.kits, household, conditions) is some(index) {
-      "To run everything, you would need {supplied.kits[index].name}, at {supplied.kits[index].price_text()}."
+    if offer.kit_for_everything is some(larger) {
+      "To run everything, you would need {larger.name}, at {larger.price_text()}."
     } else {
       "None of our kits can run everything."
     }
@@ -110,23 +97,16 @@ fn describe(item: Appliance) -> Text {
   "{item.name}, {item.rating_text()}, {item.hours.in_words()} ({need})"
 }
 
-// A battery that starts full can hide a panel that's too small, or too shaded, for a few days.
-fn drain_warning(kit: Kit, runs: [Appliance], conditions: Conditions, supplied: Supplied) -> Text? {
-  used = runs.sum(item => item.daily_energy())
-  if supplied.weather.any(day => trial.daily_harvest(kit, day, conditions.shade) >= used) {
-    return none
-  }
-
+fn drain_warning(used: Size) -> Text {
   "WARNING: These use {in_whole_units(used)} Wh a day, which is more than the panel makes here even on "
     + "the best day. The battery lasts through the test days, but sooner or later it will run flat."
 }
 
-fn Page.add_refusal(edit self, kits: [Kit], needs: [Appliance], conditions: Conditions) {
+fn Page.add_refusal(edit self, refusal: Refusal, conditions: Conditions) {
+  Refusal { needs, closest } = refusal
   @add_heading("None of our kits keeps your essential appliances on through the test days:")
   for item in needs.filter(item => item.is_used()) { @add(describe(item), "- ") }
 
-  closest = kits.min_by(kit => (trial.hours_out(kit, needs, conditions), kit.price))
-    else panic("a table has at least one row")
   @add_heading("The closest is {closest.name}, at {closest.price_text()}.")
   @add(account.of_trial(closest, needs, conditions))
 }

@@ -56,8 +56,9 @@ test "two extras that each fit aren't both promised" {
   fan = extra("Fan", 10, "22-23")
   days = through([bright, dull])
   expect trial.carries(stock[1], [lamp, fan], days)
-  expect plan_for(stock[1], [radio, lamp, fan], days)
-    == Plan { runs: [lamp, radio], left_out: [fan] }
+  supplied = Supplied { kits: stock, weather: [bright, dull] }
+  expect verdict.reach(supplied, [radio, lamp, fan], days) is :offer(offer)
+    and offer.plan == verdict.Plan { runs: [lamp, radio], left_out: [fan] }
 }
 
 test "an extra that would overload the kit is named" {

@@ -29,6 +29,8 @@ fn harvest(kit: Kit, day: Day, shade: Hours, hour: Hour) -> Size {
 }
 
 pub fn daily_harvest(kit: Kit, day: Day, shade: Hours) -> Size {
+  claim result == model.daily_yield(kit, day, shade)
+
   var total: Size = 0
   for hour in 0..24 { total += harvest(kit, day, shade, hour) }
   total

@@ -1,0 +1,191 @@
+// What a quote says, apart from its wording.
+import ./appliances { Appliance, essentials, load_of }
+import ./kits { Kit }
+import ./model
+import ./supplied { Supplied }
+import ./trial { Conditions }
+
+pub type Verdict = nothing_essential | refusal(Refusal) | offer(Offer)
+
+pub data Refusal { needs: List<Appliance>, closest: Kit }
+
+pub data Plan { runs: List<Appliance>, left_out: List<Appliance> }
+
+pub data Offer {
+  kit: Kit,
+  plan: Plan,
+  // What the plan uses in a day, if that's more than the panel makes on any kind of day.
+  unmet_use: Size?,
+  // The cheapest kit that runs the whole household, if any does.
+  kit_for_everything: Kit?,
+}
+
+pub spec fn Verdict.is_true(
+  self,
+  supplied: Supplied,
+  household: [Appliance],
+  conditions: Conditions,
+) -> Bool {
+  match self {
+    :nothing_essential =>
+      trial.is_right_recommendation(:nothing_essential, supplied.kits, household, conditions)
+    :refusal(refusal) => refusal.is_true(supplied.kits, household, conditions)
+    :offer(offer) => offer.is_true(supplied, household, conditions)
+  }
+}
+
+// No kit will do, the list is of the essentials alone, and no kit comes closer or as close for
+// less.
+pub spec fn Refusal.is_true(
+  self,
+  kits: [Kit],
+  household: [Appliance],
+  conditions: Conditions,
+) -> Bool {
+  fewest = model.hours_out(@closest, @needs, conditions)
+  trial.is_right_recommendation(:no_kit, kits, household, conditions)
+    and @needs == household.filter(item => item.is_essential)
+    and kits.has(@closest)
+    and every kit in kits {
+      hours_out = model.hours_out(kit, @needs, conditions)
+      fewest < hours_out or (fewest == hours_out and @closest.price <= kit.price)
+    }
+}
+
+// Every appliance is on one list or the other. The kit runs all of the first together, which has
+// every essential, and it can't run any one of the second as well.
+pub spec fn Plan.is_true(self, kit: Kit, household: [Appliance], conditions: Conditions) -> Bool {
+  is_permutation(@runs + @left_out, household)
+    and model.lasts(kit, @runs, conditions)
+    and @runs.filter(item => item.is_essential) == household.filter(item => item.is_essential)
+    and every item in @left_out { not model.lasts(kit, @runs + [item], conditions) }
+}
+
+pub spec fn Offer.is_true(
+  self,
+  supplied: Supplied,
+  household: [Appliance],
+  conditions: Conditions,
+) -> Bool {
+  kits = supplied.kits
+  is_recommended = any index, kit in kits {
+    kit == @kit and trial.is_right_recommendation(:kit(index), kits, household, conditions)
+  }
+
+  is_recommended
+    and @plan.is_true(@kit, household, conditions)
+    and is_unmet_use(@unmet_use, @kit, @plan.runs, supplied, conditions)
+    and is_cheapest_kit(@kit_for_everything, kits, household, conditions)
+}
+
+spec fn is_unmet_use(
+  unmet: Size?,
+  kit: Kit,
+  runs: [Appliance],
+  supplied: Supplied,
+  conditions: Conditions,
+) -> Bool {
+  used = model.daily_use(runs)
+  is_unmet = every day in supplied.weather { model.daily_yield(kit, day, conditions.shade) < used }
+  if unmet is some(amount) { is_unmet and amount == used } else { not is_unmet }
+}
+
+spec fn is_cheapest_kit(
+  choice: Kit?,
+  kits: [Kit],
+  household: [Appliance],
+  conditions: Conditions,
+) -> Bool {
+  chosen = choice else return trial.is_cheapest(none, kits, household, conditions)
+  any index, kit in kits {
+    kit == chosen and trial.is_cheapest(index, kits, household, conditions)
+  }
+}
+
+pub fn reach(supplied: Supplied, household: [Appliance], conditions: Conditions) -> Verdict {
+  claim result.is_true(supplied, household, conditions)
+
+  kits = supplied.kits
+  match trial.recommend(kits, household, conditions) {
+    :nothing_essential => :nothing_essential
+    :no_kit => {
+      needs = essentials(household)
+      closest = kits.min_by(kit => (trial.hours_out(kit, needs, conditions), kit.price))
+        else panic("a table has at least one row")
+      :refusal(Refusal { needs, closest })
+    }
+    :kit(index) => {
+      kit = kits[index]
+      plan = plan_for(kit, household, conditions)
+      :offer(Offer {
+        kit,
+        unmet_use: unmet_use(kit, plan.runs, supplied, conditions),
+        kit_for_everything: cheapest_kit(kits, household, conditions),
+        plan,
+      })
+    }
+  }
+}
+
+// Starts from the essentials, and adds each extra in turn if the kit can run it as well.
+fn plan_for(kit: Kit, household: [Appliance], conditions: Conditions) -> Plan {
+  proved require model.lasts(kit, household.filter(item => item.is_essential), conditions)
+  claim result.is_true(kit, household, conditions)
+
+  var plan = Plan { runs: essentials(household), left_out: [] }
+  for at, item in household {
+    invariant model.lasts(kit, plan.runs, conditions)
+    invariant plan.runs.filter(item => item.is_essential)
+      == household.filter(item => item.is_essential)
+    invariant is_permutation(
+      plan.runs + plan.left_out,
+      household.filter(item => item.is_essential)
+        + household[..at].filter(item => not item.is_essential),
+    )
+    invariant every other in plan.left_out { not model.lasts(kit, plan.runs + [other], conditions) }
+
+    if item.is_essential { continue }
+    wider = plan.runs + [item]
+    prove every other in plan.left_out { not model.lasts(kit, wider + [other], conditions) } by {
+      more_use_fails(kit, plan.runs, item, other, conditions)
+    }
+
+    if trial.carries(kit, wider, conditions) { plan.runs = wider } else { plan.left_out.push(item) }
+  }
+
+  plan
+}
+
+// An extra that didn't fit still doesn't once another has been added.
+proof fn more_use_fails(
+  kit: Kit,
+  runs: [Appliance],
+  added: Appliance,
+  extra: Appliance,
+  conditions: Conditions,
+) {
+  require not model.lasts(kit, runs + [extra], conditions)
+  claim not model.lasts(kit, runs + [added] + [extra], conditions)
+
+  if model.lasts(kit, runs + [added] + [extra], conditions) {
+    model.less_use_lasts(kit, runs + [extra], runs + [added] + [extra], conditions)
+  }
+}
+
+// A battery that starts full can hide a panel that's too small, or too shaded, for a few days.
+fn unmet_use(kit: Kit, runs: [Appliance], supplied: Supplied, conditions: Conditions) -> Size? {
+  claim is_unmet_use(result, kit, runs, supplied, conditions)
+
+  used: Size = load_of(runs).sum(demand => demand.energy)
+  if supplied.weather.any(day => trial.daily_harvest(kit, day, conditions.shade) >= used) {
+    return none
+  }
+
+  used
+}
+
+fn cheapest_kit(kits: [Kit], household: [Appliance], conditions: Conditions) -> Kit? {
+  claim is_cheapest_kit(result, kits, household, conditions)
+
+  kits[try trial.cheapest(kits, household, conditions)]
+}
