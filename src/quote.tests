@@ -1,4 +1,7 @@
-import ./fixtures { at, bright, dull, essential, extra, kit, through, today }
+import random
+import ./appliances { essentials }
+import ./kits { Kit }
+import ./fixtures { at, between, bright, dark, dull, essential, extra, kit, through, today }
 
 const lamp = essential("Lamp", 10, "18-22")
 const stock = [kit(100, 400, 100, price: 40_000), kit(20, 100, 50, price: 12_000)]
@@ -94,4 +97,127 @@ test "every appliance is accounted for" (household: [Appliance; 3]) {
 test "advice for two extras isn't offered as if both could be followed" {
   text = quote_for([lamp, extra("TV", 30, "19-21"), extra("Fan", 30, "22-24")])
   expect text.contains("Each was tried alone")
+}
+
+test "the kit for everything allows for every extra" {
+  household = [lamp, extra("TV", 60, "19-20"), extra("Fan", 60, "19-20")]
+  expect quote_for(household[..2]).contains("you would need Kit 40000")
+  expect quote_for(household).contains("None of our kits can run everything.")
+}
+
+test "the warning counts the extras that the kit is said to run, and no others" {
+  radio = Appliance { ..extra("Radio", 5, "12-14"), count: 2, running_percent: 50 }
+  text = unwrapped(quote_for([lamp, radio, extra("Iron", 1000, "7-8")], shade: "6-11"))
+  expect text.contains("WARNING: These use 50 Wh a day")
+
+  // The panel makes 45 Wh on a bright day, which exactly replaces this.
+  expect not quote_for([lamp, extra("Radio", 5, "12-13")], shade: "6-11").contains("WARNING")
+}
+
+test "a refusal lists the essentials alone, and names the cheaper of two kits that come as close" {
+  household = [extra("TV", 30, "19-21"), essential("Iron", 1000, "7-8"), essential("Fan", 9, "")]
+  expect between(unwrapped(quote_for(household)), "the test days: ", " The lights")
+    == "- Iron, 1,000 W, 07:00-08:00 (essential) The closest is Kit 12000, at KSh 12,000."
+}
+
+test "the quote says which of its tables are samples" {
+  supplied = Supplied {
+    kits: stock,
+    weather: [bright],
+    has_sample_kits: each(false, true),
+    has_sample_weather: each(false, true),
+  }
+
+  text = write(Visit { appliances: [lamp], test_days: ["bright"] }, supplied, today) else "none"
+  expect text.contains("prices are samples") == supplied.has_sample_kits
+  expect text.contains("figures are samples") == supplied.has_sample_weather
+}
+
+// The rest of this file works out what a quote should say from the rules, using the proved trial.
+
+fn listed(items: [Appliance]) -> Text {
+  items
+    .map(item => {
+      rating =
+        "{if item.count > 1 { "{item.count} × " } else { "" }}{F64(item.watts.units) / 10.0} W"
+      "- {item.name}, {rating}, {item.hours.in_words()} ({if item.is_essential { "essential" } else { "extra" }})"
+    })
+    .join(" ")
+}
+
+fn priced(kit: Kit) -> Text { "{kit.name}, at KSh {kit.price.with_commas()}." }
+
+fn expected_refusal(by_price: [Kit], needs: [Appliance], days: Conditions) -> Text {
+  closest = by_price.sorted_by(kit => trial.hours_out(kit, needs, days))[0]
+  "None of our kits keeps your essential appliances on through the test days: {listed(needs)} "
+    + "The closest is {priced(closest)} {account.of_trial(closest, needs, days)}"
+}
+
+fn expected_offer(kit: Kit, by_price: [Kit], household: [Appliance], days: Conditions) -> Text {
+  var runs = essentials(household), left_out = List<Appliance>()
+  for item in household.filter(item => not item.is_essential) {
+    if trial.carries(kit, runs + [item], days) { runs.push(item) } else { left_out.push(item) }
+  }
+
+  var parts: List<Text> = [
+    "{kit.name}: KSh {kit.price.with_commas()}",
+    "{kit.panel_watts} W panel, {kit.battery_watt_hours} Wh battery, up to {kit.output_watts} W at once",
+    "This is the cheapest of our kits that keeps your essential appliances on through the test days.",
+    "WHAT IT CAN RUN, ALL TOGETHER, EVERY DAY {listed(runs)} {account.of_trial(kit, runs, days)}",
+  ]
+  used = runs.sum(item => item.daily_energy())
+  if used > trial.daily_harvest(kit, bright, days.shade) { parts.push(drain_warning(used)) }
+  if left_out.is_empty() { return parts.join(" ") }
+
+  parts.push("WHAT IT CANNOT RUN AS WELL")
+  if left_out.size > 1 {
+    parts.push(
+      "Each was tried alone with the list above, so its advice doesn't allow for the others."
+    )
+  }
+
+  for item in left_out {
+    parts.push("{listed([item])} {account.of_trial(kit, runs + [item], days)}")
+  }
+
+  larger = by_price.first_where(other => trial.carries(other, household, days))
+    else return "{parts.join(" ")} None of our kits can run everything."
+  "{parts.join(" ")} To run everything, you would need {priced(larger)}"
+}
+
+const phrases: List<Text> = [
+  "The closest", "WARNING", "tried alone", "you would need", "can run everything",
+]
+
+test "the page says what the rules give, for homes of every kind" {
+  var seen = Set<Text>()
+  for seed in 0..300 {
+    var rng = random.new(seed)
+    household = fixtures.some_household(edit rng)
+    days = fixtures.some_conditions(edit rng)
+    kits = List.filled_by(4, index => Kit { ..fixtures.some_kit(edit rng), name: "Kit{index}" })
+    visit = Visit {
+      appliances: household,
+      shade: days.shade,
+      test_days: days.days.map(day => day.name),
+    }
+
+    needs = essentials(household)
+    page = write(visit, Supplied { kits, weather: [dull, bright, dark] }, today)
+    expect (page is none) == needs.is_empty()
+    text = unwrapped(page else continue)
+
+    by_price = kits.sorted_by(kit => kit.price)
+    expected = match by_price.first_where(kit => trial.carries(kit, needs, days)) {
+      some(kit) => expected_offer(kit, by_price, household, days)
+      none => expected_refusal(by_price, needs, days)
+    }
+
+    expect between(text, "2027-01-07 ", " HOW IT WAS TESTED") == expected
+    for phrase in phrases {
+      if text.contains(phrase) { seen.add(phrase) }
+    }
+  }
+
+  expect seen == Set.of(phrases)
 }
