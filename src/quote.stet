@@ -121,6 +121,10 @@ fn Page.add_method(edit self, visit: Visit, supplied: Supplied) {
   @add("Your roof is {shade}.", "- ")
   @add("We count on {trial.harvest_percent}% of the panel's rating, and on nothing in shade.", "- ")
   @add("More use, or more cloud than this, can put the lights out.", "- ")
+  for item in visit.appliances.filter(item => item.is_used() and item.running_percent < 100) {
+    @add("{item.title()} is taken to run for {item.running_percent}% of each hour of use.", "- ")
+  }
+
   for item in visit.appliances.filter(item => not item.is_used()) {
     @add("{item.title()} was not tested, since it has no hours of use.", "- ")
   }

@@ -120,6 +120,14 @@ test "a refusal lists the essentials alone, and names the cheaper of two kits th
     == "- Iron, 1,000 W, 07:00-08:00 (essential) The closest is Kit 12000, at KSh 12,000."
 }
 
+test "a promise that rests on part-time running says so" {
+  iron = essential("Iron", 50, "16-22")
+  expect not quote_for([iron]).contains("Kit 12000") and not quote_for([iron]).contains("taken to")
+  text = quote_for([Appliance { ..iron, running_percent: 10 }])
+  expect text.contains("Kit 12000: ") and text.contains("- Iron, 50 W, 16:00-22:00 (essential)")
+  expect text.contains("- Iron is taken to run for 10% of each hour of use.")
+}
+
 test "the quote says which of its tables are samples" {
   supplied = Supplied {
     kits: stock,
