@@ -16,3 +16,18 @@ test "an appliance that's opened and left alone is unchanged" (appliance: Applia
   expect Draft.from_appliance(appliance).appliance()
     == Appliance { ..appliance, name: unicode.trim(appliance.name) }
 }
+
+test "a preset's figures reach the appliance, and only lamps and phones start as essential" {
+  made =
+    [Preset.lamp, :phone, :tv, :refrigerator].map(preset => Draft.from_preset(preset).appliance())
+  expect made.map(item => (item.rating_text(), item.running_percent, item.hours.count()))
+    == [("3 W", 100, 0), ("5 W", 100, 0), ("30 W", 100, 0), ("60 W", 35, 24)]
+  expect Preset.all.filter(preset => Draft.from_preset(preset).is_essential) == [:lamp, :phone]
+}
+
+test "the largest and smallest figures are accepted" {
+  largest = Draft { ..lamp, count: "1000", watts: "100000" }.appliance()
+  expect largest.rating_text() == "1000 × 100,000 W"
+  smallest = Draft { ..lamp, watts: " 0.1 ", running_percent: "1" }.appliance()
+  expect smallest.rating_text() == "0.1 W" and smallest.running_percent == 1
+}

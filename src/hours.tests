@@ -38,3 +38,28 @@ test "any hours read back from their text" (hours: Hours) {
   expect Hours.read("{hours}") == hours
   expect hours.spans().sum(span => span.length) == hours.count()
 }
+
+test "every range that can be typed has the hours that a clock passes through" {
+  for from in 0..=25 {
+    for to in 0..=25 {
+      text = "{from}-{to}"
+      if from > 24 or to > 24 or from == to or text == "24-0" {
+        expect Hours.read(text) is none
+        continue
+      }
+
+      var passed: List<Int> = [from % 24], hour = (from + 1) % 24
+      while hour != to % 24 {
+        passed.push(hour)
+        hour = (hour + 1) % 24
+      }
+
+      expect listed(text) == passed.sorted()
+    }
+  }
+}
+
+test "the words on a quote give the same hours" (hours: Hours) {
+  words = hours.in_words().replace("all day and night", "0-24").replace("no hours", "")
+  expect Hours.read(words) == hours
+}

@@ -31,3 +31,23 @@ test "a mistake in the table is reported with its line" {
 }
 
 test "a row that's cut short is refused" { expect problem("{header}A,1,1\n") != "none" }
+
+test "a price with a bare comma is refused, and doesn't shift the other columns" {
+  expect problem("{header}A,6,500,10,35,15\n").contains("a different number of cells")
+  expect problem("price_ksh,{header}1,A,1,1,1,1\n").contains("two columns have the same name")
+}
+
+test "every row of a long table is read, in its order" {
+  var text = copy header
+  for row in 1..=500 {
+    text.add("Kit {row},{1_000_000_001 - row},{row},{row + 1},{1_000_001 - row}\n")
+  }
+
+  expect parse(text) == List.filled_by(500, index => Kit {
+    name: "Kit {index + 1}",
+    price: 1_000_000_000 - index,
+    panel_watts: index + 1,
+    battery_watt_hours: index + 2,
+    output_watts: 1_000_000 - index,
+  })
+}

@@ -23,6 +23,14 @@ data Options {
 
 Options is cli.Cli { folder as "FOLDER" }
 
+// Nothing but the visit and its quote is ever written.
+claim never uses files except [
+  files.read,
+  records.claim_folder,
+  records.save_visit,
+  records.save_quote,
+]
+
 // How long the program has to finish after a signal such as SIGTERM.
 const time_to_stop = 5s
 
@@ -36,6 +44,16 @@ const kenya_offset = 3h
 type State { app: App, saved: Visit? }
 
 fn save_changes(folder: Path, edit state: State) {
+  // A visit counts as saved only once its save has succeeded.
+  claim if succeeds {
+    state.saved == state.app.visit
+      and (old state.saved == state.app.visit
+        or any records.save_visit(_, visit) returned _ { visit == state.app.visit })
+  }
+
+  claim if fails { state.saved is none }
+  claim state.app.visit == old state.app.visit
+
   if state.app.visit == state.saved { return }
 
   state.saved = none
@@ -78,6 +96,11 @@ fn run_on_screen(folder: Path, edit state: State) -> ui.Ending {
 }
 
 fn save_or_print(folder: Path, edit state: State) {
+  claim if succeeds { state.saved == old state.app.visit }
+  claim if fails {
+    any Console.print(text) returned _ { text == (old state.app.visit).to_json() }
+  }
+
   save_changes(folder, edit state) catch e {
     Console.print(state.app.visit.to_json())
     fail Problem { message: "can't save the visit, so it's printed above: {e}" }
@@ -85,6 +108,15 @@ fn save_or_print(folder: Path, edit state: State) {
 }
 
 fn run(options: Options) -> ui.Ending {
+  // Nothing is saved over a visit that couldn't be locked and read.
+  claim before records.save_visit(_, _) {
+    records.claim_folder returned _ and records.load_visit returned _
+  }
+
+  // However the form ends, short of a panic, its visit is then saved or printed.
+  claim after run_on_screen(_, _) returned _ { save_or_print called }
+  claim after run_on_screen(_, _) failed _ { save_or_print called }
+
   supplied = Supplied.load(options.kits?.path(), options.weather?.path())
   folder = options.folder.path()
   _lock = records.claim_folder(folder)

@@ -1,7 +1,10 @@
 // These tests run the real main on a fake terminal. Time is simulated, so waiting takes no time.
 import sockets { FakeSignals }
 import system { FakeDisk, FakeEnv, FakeLog, FakeStdin, FakeStdout }
+import tasks
 import unix { FakeTerminal }
+import ./kits
+import ./weather
 
 with Env = FakeEnv { vars: Map(), arguments: ["amina"] },
   Fs, Disk, FileInfo, FileControl = FakeDisk.new(),
@@ -104,4 +107,82 @@ test "the visit is saved if the terminal goes away" {
   Stdin.stays_open = false
   _ = main()
   expect saved_names() == ["Lamp"]
+}
+
+test "a visit that can't be read isn't taken for a new one" {
+  run_as_written()
+  Stdin.after(1s, "l18-22\rq")
+  expect main() == 0
+  Fs.denied = ["amina/visit.json"]
+  Stdin.after(1s, "t19-23\rq")
+  expect main() == 1 and Log.lines.any(line => line.contains("can't read the visit"))
+  Fs.denied = []
+  expect saved_names() == ["Lamp"]
+}
+
+test "a folder that can't be made stops the program before anything is typed" {
+  run_as_written()
+  io.save("amina", "shopping list")
+  expect main() == 1 and Log.lines.any(line => line.contains("can't use the visit's folder"))
+  expect Fs.files["amina"] == "shopping list"
+}
+
+// A save can fail after its file is in place, so the file may hold a change that's since been
+// undone.
+test "a change that's undone after a failed save is undone in the file too" {
+  run_as_written()
+  Stdin.after(1s, "l18-22\rq")
+  expect main() == 0
+
+  // Opening the folder is one change to the disk, and a save is six more.
+  step = each(1..=6)
+  Fs.failing_changes = [step]
+  Stdin.after(1s, "t19-23\r")
+  Stdin.after(1300ms, "dyq")
+  expect main() == 0 and saved_names() == ["Lamp"]
+
+  // The second step only copies the file's permissions, and the save succeeds without them.
+  expect Stdout.out.contains("The visit isn't saved") == (step != 2)
+}
+
+test "a power cut during a save leaves the visit as it was, or as it is now" {
+  run_as_written()
+  Stdin.after(1s, "l18-22\rq")
+  expect main() == 0
+  Disk.power_loss_after = each(0..8)
+  Stdin.after(1s, "t19-23\rq")
+  is_told_of_loss = main() != 0
+  Disk.restart(each(0..6))
+  expect saved_names() == ["Lamp", "Television"] or (is_told_of_loss and saved_names() == ["Lamp"])
+}
+
+test "quote.txt changes only at w on the quote's screen" {
+  run_as_written()
+  Stdin.after(1s, "l18-22\rw2w3w4q")
+  expect main() == 0 and not Fs.files.has("amina/quote.txt")
+  Stdin.after(1s, "4w1t19-23\rew4q")
+  expect main() == 0 and not io.read_text("amina/quote.txt").contains("Television")
+  Stdin.after(1s, "4wq")
+  expect main() == 0 and io.read_text("amina/quote.txt").contains("Television")
+}
+
+// The simulated clock starts just after 09:00 UTC on 1 March, which is noon in Kenya.
+test "the quote has the date in Kenya when the form was opened" {
+  run_as_written()
+  (delay, date) = each((11h + 30m, "2027-03-01"), (12h + 30m, "2027-03-02"))
+  _ = tasks.sleep(delay)
+  Stdin.after(1h, "l18-22\r4wq")
+  expect main() == 0 and io.read_text("amina/quote.txt").starts_with("SOLAR KIT QUOTE, {date}")
+}
+
+test "a table that isn't supplied is still called a sample" {
+  run_as_written()
+  (option, contents) = each(("--kits", kits.sample_table), ("--weather", weather.sample_table))
+  io.save("table.csv", contents)
+  Env.arguments = ["amina", option, "table.csv"]
+  Stdin.after(1s, "l18-22\r4wq")
+  expect main() == 0
+  quote = io.read_text("amina/quote.txt")
+  expect quote.contains("prices are samples") == (option != "--kits")
+  expect quote.contains("figures are samples") == (option != "--weather")
 }

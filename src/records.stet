@@ -23,6 +23,13 @@ pub fn claim_folder(folder: Path) -> io.Lock {
 
 // Returns a new visit only if none has been saved, so a file that can't be read is never replaced.
 pub fn load_visit(folder: Path, table: [Day]) -> Visit {
+  claim if succeeds {
+    (any io.read(_, _) failed io.Error(e) { e.reason is :missing })
+      or any json.decode_saved<Visit> returned visit { visit == result }
+  }
+
+  claim if succeeds { result.unknown_day(table) is none }
+
   saved = io.read("{folder}/visit.json") catch e {
     if e.reason is :missing { return Visit.new(table) }
     fail Problem { message: "can't read the visit: {e}" }
@@ -41,6 +48,12 @@ pub fn load_visit(folder: Path, table: [Day]) -> Visit {
   visit
 }
 
-pub fn save_visit(folder: Path, visit: Visit) { io.save("{folder}/visit.json", visit.to_json()) }
+pub fn save_visit(folder: Path, visit: Visit) {
+  claim if succeeds {
+    any io.save(_, contents, _) returned _ { contents == visit.to_json() }
+  }
+
+  io.save("{folder}/visit.json", visit.to_json())
+}
 
 pub fn save_quote(folder: Path, quote: Str) { io.save("{folder}/quote.txt", quote) }

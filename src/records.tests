@@ -1,18 +1,22 @@
 // These tests run the real main on a simulated machine.
 import extra/tui
 import server/scenarios {
-  HostProcess, becomes_true, power_loss, read_file, run_command, start_command, wait,
+  HostProcess, becomes_true, main_host, power_loss, read_file, run_command, start_command, wait,
 }
 import ./main as program
 
+fn screen(form: HostProcess) -> Text {
+  var pane = tui.Pane.new(80, 24, 0)
+  _ = pane.push(form.terminal_output().bytes)
+  pane.frame(0).text()
+}
+
 fn press(form: HostProcess, keys: Str, expected: Str) {
   form.type_text(keys)
-  expect becomes_true(1s, () => {
-    var pane = tui.Pane.new(80, 24, 0)
-    _ = pane.push(form.terminal_output().bytes)
-    pane.frame(0).text().contains(expected)
-  })
+  expect becomes_true(1s, () => screen(form).contains(expected))
 }
+
+fn saved_text() -> Text { read_file("amina/visit.json") else "" }
 
 test "any visit reads back as it was saved" (visit: Visit) {
   expect json.decode_saved<Visit>(visit.to_json()) == visit
@@ -40,5 +44,57 @@ test "what was entered a second before a power cut is still there" with scenario
     press(form, "", "Recommended: Taa 10")
     form.type_text("q")
     expect form.wait_for_exit(1s) == 0
+  })
+}
+
+test "a change is saved in a quarter of a second, even while the next is being typed"
+    with scenarios {
+  scenarios.run(program.main, autostart: false, () => {
+    form = start_command("amina", has_terminal: true)
+    press(form, "", "Roof is shaded")
+    form.type_text("l18-22\rc")
+    for letter in ["A", "m", "i", "n", "a", " "] {
+      wait(50ms)
+      form.type_text(letter)
+    }
+
+    expect saved_text().contains("Lamp") and not saved_text().contains("Amina")
+    form.type_text("\rq")
+    expect form.wait_for_exit(1s) == 0 and saved_text().contains(`"Amina"`)
+  })
+}
+
+test "a failed save is shown until a later one succeeds, with no key pressed" with scenarios {
+  scenarios.run(program.main, autostart: false, () => {
+    form = start_command("amina", has_terminal: true)
+    press(form, "", "Roof is shaded")
+    main_host().edit_disk(disk => disk.free_bytes = 0)
+    press(form, "l18-22\r", "The visit isn't saved")
+    for key in ["2", "3", "4"] {
+      form.type_text(key)
+      wait(1s)
+      expect screen(form).contains("The visit isn't saved")
+    }
+
+    main_host().edit_disk(disk => disk.free_bytes = 1_000_000)
+    wait(1s)
+    expect saved_text().contains("Lamp") and not screen(form).contains("isn't saved")
+    form.type_text("q")
+    expect form.wait_for_exit(1s) == 0
+  })
+}
+
+test "of three windows that open a visit at once, one gets it" with scenarios {
+  scenarios.run(program.main, autostart: false, () => {
+    forms = [0, 1, 2].map(_ => start_command("amina", has_terminal: true))
+    wait(1s)
+    expect forms.count(form => screen(form).contains("Roof is shaded")) == 1
+    for form in forms {
+      is_open = screen(form).contains("Roof is shaded")
+      if is_open { form.type_text("l18-22\rq") }
+      expect form.wait_for_exit(1s) == if is_open { 0 } else { 1 }
+    }
+
+    expect saved_text().contains("Lamp")
   })
 }

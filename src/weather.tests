@@ -21,3 +21,19 @@ test "a mistake in the table is reported" {
   expect problem("name,7,07\nx,1,2\n") == "hour 7 has two columns"
   expect problem("name,12\nx,1501\n") == "line 2: column 12 must be a whole number from 0 to 1,500"
 }
+
+test "each hour of each day is read into its place" (table: [[Sunlight; 24]; 3]) {
+  var text = "name"
+  for hour in reverse 0..24 { text.add(",{hour}") }
+  for row, sunlight in table {
+    text.add("\nday {row},{sunlight.reversed().map(level => "{level}").join(",")}")
+  }
+
+  expect parse(text) == [0, 1, 2].map(row => Day { name: "day {row}", sunlight: table[row] })
+}
+
+test "the sunniest and dullest days are judged by the whole day" {
+  days =
+    parse("name,9,12,15\nfair,300,300,300\nbrief,0,800,0\nlong,400,400,400\nhazy,290,290,290\n")
+  expect sunniest(days).name == "long" and dullest(days).name == "brief"
+}
