@@ -57,6 +57,14 @@ pub fn App.recommendation(self) -> Recommendation {
 }
 
 pub fn App.go_to(edit self, screen: Screen) {
+  claim @visit == old @visit
+  claim before quote.write(visit, supplied, _) { visit == old @visit and supplied == old @supplied }
+  claim if screen is :quote {
+    last quote.write returned text and @quote == text
+  } else {
+    @quote is none
+  }
+
   @screen = screen
   @quote_notice = none
   if screen is :kits and @recommendation() is :kit(index) { @kit = index }
@@ -111,6 +119,8 @@ pub fn App.begin_editing(edit self) {
 
 // If there's a mistake, the dialog stays open and the visit is unchanged.
 pub fn App.submit_dialog(edit self) {
+  claim if @dialog is not none { @mistake is not none and @visit == old @visit }
+
   dialog = @dialog else return
   @apply(dialog) catch mistake {
     @mistake = mistake

@@ -1,4 +1,6 @@
 // A Session runs the view with no terminal.
+import random
+import ./quote
 import ./fixtures { at, essential, extra }
 import ./supplied { Supplied }
 import ./visit { Visit }
@@ -7,6 +9,7 @@ const up = "\x1b[A"
 const down = "\x1b[B"
 const right = "\x1b[C"
 const left = "\x1b[D"
+const home = "\x1b[H"
 const escape = "\x1b"
 const erase_line = "\x15"
 
@@ -154,6 +157,10 @@ test "no keys or clicks break the form" (choices: List<u8>) {
     _ = form.press("")
     expect form.app.row <= form.app.visit.appliances.size
     expect form.app.day < form.app.visit.test_days.size
+
+    // What w would write is always for the visit as it is now.
+    current = quote.write(form.app.visit, form.app.supplied, fixtures.today)
+    expect form.app.quote == if form.app.screen is :quote { current } else { none }
   }
 }
 
@@ -226,4 +233,96 @@ test "the last day of a long test counts on every screen" {
   expect line_with(form.press("3"), "Taa 10")
     == "Taa 10 KSh 6,500 flat day 401, 20:00 flat day 401, 20:00"
   expect form.press("4").contains("Taa 20: KSh 12,900")
+}
+
+// Does one thing to a visit, and returns the keys that would do it from the Home screen.
+fn some_change(edit visit: Visit, edit rng: random.Rng) -> Text {
+  index = rng.below(visit.appliances.size)
+  day = rng.below(visit.test_days.size)
+  on_row = "{home}{down.repeat(index + 1)}"
+  on_day = "2{home}{down.repeat(day)}"
+  item = fixtures.some_household(edit rng)[1]
+  match rng.below(9) {
+    0 => {
+      visit.appliances.push(item)
+      "o{fields_of(item)}{if item.is_essential { " " } else { "" }}\r"
+    }
+    1 => {
+      before = replace(edit visit.appliances[index], item)
+      tick = if item.is_essential == before.is_essential { "" } else { " " }
+      "{on_row}\r{up}{fields_of(item)}{tick}\r"
+    }
+    2 => "{on_row}\r{up}{fields_of(item)} {escape}"
+    3 if visit.appliances.size > 1 => {
+      _ = visit.appliances.remove(index)
+      "{on_row}dy"
+    }
+    4 => {
+      visit.appliances[index].is_essential = not visit.appliances[index].is_essential
+      "{on_row}e"
+    }
+    5 => {
+      visit.shade = item.hours
+      "{home}\r{erase_line}{item.hours}\r"
+    }
+    6 => {
+      visit.test_days[day] = match visit.test_days[day] {
+        "sunny" => "partly cloudy"
+        "partly cloudy" => "cloudy"
+        else => "sunny"
+      }
+
+      "{on_day}{right}1"
+    }
+    7 if visit.test_days.size > 1 => {
+      _ = visit.test_days.remove(day)
+      "{on_day}d1"
+    }
+    else => {
+      visit.test_days.insert(day + 1, visit.test_days[day])
+      "{on_day}a1"
+    }
+  }
+}
+
+// Types over each field from the name down, and stops on the tick box.
+fn fields_of(item: Appliance) -> Text {
+  values: List<Text> = [
+    item.name,
+    "{item.hours}",
+    "{item.count}",
+    "{item.watts}",
+    "{item.running_percent}",
+  ]
+  values.map(value => "{erase_line}{value}{down}").join("")
+}
+
+test "each change reaches the visit, and nothing else in it changes" {
+  var rng = random.new(each(0..6)), form = Form([lamp, television])
+  var expected = copy form.app.visit
+  for _ in 0..20 {
+    _ = form.press(some_change(edit expected, edit rng))
+    expect form.app.visit == expected and form.app.dialog is none
+  }
+}
+
+test "shade that can't be read is refused, and the old shade is kept" {
+  var form = Form()
+  expect form.press("\r6-9\r\r, 4pm\r").contains("Use whole hours")
+  _ = form.press(escape)
+  expect form.app.visit.shade == at("6-9")
+}
+
+test "the cursor wraps past midnight, and marks the hour that it's drawn at" {
+  var form = Form([lamp])
+  screen = form.press("{down}{right.repeat(7)} ")
+  expect form.app.visit.appliances[0].hours == at("18-22, 1-2")
+  expect line_with(screen, "* Lamp").ends_with("████████· · · []· · · ·")
+}
+
+test "the box is ready for the next appliance after one is added from the tick box" {
+  var form = Form()
+  _ = form.press("t19-22{down.repeat(4)} \rl18-22\roRadio\t6-8\t\t4\r")
+  expect form.app.visit.appliances
+    == [essential("Television", 30, "19-22"), lamp, extra("Radio", 4, "6-8")]
 }
