@@ -23,6 +23,13 @@ test "an overload is explained in watts" {
       + "Wait until 22:00 to switch it on each day, and the lights stay on."
 }
 
+test "an overload counts the full watts of every appliance on a row" {
+  pumps = Appliance { ..extra("Pump", 30, "9-10"), count: 2, running_percent: 10 }
+  text = of_trial(kit(1, 999, 50), [pumps], through([dark]))
+  expect text.contains("when 60 W is needed at once")
+    and text.contains("is the Pump (2) from 09:00")
+}
+
 test "an outage after midnight belongs to the night of the day before" {
   text = of_trial(kit(1, 45, 50), [lamp, extra("Fan", 10, "2-3")], through([dark, dark]))
   expect text.starts_with(

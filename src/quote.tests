@@ -128,6 +128,12 @@ test "a promise that rests on part-time running says so" {
   expect text.contains("- Iron is taken to run for 10% of each hour of use.")
 }
 
+test "every test day is named, however many there are" {
+  visit = Visit { appliances: [lamp], test_days: List.filled(40, "bright") + ["dull"] }
+  text = unwrapped(write(visit, Supplied { kits: stock, weather: [bright, dull] }, today) else "")
+  expect between(text, "these days: ", ".") == "{"bright, ".repeat(40)}dull"
+}
+
 test "the quote says which of its tables are samples" {
   supplied = Supplied {
     kits: stock,
@@ -222,6 +228,9 @@ test "the page says what the rules give, for homes of every kind" {
     }
 
     expect between(text, "2027-01-07 ", " HOW IT WAS TESTED") == expected
+    expect between(text, "these days: ", ".") == visit.test_days.join(", ")
+    expect between(text, "Your roof is ", ".")
+      == if days.shade == at("") { "never shaded" } else { "shaded {days.shade.in_words()}" }
     for phrase in phrases {
       if text.contains(phrase) { seen.add(phrase) }
     }

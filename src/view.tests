@@ -10,6 +10,7 @@ const down = "\x1b[B"
 const right = "\x1b[C"
 const left = "\x1b[D"
 const home = "\x1b[H"
+const end = "\x1b[F"
 const escape = "\x1b"
 const erase_line = "\x15"
 
@@ -325,4 +326,88 @@ test "the box is ready for the next appliance after one is added from the tick b
   _ = form.press("t19-22{down.repeat(4)} \rl18-22\roRadio\t6-8\t\t4\r")
   expect form.app.visit.appliances
     == [essential("Television", 30, "19-22"), lamp, extra("Radio", 4, "6-8")]
+}
+
+// A form for a home of any kind, on a screen that's tall enough to show all of it.
+fn some_form(seed: Int) -> Form {
+  var rng = random.new(seed)
+  var form = Form(fixtures.some_household(edit rng))
+  form.app.visit.shade = fixtures.some_hours(edit rng)
+  form.app.visit.test_days = List.filled_by(6, _ => form.app.supplied.weather[rng.below(3)].name)
+  form.app.supplied.kits =
+    List.filled_by(7, index => { Kit { ..fixtures.some_kit(edit rng), name: "Kit{index}" } })
+
+  form.session.resize((80, 80))
+  form
+}
+
+// Returns the first character of each hour's cell, from dawn, on the line that has this text.
+fn cells_on(screen: Str, text: Str) -> List<Char> {
+  line = screen.lines().first_where(line => line.contains(text)) else panic("{text} is shown")
+  chars = line.char_list()
+  List.filled_by(24, elapsed => chars[30 + 2 * elapsed])
+}
+
+fn marks_of(marked: Hours) -> List<Char> {
+  List.filled_by(24, elapsed => if marked.has((6 + elapsed) % 24) { '█' } else { '·' })
+}
+
+test "the grid shows the shade, and each appliance's hours and whether it's essential" {
+  var form = some_form(each(0..10))
+  visit = copy form.app.visit
+  screen = form.press("")
+  for item in visit.appliances {
+    expect cells_on(screen, item.name) == marks_of(item.hours)
+    expect line_with(screen, item.name).starts_with("*") == item.is_essential
+  }
+
+  expect cells_on(form.press(down), "Roof is shaded") == marks_of(visit.shade)
+}
+
+fn result_in_words(kit: Kit, household: [Appliance], conditions: Conditions) -> Text {
+  outage = trial.first_outage(kit, household, conditions) else return "stays on"
+  time = hours.clock((6 + outage.elapsed) % 24)
+  if outage.cause is :overload { return "overload at {time}" }
+  "flat {if outage.elapsed % 24 < 18 { "day" } else { "night" }} {1 + outage.elapsed / 24}, {time}"
+}
+
+test "each kit's row and chart show its own trial" {
+  var form = some_form(each(0..10))
+  App { visit, supplied, .. } = copy form.app
+  conditions = visit.conditions(supplied.weather)
+  needs = essentials(visit.appliances)
+  recommendation = trial.recommend(supplied.kits, visit.appliances, conditions)
+  for index, kit in supplied.kits {
+    screen = form.press("3{home}{down.repeat(index)}")
+    is_recommended = recommendation == :kit(index)
+    expect screen.contains("Recommended: {kit.name}, {kit.price_text()}") == is_recommended
+    expect line_with(screen, kit.name)
+      == "{if is_recommended { "► " } else { "" }}{kit.name} {kit.price_text()} "
+        + "{result_in_words(kit, needs, conditions)} {result_in_words(kit, visit.appliances, conditions)}"
+
+    expect screen.contains("Battery, with everything")
+    for day, readings in trial.run(kit, visit.appliances, conditions).chunks(24).list() {
+      expect cells_on(screen, "Day {day + 1},") == readings.map(reading => match reading.outage {
+        some(:overload) => '!'
+        some(:flat_battery) => 'x'
+        none =>
+          "_▁▂▃▄▅▆▇█".char_list()[(reading.charge * 8).ceil_div(kit.battery_watt_hours * 1000)]
+      })
+    }
+  }
+
+  expect form.press("e").contains("Battery, with essentials")
+}
+
+test "a long quote can be read to its end" {
+  var form = Form([lamp] + List.filled(20, television))
+  expect form.press("4").contains("SOLAR KIT QUOTE")
+  expect form.press(end).contains("The sunlight figures are samples")
+}
+
+test "a box opens on what it's about" {
+  var form = Form([lamp, television])
+  expect form.press("{down}d").contains("Remove Lamp, used 18:00-22:00?")
+  _ = form.press("{escape}cAmina\rc, Embu\r")
+  expect form.app.visit.customer == "Amina, Embu"
 }
