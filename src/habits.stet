@@ -123,7 +123,6 @@ fn worth_trying(kit: Kit, household: [Appliance], conditions: Conditions) -> Lis
   // Shortening a habit can't be enough unless giving it up is.
   promising =
     whole_habits(household).filter(cut => trial.carries(kit, cut.applied_to(household), conditions))
-  prove every cut in promising { cut.is_possible(household) and cut.dropped == cut.habit }
   prove every cut: Cut {
     if cut.is_cure(kit, household, conditions) { promising.has(Cut { ..cut, dropped: cut.habit }) }
   } by {

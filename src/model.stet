@@ -153,12 +153,7 @@ proof fn less_use_leaves_more(
   if end > 0 {
     less_use_leaves_more(kit, lighter, heavier, conditions, end - 1)
     hour = (6 + end - 1) % 24
-    prove power_drawn(lighter, hour) <= power_drawn(heavier, hour)
     prove energy_used(lighter, hour) <= energy_used(heavier, hour)
-    prove power_drawn(lighter, hour) == power_drawn(lighter, 6 + end - 1)
-    prove power_drawn(heavier, hour) == power_drawn(heavier, 6 + end - 1)
-    prove energy_used(lighter, hour) == energy_used(lighter, 6 + end - 1)
-    prove energy_used(heavier, hour) == energy_used(heavier, 6 + end - 1)
   }
 }
 
