@@ -2,7 +2,7 @@
 
 ## Open questions
 - **Whose demand rejects a kit?** SPEC.md says "simultaneous demand". It's taken to be that of the essential appliances, so that a wished-for television can't raise the price of the recommendation. The quote names each extra that would overload the kit.
-- **How full is the battery when the test starts?** It's taken to be full. So a large battery can pass a short test with too small a panel, and the quote warns when even the sunniest day doesn't replace what the essentials use.
+- **How full is the battery when the test starts?** It's taken to be full. So a large battery can pass a short test with too small a panel, and the quote warns when even the best day in the weather table doesn't replace what's used by all that it says the kit can run.
 - **Where are the supplied tables?** None came with SPEC.md. The program has made-up samples, reads real ones from CSV files, and says on the quote when it used a sample.
 
 ## Rules that must always hold
@@ -21,10 +21,10 @@
 - Appliances that share an hour are taken to be on at the same moment, at their full watts. The running percentage lowers only the energy. A motor's starting surge isn't modeled.
 - In an hour of overload the kit supplies nothing, and goes on charging.
 - Of two kits at one price, the one listed first is recommended.
-- Nothing is recommended or quoted until an essential appliance has some hours. If no kit will do, the quote offers none, and names the one with the fewest hours of outage.
+- Nothing is recommended or quoted until an essential appliance has some hours. If no kit will do, the quote offers none, and names the one with the fewest hours of outage, or the cheaper of two that tie.
 - Lamps and phones start as essential, and other appliances as extras. The quote tries the extras in the order entered, each on top of those that fitted.
 - The quote gives the running percentage of each appliance whose percentage is below 100.
-- A habit is one unbroken stretch of one appliance's use. The advice stops it earlier, starts it later or drops it. Extras give way first, and then the change of the fewest hours. What's on all day is only ever dropped whole.
+- A habit is one unbroken stretch of one appliance's use. The advice stops it earlier, starts it later or drops it. Extras give way first, then the change of the fewest hours, and then the one that saves the most energy. What's on all day is only ever dropped whole.
 - If two appliances share a name and a habit's hours but draw differently, the advice gives the rating of the one that it means.
 - Overlapping ranges merge. A range such as `6-6` is refused as unclear.
 - A new visit is tested on the table's sunniest day, and then its dullest twice. There's always at least one test day.

@@ -23,7 +23,7 @@ data Options {
 
 Options is cli.Cli { folder as "FOLDER" }
 
-// Nothing but the visit and its quote is ever written.
+// No other code can write a file.
 claim never uses files except [
   files.read,
   records.claim_folder,
