@@ -186,3 +186,33 @@ test "a table that isn't supplied is still called a sample" {
   expect quote.contains("prices are samples") == (option != "--kits")
   expect quote.contains("figures are samples") == (option != "--weather")
 }
+
+// Runs the form, and does something else a second and a half after it has opened.
+fn run_while(meanwhile: fn() fails io.Error) -> u8 {
+  (code, _) = tasks.all(
+    () => main(),
+    () => {
+      _ = tasks.sleep(1500ms)
+      meanwhile()
+    },
+  )
+
+  code
+}
+
+const other_visit = `{"customer": "Baraka", "test_days": ["sunny"]}`
+
+test "a visit whose folder is renamed isn't saved over the one that takes its old name" {
+  run_as_written()
+  Stdin.after(1s, "l18-22\r")
+  Stdin.after(2s, "t19-23\r4wq")
+  code = run_while(() => {
+    io.rename("amina", "embu")
+    io.make_folders("amina")
+    io.save("amina/visit.json", other_visit)
+  })
+
+  expect Fs.files["amina/visit.json"] == other_visit and not Fs.files.has("amina/quote.txt")
+  expect code == 0 and Fs.files["embu/visit.json"].contains("Television")
+  expect Fs.files["embu/quote.txt"].contains("Television")
+}
