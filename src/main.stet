@@ -31,6 +31,9 @@ claim never uses files except [
   records.save_quote,
 ]
 
+// Files are saved only through an open folder. A path could come to name another visit's.
+claim never uses files except [files.read, records.claim_folder, io.Folder.save]
+
 // How long the program has to finish after a signal such as SIGTERM.
 const time_to_stop = 5s
 
