@@ -30,5 +30,6 @@
 - A new visit is tested on the table's sunniest day, and then its dullest twice. There's always at least one test day.
 - An appliance is 0.1 to 100,000 W, with up to 1,000 on a row. A kit's ratings go up to 1,000,000, its price to KSh 1,000,000,000, and sunlight to 1,500 W/m².
 - A change is saved within about a quarter of a second, and at exit. What's typed in a box counts only after Enter. If the last save fails, the visit is printed and the exit code is 1.
-- A visit isn't opened if its file is damaged, if it names weather that isn't in the table, or if another window has it open.
+- A visit isn't opened if its file is damaged, if it names weather that isn't in the table, or if another window has it open. Its folder may be a link, but the files in it may not.
+- If a visit's folder is renamed or moved while its form is open, the visit and its quote go with it.
 - quote.txt changes only at `w`, so it stays as it was given to the customer. Its date is the day in Kenya when the form was opened.

@@ -46,7 +46,7 @@ const kenya_offset = 3h
 // the file may then hold either version.
 type State { app: App, saved: Visit? }
 
-fn save_changes(folder: Path, edit state: State) {
+fn save_changes(folder: io.Folder, edit state: State) {
   // A visit counts as saved only once its save has succeeded.
   claim if succeeds {
     state.saved == state.app.visit
@@ -65,7 +65,7 @@ fn save_changes(folder: Path, edit state: State) {
 }
 
 // The agent can carry on while saves fail, and each is tried again.
-fn handle_saving(folder: Path, edit state: State) {
+fn handle_saving(folder: io.Folder, edit state: State) {
   if state.app.visit != state.saved and ui.every("save", save_interval) {
     state.app.save_failure = none
     save_changes(folder, edit state) catch e {
@@ -82,7 +82,7 @@ fn handle_saving(folder: Path, edit state: State) {
 }
 
 // Takes over the terminal, runs the form until it ends, and then puts the terminal back.
-fn run_on_screen(folder: Path, edit state: State) -> ui.Ending {
+fn run_on_screen(folder: io.Folder, edit state: State) -> ui.Ending {
   options = ui.Options { theme: view.theme, uses_alt: false }
   (ending, received) = terminal.full_screen(time_to_stop, screen => with ScreenIo = screen.io() {
     ui.run(edit state, options, (edit draft, edit provider) => with ui.View = edit provider {
@@ -98,7 +98,7 @@ fn run_on_screen(folder: Path, edit state: State) -> ui.Ending {
   ending
 }
 
-fn save_or_print(folder: Path, edit state: State) {
+fn save_or_print(folder: io.Folder, edit state: State) {
   claim if succeeds { state.saved == old state.app.visit }
   claim if fails {
     any Console.print(text) returned _ { text == (old state.app.visit).to_json() }
@@ -121,8 +121,7 @@ fn run(options: Options) -> ui.Ending {
   claim after run_on_screen(_, _) failed _ { save_or_print called }
 
   supplied = Supplied.load(options.kits?.path(), options.weather?.path())
-  folder = options.folder.path()
-  _lock = records.claim_folder(folder)
+  (folder, _lock) = records.claim_folder(options.folder.path())
   saved = records.load_visit(folder, supplied.weather)
   var state = State { app: App.new(supplied, saved, time.date(Clock.now() + kenya_offset)), saved }
   ending = run_on_screen(folder, edit state) catch problem {

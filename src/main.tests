@@ -15,7 +15,8 @@ with Env = FakeEnv { vars: Map(), arguments: ["amina"] },
   Terminal = FakeTerminal.new()
 
 fn saved_names() -> List<Text> {
-  records.load_visit("amina", Supplied.samples().weather).appliances.map(item => item.name)
+  folder = io.Folder.open_to_read("amina")
+  records.load_visit(folder, Supplied.samples().weather).appliances.map(item => item.name)
 }
 
 test "q quits, and the terminal is put back" {

@@ -7,11 +7,13 @@ import ./weather { Day }
 // Something that stops the program, in words for the agent.
 pub data Problem { message: Text }
 
-// Creates the folder if it's new, and keeps other runs out of it until the lock is dropped.
-pub fn claim_folder(folder: Path) -> io.Lock {
+// Opens the folder, creating it if it's new, and keeps other runs out of it until the lock is
+// dropped. The open folder stays the one that was locked, even if it's renamed.
+pub fn claim_folder(path: Path) -> (io.Folder, io.Lock) {
   {
-    io.make_folders(folder)
-    io.lock("{folder}/", 0s)
+    folder = io.Folder.open_or_create(path)
+    lock = folder.lock(0s)
+    (folder, lock)
   } catch e {
     if e.reason is :busy {
       fail Problem { message: "that visit is already open in another window" }
@@ -22,15 +24,15 @@ pub fn claim_folder(folder: Path) -> io.Lock {
 }
 
 // Returns a new visit only if none has been saved, so a file that can't be read is never replaced.
-pub fn load_visit(folder: Path, table: [Day]) -> Visit {
+pub fn load_visit(folder: io.Folder, table: [Day]) -> Visit {
   claim if succeeds {
-    (any io.read(_, _) failed io.Error(e) { e.reason is :missing })
+    (any io.Folder.read(_, _, _) failed io.Error(e) { e.reason is :missing })
       or any json.decode_saved<Visit> returned visit { visit == result }
   }
 
   claim if succeeds { result.unknown_day(table) is none }
 
-  saved = io.read("{folder}/visit.json") catch e {
+  saved = folder.read("visit.json") catch e {
     if e.reason is :missing { return Visit.new(table) }
     fail Problem { message: "can't read the visit: {e}" }
   }
@@ -48,12 +50,12 @@ pub fn load_visit(folder: Path, table: [Day]) -> Visit {
   visit
 }
 
-pub fn save_visit(folder: Path, visit: Visit) {
+pub fn save_visit(folder: io.Folder, visit: Visit) {
   claim if succeeds {
-    any io.save(_, contents, _) returned _ { contents == visit.to_json() }
+    any io.Folder.save(_, _, contents, _, _) returned _ { contents == visit.to_json() }
   }
 
-  io.save("{folder}/visit.json", visit.to_json())
+  folder.save("visit.json", visit.to_json())
 }
 
-pub fn save_quote(folder: Path, quote: Str) { io.save("{folder}/quote.txt", quote) }
+pub fn save_quote(folder: io.Folder, quote: Str) { folder.save("quote.txt", quote) }
