@@ -217,3 +217,14 @@ test "a visit whose folder is renamed isn't saved over the one that takes its ol
   expect code == 0 and Fs.files["embu/visit.json"].contains("Television")
   expect Fs.files["embu/quote.txt"].contains("Television")
 }
+
+test "a visit that's copied in while the form is open isn't saved over" {
+  run_as_written()
+  Stdin.after(1s, "l18-22\r")
+  Stdin.after(2s, "t19-23\r")
+  Stdin.after(3s, "q")
+  code = run_while(() => io.save("amina/visit.json", other_visit))
+  expect Fs.files["amina/visit.json"] == other_visit
+  expect Stdout.out.contains("The visit isn't saved")
+  expect code == 1 and Stdout.out.contains(`"hours": "19-23"`)
+}
