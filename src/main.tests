@@ -228,3 +228,25 @@ test "a visit that's copied in while the form is open isn't saved over" {
   expect Stdout.out.contains("The visit isn't saved")
   expect code == 1 and Stdout.out.contains(`"hours": "19-23"`)
 }
+
+// The file changes after one save, and before another that comes on the timer or as the form ends.
+test "whatever else is put in visit.json stays, and the form's own visit isn't lost either" {
+  run_as_written()
+  Stdin.after(1s, "p12-14\rq")
+  expect main() == 0
+  backup = io.read_text("amina/visit.json")
+  contents: Text = each(other_visit, backup, "shopping list", "")
+  is_in_place = each(false, true)
+  Stdin.after(1s, "l18-22\r")
+  Stdin.after(2s, "t19-23\r")
+  Stdin.after(each(2001ms, 3s), each("q", "\x03"))
+  code = run_while(() => {
+    if not is_in_place { return io.save("amina/visit.json", contents) }
+    file = io.open_to_write("amina/visit.json")
+    file.resize(0)
+    file.add(contents)
+  })
+
+  expect Fs.files["amina/visit.json"] == contents
+  expect code == 1 and Stdout.out.contains(`"hours": "19-23"`)
+}
