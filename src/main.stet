@@ -43,15 +43,15 @@ const save_interval = 250ms
 const kenya_offset = 3h
 
 // `saved` is the visit that the next run would start with. It's none after a save has failed, since
-// the file may then hold either version.
-type State { app: App, saved: Visit? }
+// the file may then hold either version. `own` has those that a save may replace.
+type State { app: App, saved: Visit?, own: List<Visit> }
 
 fn save_changes(folder: io.Folder, edit state: State) {
   // A visit counts as saved only once its save has succeeded.
   claim if succeeds {
     state.saved == state.app.visit
       and (old state.saved == state.app.visit
-        or any records.save_visit(_, visit) returned _ { visit == state.app.visit })
+        or any records.save_visit(_, visit, _) returned _ { visit == state.app.visit })
   }
 
   claim if fails { state.saved is none }
@@ -60,7 +60,7 @@ fn save_changes(folder: io.Folder, edit state: State) {
   if state.app.visit == state.saved { return }
 
   state.saved = none
-  records.save_visit(folder, state.app.visit)
+  records.save_visit(folder, state.app.visit, edit state.own)
   state.saved = state.app.visit
 }
 
@@ -69,7 +69,7 @@ fn handle_saving(folder: io.Folder, edit state: State) {
   if state.app.visit != state.saved and ui.every("save", save_interval) {
     state.app.save_failure = none
     save_changes(folder, edit state) catch e {
-      state.app.save_failure = "The visit isn't saved: {e}"
+      state.app.save_failure = "The visit isn't saved: {e.message}"
     }
   }
 
@@ -106,13 +106,13 @@ fn save_or_print(folder: io.Folder, edit state: State) {
 
   save_changes(folder, edit state) catch e {
     Console.print(state.app.visit.to_json())
-    fail Problem { message: "can't save the visit, so it's printed above: {e}" }
+    fail Problem { message: "can't save the visit, so it's printed above: {e.message}" }
   }
 }
 
 fn run(options: Options) -> ui.Ending {
   // Nothing is saved over a visit that couldn't be locked and read.
-  claim before records.save_visit(_, _) {
+  claim before records.save_visit(_, _, _) {
     records.claim_folder returned _ and records.load_visit returned _
   }
 
@@ -123,7 +123,8 @@ fn run(options: Options) -> ui.Ending {
   supplied = Supplied.load(options.kits?.path(), options.weather?.path())
   (folder, _lock) = records.claim_folder(options.folder.path())
   saved = records.load_visit(folder, supplied.weather)
-  var state = State { app: App.new(supplied, saved, time.date(Clock.now() + kenya_offset)), saved }
+  today = time.date(Clock.now() + kenya_offset)
+  var state = State { app: App.new(supplied, saved, today), saved, own: [saved] }
   ending = run_on_screen(folder, edit state) catch problem {
     save_or_print(folder, edit state)
     fail problem

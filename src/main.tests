@@ -250,3 +250,30 @@ test "whatever else is put in visit.json stays, and the form's own visit isn't l
   expect Fs.files["amina/visit.json"] == contents
   expect code == 1 and Stdout.out.contains(`"hours": "19-23"`)
 }
+
+test "the form saves again once the other file has been renamed" {
+  run_as_written()
+  Stdin.after(2s, "l18-22\r")
+  Stdin.after(4s, "q")
+  code = run_while(() => {
+    io.save("amina/visit.json", other_visit)
+    _ = tasks.sleep(1500ms)
+    io.rename("amina/visit.json", "amina/baraka.json")
+  })
+
+  expect Stdout.out.contains("something else has changed visit.json")
+  expect code == 0 and saved_names() == ["Lamp"] and Fs.files["amina/baraka.json"] == other_visit
+}
+
+test "the form never takes its own half-finished saves for someone else's" {
+  run_as_written()
+  Stdin.after(1s, "l18-22\rq")
+  expect main() == 0
+  first = each(1..=6)
+  Fs.failing_changes = [first, first + each(1..=7)]
+  Stdin.after(1s, "t19-23\r")
+  Stdin.after(1300ms, "p12-14\r")
+  Stdin.after(1600ms, "r\r")
+  Stdin.after(3s, "q")
+  expect main() == 0 and saved_names() == ["Lamp", "Television", "Phone", "Refrigerator"]
+}

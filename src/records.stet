@@ -4,7 +4,7 @@ import json
 import ./visit { Visit }
 import ./weather { Day }
 
-// Something that stops the program, in words for the agent.
+// Something that stops the program or a save, in words for the agent.
 pub data Problem { message: Text }
 
 // Opens the folder, creating it if it's new, and keeps other runs out of it until the lock is
@@ -23,24 +23,35 @@ pub fn claim_folder(path: Path) -> (io.Folder, io.Lock) {
   }
 }
 
+// Returns none only if the file is missing.
+fn read_visit(folder: io.Folder) -> Visit? {
+  claim if succeeds {
+    if result is some(visit) {
+      any json.decode_saved<Visit> returned decoded { decoded == visit }
+    } else {
+      any io.Folder.read(_, _, _) failed io.Error(e) { e.reason is :missing }
+    }
+  }
+
+  saved = folder.read("visit.json") catch e {
+    if e.reason is :missing { return none }
+    fail Problem { message: "can't read the visit: {e}" }
+  }
+
+  json.decode_saved<Visit>(saved) catch e {
+    fail Problem { message: "visit.json doesn't hold a valid visit: {e}" }
+  }
+}
+
 // Returns a new visit only if none has been saved, so a file that can't be read is never replaced.
 pub fn load_visit(folder: io.Folder, table: [Day]) -> Visit {
   claim if succeeds {
-    (any io.Folder.read(_, _, _) failed io.Error(e) { e.reason is :missing })
-      or any json.decode_saved<Visit> returned visit { visit == result }
+    any read_visit(_) returned found { found is none or found == result }
   }
 
   claim if succeeds { result.unknown_day(table) is none }
 
-  saved = folder.read("visit.json") catch e {
-    if e.reason is :missing { return Visit.new(table) }
-    fail Problem { message: "can't read the visit: {e}" }
-  }
-
-  visit = json.decode_saved<Visit>(saved) catch e {
-    fail Problem { message: "visit.json doesn't hold a valid visit: {e}" }
-  }
-
+  visit = read_visit(folder) else return Visit.new(table)
   if visit.unknown_day(table) is some(name) {
     fail Problem {
       message: "the visit has a test day called {name}, but the weather table doesn't",
@@ -50,12 +61,32 @@ pub fn load_visit(folder: io.Folder, table: [Day]) -> Visit {
   visit
 }
 
-pub fn save_visit(folder: io.Folder, visit: Visit) {
+// The lock keeps out only other forms, so the file is replaced only if it holds one of `own`, the
+// visits that this form may have left in it. There are two after a save that failed partway.
+pub fn save_visit(folder: io.Folder, visit: Visit, edit own: List<Visit>) {
   claim if succeeds {
     any io.Folder.save(_, _, contents, _, _) returned _ { contents == visit.to_json() }
   }
 
-  folder.save("visit.json", visit.to_json())
+  claim before io.Folder.save(_, _, _, _, _) {
+    last read_visit(_) returned found
+      and if found is some(other) { other == visit or (old own).has(other) }
+  }
+
+  claim if succeeds { own == [visit] }
+
+  if read_visit(folder) is some(found) {
+    if found != visit and not own.has(found) {
+      fail Problem { message: "something else has changed visit.json. Rename that file to save" }
+    }
+
+    own = [found, visit]
+  } else {
+    own = [visit]
+  }
+
+  folder.save("visit.json", visit.to_json()) catch e { fail Problem { message: "{e}" } }
+  own = [visit]
 }
 
 pub fn save_quote(folder: io.Folder, quote: Str) { folder.save("quote.txt", quote) }
