@@ -146,3 +146,9 @@ test "the reserve is the lowest charge of the whole test, rounded down" {
     .ends_with("below 33%.")
   expect of_trial(kit(100, 120, 50), [lamp], through([bright])).ends_with("below 66%.")
 }
+
+test "of two rows with one name and the same hours, the advice says which, whatever their counts" {
+  bulbs = Appliance { ..essential("Lamp", 0.5, "18-22"), count: 2 }
+  expect of_trial(kit(1, 35, 50), [bulbs, lamp], through([dark]))
+    .contains("is the Lamp (10 W) from 18:00 to 22:00. Switch it off at 21:00")
+}

@@ -238,3 +238,14 @@ test "the page says what the rules give, for homes of every kind" {
 
   expect seen == Set.of(phrases)
 }
+
+test "the advice says which appliance it means when a namesake is on the other list" {
+  household = [
+    essential("Lamp", 1, "18-22"),
+    extra("Radio", 12, "18-22"),
+    extra("Radio", 100, "18-22"),
+    extra("Fan", 10, "17-18, 20-21"),
+  ]
+  expect unwrapped(quote_for(household))
+    .contains("is the Radio (12 W) from 18:00 to 22:00. Switch it off at 20:00")
+}
