@@ -249,3 +249,40 @@ test "the advice says which appliance it means when a namesake is on the other l
   expect unwrapped(quote_for(household))
     .contains("is the Radio (12 W) from 18:00 to 22:00. Switch it off at 20:00")
 }
+
+// A home whose rows are often alike in all but one thing.
+fn home_of_namesakes(edit rng: random.Rng) -> List<Appliance> {
+  List.filled_by(3 + rng.below(4), index => Appliance {
+    name: ["Lamp", "Lamp", "Radio"][rng.below(3)],
+    count: 1 + rng.below(2),
+    watts: appliances.Tenths.units([20, 90, 300][rng.below(3)]),
+    running_percent: [100, 100, 50, 20][rng.below(4)],
+    hours: at(["18-22", "18-22", "17-18, 20-21", "18-22, 5-6"][rng.below(4)]),
+    is_essential: index == 0 or rng.below(4) == 0,
+  })
+}
+
+// Whether a customer could take words such as "Lamp (2 × 9 W) from 18:00 to 22:00" to mean this.
+fn could_mean(words: Str, item: Appliance) -> Bool {
+  titles: List<Text> = [
+    item.name,
+    "{item.name} ({item.count})",
+    "{item.name} ({item.rating_text()})",
+    "{item.name} ({item.rating_text()}, running {item.running_percent}% of the time)",
+  ]
+  (title, times) = words.cut_text(" from ")
+  titles.any(text => text == title)
+    and item.hours.spans().any(span => span.in_words().replace("-", " to ") == (times else ""))
+}
+
+test "whichever appliance the advice could mean, it draws the same" {
+  var rng = random.new(each(0..200))
+  household = home_of_namesakes(edit rng)
+  text = unwrapped(quote_for(household))
+  for (opening, closing) in [("difference is the ", "."), ("Going without the ", " helps")] {
+    for rest in text.split_text(opening).list()[1..] {
+      meant = household.filter(item => could_mean(rest.cut_text(closing).0, item))
+      expect Set.of(meant.map(item => (item.rating_text(), item.running_percent))).size == 1
+    }
+  }
+}
