@@ -8,7 +8,14 @@ import ./model
 import ./trial { Conditions, Outage }
 
 // Says whether the lights stay on. If they don't, it says when, why and what would help.
-pub fn of_trial(kit: Kit, household: [Appliance], conditions: Conditions) -> Text {
+// If only a part of the home is on trial, pass all of it as `home`, so that the advice can't be
+// taken to mean an appliance that was left out.
+pub fn of_trial(
+  kit: Kit,
+  household: [Appliance],
+  conditions: Conditions,
+  home: [Appliance] = [],
+) -> Text {
   // The lights are said to stay on only if they do, and a change is advised only if it works.
   claim before reserve(told, load, tested) {
     told == kit
@@ -23,7 +30,7 @@ pub fn of_trial(kit: Kit, household: [Appliance], conditions: Conditions) -> Tex
     trial.first_outage(kit, household, conditions) else return reserve(kit, household, conditions)
 
   var text = "The lights go out {when(outage, conditions)}, {why(outage, kit, household)}. "
-  text.add(advice(kit, household, conditions))
+  text.add(advice(kit, household, conditions, home))
   if trial.carries(kit, household, Conditions { ..conditions, shade: Hours.new() }) {
     text.add(" Moving the panel out of the shade would be enough by itself.")
   }
@@ -61,32 +68,31 @@ fn why(outage: Outage, kit: Kit, household: [Appliance]) -> Text {
   }
 }
 
-fn advice(kit: Kit, household: [Appliance], conditions: Conditions) -> Text {
+fn advice(kit: Kit, household: [Appliance], conditions: Conditions, home: [Appliance]) -> Text {
   if habits.smallest_cure(kit, household, conditions) is some(cut) {
-    return "The habit that makes the difference is {habit(cut, household)}. {change(cut)} and the lights stay on."
+    return "The habit that makes the difference is {habit(cut, household, home)}. {change(cut)} and the lights stay on."
   }
 
   cut = habits.greatest_help(kit, household, conditions)
     else return "No one change of habit is enough."
   before = trial.hours_out(kit, household, conditions)
   after = trial.hours_out(kit, cut.applied_to(household), conditions)
-  "No one change of habit is enough. Going without {habit(cut, household)} helps most: "
+  "No one change of habit is enough. Going without {habit(cut, household, home)} helps most: "
     + "the hours with a power cut fall from {before} to {after}."
 }
 
-fn habit(cut: Cut, household: [Appliance]) -> Text {
-  title = distinct_title(cut, household)
+fn habit(cut: Cut, household: [Appliance], home: [Appliance]) -> Text {
+  title = distinct_title(household[cut.appliance], cut.habit, household + home)
   if cut.habit.length == 24 { return "the always-on {title}" }
   "the {title} from {clock(cut.habit.start)} to {clock(cut.habit.end())}"
 }
 
 // Two rows may have the same name and hours, as every lamp starts out as "Lamp". The advice
 // wouldn't work on the wrong one, so they're told apart by what they draw.
-fn distinct_title(cut: Cut, household: [Appliance]) -> Text {
-  item = household[cut.appliance]
-  key = unicode.name_key(item.title())
-  namesakes = household.filter(other => {
-    other.hours.spans().has(cut.habit) and unicode.name_key(other.title()) == key
+fn distinct_title(item: Appliance, stretch: Span, others: [Appliance]) -> Text {
+  key = unicode.name_key(item.name)
+  namesakes = others.filter(other => {
+    other.hours.spans().has(stretch) and unicode.name_key(other.name) == key
   })
 
   if namesakes.any(other => other.running_percent != item.running_percent) {

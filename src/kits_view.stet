@@ -44,7 +44,10 @@ spec fn is_selected_trial(
 
 fn selected_trial(app: App) {
   // The account and the chart are of the selected kit, in the home that was entered.
-  claim before account.of_trial(told, load, tested) { is_selected_trial(told, load, tested, app) }
+  claim before account.of_trial(told, load, tested, _) {
+    is_selected_trial(told, load, tested, app)
+  }
+
   claim before battery_chart(drawn, load, tested) { is_selected_trial(drawn, load, tested, app) }
 
   kit = app.supplied.kits[app.kit]
@@ -52,7 +55,7 @@ fn selected_trial(app: App) {
   conditions = app.conditions()
   ui.label("{kit.name}: {kit.ratings_text()}", style: Style { bold: true })
   ui.scroll("trial", takes_focus: false, () => {
-    ui.text(account.of_trial(kit, household, conditions))
+    ui.text(account.of_trial(kit, household, conditions, app.visit.appliances))
     timeline_heading("Battery, with {if app.shows_extras { "everything" } else { "essentials" }}")
     battery_chart(kit, household, conditions)
     ui.label("Bars: charge at the hour's end   xx battery flat   !! overload", style: muted)

@@ -28,7 +28,7 @@ pub fn write(visit: Visit, supplied: Supplied, today: time.Date) -> Text? {
     == every item in visit.appliances { not item.is_essential or item.hours.count() == 0 }
 
   conditions = visit.conditions(supplied.weather)
-  var page = Page { text: "SOLAR KIT QUOTE, {today}\n" }
+  var page = Page { text: "SOLAR KIT QUOTE, {today}\n", home: visit.appliances }
   if not visit.customer.is_empty() { page.add("For {visit.customer}") }
   match verdict.reach(supplied, visit.appliances, conditions) {
     :nothing_essential => return none
@@ -40,7 +40,7 @@ pub fn write(visit: Visit, supplied: Supplied, today: time.Date) -> Text? {
   page.text
 }
 
-type Page { text: Text }
+type Page { text: Text, home: List<Appliance> }
 
 // Adds a paragraph. Its first line begins with `bullet`, and the others line up after that.
 fn Page.add(edit self, paragraph: Str, bullet: Str = "") {
@@ -69,7 +69,7 @@ fn Page.add_offer(edit self, offer: Offer, conditions: Conditions) {
 
   @add_heading("WHAT IT CAN RUN, ALL TOGETHER, EVERY DAY")
   for item in plan.runs.filter(item => item.is_used()) { @add(describe(item), "- ") }
-  @add(account.of_trial(kit, plan.runs, conditions))
+  @add(account.of_trial(kit, plan.runs, conditions, @home))
   if offer.unmet_use is some(used) { @add_heading(drain_warning(used)) }
 
   if plan.left_out.is_empty() { return }
@@ -80,7 +80,7 @@ fn Page.add_offer(edit self, offer: Offer, conditions: Conditions) {
 
   for item in plan.left_out {
     @add(describe(item), "- ")
-    @add(account.of_trial(kit, copy plan.runs + [item], conditions), "  ")
+    @add(account.of_trial(kit, copy plan.runs + [item], conditions, @home), "  ")
   }
 
   @add_heading(
@@ -108,7 +108,7 @@ fn Page.add_refusal(edit self, refusal: Refusal, conditions: Conditions) {
   for item in needs.filter(item => item.is_used()) { @add(describe(item), "- ") }
 
   @add_heading("The closest is {closest.name}, at {closest.price_text()}.")
-  @add(account.of_trial(closest, needs, conditions))
+  @add(account.of_trial(closest, needs, conditions, @home))
 }
 
 fn Page.add_method(edit self, visit: Visit, supplied: Supplied) {

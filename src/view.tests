@@ -411,3 +411,8 @@ test "a box opens on what it's about" {
   _ = form.press("{escape}cAmina\rc, Embu\r")
   expect form.app.visit.customer == "Amina, Embu"
 }
+
+test "advice on the essentials alone can't be taken to mean an extra of the same name" {
+  var form = Form([extra("Lamp", 1, "18-22"), essential("Lamp", 6, "18-22")])
+  expect form.press("3e{home}").words().list().join(" ").contains("is the Lamp (6 W) from 18:00")
+}
