@@ -286,3 +286,16 @@ test "whichever appliance the advice could mean, it draws the same" {
     }
   }
 }
+
+test "a running time or a lack of hours is put on the appliance that has it" {
+  household = [
+    lamp,
+    essential("Lamp", 10, ""),
+    Appliance { ..extra("Fan", 2, "12-14"), running_percent: 10 },
+    extra("Fan", 2, "19-21"),
+  ]
+  text = unwrapped(quote_for(household))
+  expect text.contains("- Fan, 2 W, 12:00-14:00, running 10% of the time (extra)")
+  expect text.contains("- Fan, 2 W, 19:00-21:00 (extra)")
+  expect text.contains("- Not tested: Lamp, 10 W, no hours (essential)")
+}
