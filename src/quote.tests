@@ -154,7 +154,13 @@ fn listed(items: [Appliance]) -> Text {
     .map(item => {
       rating =
         "{if item.count > 1 { "{item.count} × " } else { "" }}{F64(item.watts.units) / 10.0} W"
-      "- {item.name}, {rating}, {item.hours.in_words()} ({if item.is_essential { "essential" } else { "extra" }})"
+      running = if item.running_percent == 100 {
+        ""
+      } else {
+        ", running {item.running_percent}% of the time"
+      }
+
+      "- {item.name}, {rating}, {item.hours.in_words()}{running} ({if item.is_essential { "essential" } else { "extra" }})"
     })
     .join(" ")
 }
@@ -298,4 +304,21 @@ test "a running time or a lack of hours is put on the appliance that has it" {
   expect text.contains("- Fan, 2 W, 12:00-14:00, running 10% of the time (extra)")
   expect text.contains("- Fan, 2 W, 19:00-21:00 (extra)")
   expect text.contains("- Not tested: Lamp, 10 W, no hours (essential)")
+}
+
+test "each line that begins with an appliance gives all that was entered for it" {
+  var rng = random.new(each(0..100))
+  var household = home_of_namesakes(edit rng)
+  if rng.below(2) == 0 { household[1].hours = at("") }
+  text = unwrapped(quote_for(household))
+  is_refusal = text.contains("None of our kits keeps")
+  expected = household
+    .filter(item => item.is_essential or not is_refusal or not item.is_used())
+    .map(item => listed([item]))
+
+  items = text.replace("Not tested: ", "").split_text(" - ").list()
+  found = items
+    .filter(rest => rest.starts_with("Lamp") or rest.starts_with("Radio"))
+    .map(rest => "- {rest.cut(')').0})")
+  expect found.sorted() == expected.sorted()
 }
