@@ -23,7 +23,7 @@
 - Of two kits at one price, the one listed first is recommended.
 - Nothing is recommended or quoted until an essential appliance has some hours. If no kit will do, the quote offers none, and names the one with the fewest hours of outage, or the cheaper of two that tie.
 - Lamps and phones start as essential, and other appliances as extras. The quote tries the extras in the order entered, each on top of those that fitted.
-- The quote gives the running percentage of each appliance whose percentage is below 100.
+- Wherever the quote lists an appliance, it gives its rating, its hours and any running percentage below 100. One with no hours is listed as not tested.
 - A habit is one unbroken stretch of one appliance's use. The advice stops it earlier, starts it later or drops it. Extras give way first, then the change of the fewest hours, and then the one that saves the most energy. What's on all day is only ever dropped whole.
 - If two appliances share a name and a habit's hours but draw differently, the advice gives the rating of the one that it means.
 - Overlapping ranges merge. A range such as `6-6` is refused as unclear.

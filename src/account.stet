@@ -96,7 +96,7 @@ fn distinct_title(item: Appliance, stretch: Span, others: [Appliance]) -> Text {
   })
 
   if namesakes.any(other => other.running_percent != item.running_percent) {
-    "{item.name} ({item.rating_text()}, running {item.running_percent}% of the time)"
+    "{item.name} ({item.rating_text()}, {item.running_text()})"
   } else if namesakes.any(other => other.rating_text() != item.rating_text()) {
     "{item.name} ({item.rating_text()})"
   } else {

@@ -46,6 +46,8 @@ pub fn Appliance.rating_text(self) -> Text {
   if @count == 1 { watts } else { "{@count} × {watts}" }
 }
 
+pub fn Appliance.running_text(self) -> Text { "running {@running_percent}% of the time" }
+
 // Appliances that are used in the same hour are taken to be on at the same moment.
 pub fn demand_at(appliances: [Appliance], hour: Hour) -> Demand {
   claim result.power == model.power_drawn(appliances, hour)

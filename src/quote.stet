@@ -92,9 +92,11 @@ fn Page.add_offer(edit self, offer: Offer, conditions: Conditions) {
   )
 }
 
+// Rows may share a name, so each is given in full.
 fn describe(item: Appliance) -> Text {
   need = if item.is_essential { "essential" } else { "extra" }
-  "{item.name}, {item.rating_text()}, {item.hours.in_words()} ({need})"
+  running = if item.running_percent < 100 { ", {item.running_text()}" } else { "" }
+  "{item.name}, {item.rating_text()}, {item.hours.in_words()}{running} ({need})"
 }
 
 fn drain_warning(used: Size) -> Text {
@@ -121,12 +123,8 @@ fn Page.add_method(edit self, visit: Visit, supplied: Supplied) {
   @add("Your roof is {shade}.", "- ")
   @add("We count on {trial.harvest_percent}% of the panel's rating, and on nothing in shade.", "- ")
   @add("More use, or more cloud than this, can put the lights out.", "- ")
-  for item in visit.appliances.filter(item => item.is_used() and item.running_percent < 100) {
-    @add("{item.title()} is taken to run for {item.running_percent}% of each hour of use.", "- ")
-  }
-
   for item in visit.appliances.filter(item => not item.is_used()) {
-    @add("{item.title()} was not tested, since it has no hours of use.", "- ")
+    @add("Not tested: {describe(item)}", "- ")
   }
 
   if supplied.has_sample_kits {

@@ -49,7 +49,7 @@ test "the whole quote" {
     - Your roof is shaded 06:00-09:00.
     - We count on 75% of the panel's rating, and on nothing in shade.
     - More use, or more cloud than this, can put the lights out.
-    - Fan was not tested, since it has no hours of use.
+    - Not tested: Fan, 9 W, no hours (extra)
 
     """
 }
@@ -122,10 +122,10 @@ test "a refusal lists the essentials alone, and names the cheaper of two kits th
 
 test "a promise that rests on part-time running says so" {
   iron = essential("Iron", 50, "16-22")
-  expect not quote_for([iron]).contains("Kit 12000") and not quote_for([iron]).contains("taken to")
+  expect not quote_for([iron]).contains("Kit 12000") and not quote_for([iron]).contains("running")
   text = quote_for([Appliance { ..iron, running_percent: 10 }])
-  expect text.contains("Kit 12000: ") and text.contains("- Iron, 50 W, 16:00-22:00 (essential)")
-  expect text.contains("- Iron is taken to run for 10% of each hour of use.")
+  expect text.contains("Kit 12000: ")
+  expect text.contains("- Iron, 50 W, 16:00-22:00, running 10% of the time (essential)")
 }
 
 test "every test day is named, however many there are" {
