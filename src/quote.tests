@@ -322,3 +322,24 @@ test "each line that begins with an appliance gives all that was entered for it"
     .map(rest => "- {rest.cut(')').0})")
   expect found.sorted() == expected.sorted()
 }
+
+test "the kit for everything comes with a warning if its panel can't keep up" {
+  household = [essential("Lamp", 1, "18-20"), extra("Television", 30, "19-23")]
+  visit = Visit {
+    appliances: household,
+    shade: at("9-17"),
+    test_days: ["sunny", "cloudy", "cloudy"],
+  }
+
+  text = unwrapped(write(visit, Supplied.samples(), today) else "none")
+  expect between(text, "you would need ", " a day")
+    == "Nyumba 100, at KSh 48,000. WARNING: All your appliances use 122 Wh"
+}
+
+test "a kit that can't last from one sunset to the next day's sun comes with a warning" {
+  // The lamp needs 39.2 Wh from a battery of 35, but a test of one day has it in two pieces.
+  visit = Visit { appliances: [essential("Lamp", 2.8, "18-8")], test_days: ["sunny"] }
+  text = unwrapped(write(visit, Supplied.samples(), today) else "none")
+  expect text.contains("Taa 10: KSh 6,500")
+  expect text.contains("WARNING: These need more than the battery holds")
+}
