@@ -343,3 +343,26 @@ test "a kit that can't last from one sunset to the next day's sun comes with a w
   expect text.contains("Taa 10: KSh 6,500")
   expect text.contains("WARNING: These need more than the battery holds")
 }
+
+test "what a kit is said to run with no warning, it runs for a month of the best weather" {
+  var rng = random.new(each(0..400))
+  household = fixtures.some_household(edit rng)
+  days = fixtures.some_conditions(edit rng)
+  kits = List.filled_by(4, index => Kit { ..fixtures.some_kit(edit rng), name: "Kit{index}" })
+  visit = Visit {
+    appliances: household,
+    shade: days.shade,
+    test_days: days.days.map(day => day.name),
+  }
+
+  supplied = Supplied { kits, weather: [dull, bright, dark] }
+  :offer(offer) = verdict.reach(supplied, household, days) else return
+  text = unwrapped(write(visit, supplied, today) else "none")
+  (first, second) = text.cut_text("you would need ")
+  month = Conditions { ..days, days: List.filled(30, bright) }
+  expect first.contains("WARNING") or trial.carries(offer.kit, offer.plan.runs, month)
+  if second is some(rest) {
+    larger = kits.first_where(kit => rest.starts_with(kit.name)) else panic("it's a listed kit")
+    expect rest.contains("WARNING") or trial.carries(larger, household, month)
+  }
+}
