@@ -2,7 +2,7 @@
 
 ## Open questions
 - **Whose demand rejects a kit?** SPEC.md says "simultaneous demand". It's taken to be that of the essential appliances, so that a wished-for television can't raise the price of the recommendation. The quote names each extra that would overload the kit.
-- **How full is the battery when the test starts?** It's taken to be full. So a large battery can pass a short test with too small a panel, and the quote warns when even the best day in the weather table doesn't replace what's used by all that it says the kit can run.
+- **How full is the battery when the test starts?** It's taken to be full. So a kit can pass a short test on that first charge, and the quote warns if it would run flat even in the best weather.
 - **Where are the supplied tables?** None came with SPEC.md. The program has made-up samples, reads real ones from CSV files, and says on the quote when it used a sample.
 
 ## Rules that must always hold
@@ -15,7 +15,7 @@
 7. A visit that I've entered isn't lost or overwritten without my being told.
 
 ## Other rules
-- A test day runs from 06:00 to 06:00, so the last night is tested to its end. All 24 hours take their sunlight from that day's row.
+- A test day runs from 06:00 to 06:00, so a use that goes on past 06:00 has its morning hours at the start of the day. All 24 hours take their sunlight from that day's row.
 - A panel gives 75% of its rating at 1,000 W/m², and in proportion at other levels. It gives nothing in a shaded hour. The 75% stands for all losses.
 - Within an hour, sunlight and use are netted against each other. A battery that's exactly used up, or demand exactly at the output, passes.
 - Appliances that share an hour are taken to be on at the same moment, at their full watts. The running percentage lowers only the energy. A motor's starting surge isn't modeled.
@@ -23,6 +23,7 @@
 - Of two kits at one price, the one listed first is recommended.
 - Nothing is recommended or quoted until an essential appliance has some hours. If no kit will do, the quote offers none, and names the one with the fewest hours of outage, or the cheaper of two that tie.
 - Lamps and phones start as essential, and other appliances as extras. The quote tries the extras in the order entered, each on top of those that fitted.
+- The quote warns about the recommended kit, and about the kit to run everything, if no one kind of day in the weather table would keep it going day after day. It says whether the panel or the battery is too small.
 - Wherever the quote lists an appliance, it gives its rating, its hours and any running percentage below 100. One with no hours is listed as not tested.
 - A habit is one unbroken stretch of one appliance's use. The advice stops it earlier, starts it later or drops it. Extras give way first, then the change of the fewest hours, and then the one that saves the most energy. What's on all day is only ever dropped whole.
 - If two appliances share a name and a habit's hours but draw differently, the advice gives the rating of the one that it means.

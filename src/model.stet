@@ -75,6 +75,12 @@ pub spec fn lasts(kit: Kit, household: [Appliance], conditions: Conditions) -> B
   stays_on_until(kit, household, conditions, conditions.days.size * 24)
 }
 
+// The panel replaces a day's use, and the battery lasts from one such day into the next.
+pub spec fn keeps_up(kit: Kit, household: [Appliance], day: Day, shade: Hours) -> Bool {
+  daily_yield(kit, day, shade) >= daily_use(household)
+    and lasts(kit, household, Conditions { days: [day, day], shade })
+}
+
 pub spec fn is_overloaded(kit: Kit, household: [Appliance], elapsed: Int) -> Bool {
   power_drawn(household, 6 + elapsed) > kit.output_watts * 1000
 }

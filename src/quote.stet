@@ -6,7 +6,7 @@ import ./account
 import ./appliances { Appliance, in_whole_units }
 import ./supplied { Supplied }
 import ./trial { Conditions }
-import ./verdict { Offer, Refusal }
+import ./verdict { Drain, Offer, Refusal }
 import ./visit { Visit }
 
 const page_width = 76
@@ -70,7 +70,7 @@ fn Page.add_offer(edit self, offer: Offer, conditions: Conditions) {
   @add_heading("WHAT IT CAN RUN, ALL TOGETHER, EVERY DAY")
   for item in plan.runs.filter(item => item.is_used()) { @add(describe(item), "- ") }
   @add(account.of_trial(kit, plan.runs, conditions, @home))
-  if offer.unmet_use is some(used) { @add_heading(drain_warning(used)) }
+  if offer.drain is some(drain) { @add_heading(drain_warning(drain, "These", "the")) }
 
   if plan.left_out.is_empty() { return }
   @add_heading("WHAT IT CANNOT RUN AS WELL")
@@ -83,13 +83,13 @@ fn Page.add_offer(edit self, offer: Offer, conditions: Conditions) {
     @add(account.of_trial(kit, copy plan.runs + [item], conditions, @home), "  ")
   }
 
+  upgrade = offer.upgrade else return @add_heading("None of our kits can run everything.")
   @add_heading(
-    if offer.kit_for_everything is some(larger) {
-      "To run everything, you would need {larger.name}, at {larger.price_text()}."
-    } else {
-      "None of our kits can run everything."
-    }
+    "To run everything, you would need {upgrade.kit.name}, at {upgrade.kit.price_text()}."
   )
+  if upgrade.drain is some(drain) {
+    @add(drain_warning(drain, "All your appliances", "that kit's"))
+  }
 }
 
 // Rows may share a name, so each is given in full.
@@ -99,9 +99,14 @@ fn describe(item: Appliance) -> Text {
   "{item.name}, {item.rating_text()}, {item.hours.in_words()}{running} ({need})"
 }
 
-fn drain_warning(used: Size) -> Text {
-  "WARNING: These use {in_whole_units(used)} Wh a day, which is more than the panel makes here even on "
-    + "the best day. The battery lasts through the test days, but sooner or later it will run flat."
+fn drain_warning(drain: Drain, subject: Str, whose: Str) -> Text {
+  reason = match drain {
+    :small_panel(used) => "use {in_whole_units(used)} Wh a day, which is more than {whose} panel makes here even on the best day"
+    :small_battery => "need more than {whose} battery holds between one day's sun and the next, even on the best days"
+  }
+
+  "WARNING: {subject} {reason}. "
+    + "The battery lasts through the test days, but sooner or later it will run flat."
 }
 
 fn Page.add_refusal(edit self, refusal: Refusal, conditions: Conditions) {

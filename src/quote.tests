@@ -173,6 +173,13 @@ fn expected_refusal(by_price: [Kit], needs: [Appliance], days: Conditions) -> Te
     + "The closest is {priced(closest)} {account.of_trial(closest, needs, days)}"
 }
 
+fn expected_drain(kit: Kit, load: [Appliance], days: Conditions) -> Drain? {
+  used = load.sum(item => item.daily_energy())
+  if used > trial.daily_harvest(kit, bright, days.shade) { return :small_panel(used) }
+  week = Conditions { ..days, days: List.filled(7, bright) }
+  if trial.carries(kit, load, week) { none } else { :small_battery }
+}
+
 fn expected_offer(kit: Kit, by_price: [Kit], household: [Appliance], days: Conditions) -> Text {
   var runs = essentials(household), left_out = List<Appliance>()
   for item in household.filter(item => not item.is_essential) {
@@ -185,8 +192,10 @@ fn expected_offer(kit: Kit, by_price: [Kit], household: [Appliance], days: Condi
     "This is the cheapest of our kits that keeps your essential appliances on through the test days.",
     "WHAT IT CAN RUN, ALL TOGETHER, EVERY DAY {listed(runs)} {account.of_trial(kit, runs, days)}",
   ]
-  used = runs.sum(item => item.daily_energy())
-  if used > trial.daily_harvest(kit, bright, days.shade) { parts.push(drain_warning(used)) }
+  if expected_drain(kit, runs, days) is some(drain) {
+    parts.push(drain_warning(drain, "These", "the"))
+  }
+
   if left_out.is_empty() { return parts.join(" ") }
 
   parts.push("WHAT IT CANNOT RUN AS WELL")
@@ -202,11 +211,17 @@ fn expected_offer(kit: Kit, by_price: [Kit], household: [Appliance], days: Condi
 
   larger = by_price.first_where(other => trial.carries(other, household, days))
     else return "{parts.join(" ")} None of our kits can run everything."
-  "{parts.join(" ")} To run everything, you would need {priced(larger)}"
+  parts.push("To run everything, you would need {priced(larger)}")
+  if expected_drain(larger, household, days) is some(drain) {
+    parts.push(drain_warning(drain, "All your appliances", "that kit's"))
+  }
+
+  parts.join(" ")
 }
 
 const phrases: List<Text> = [
-  "The closest", "WARNING", "tried alone", "you would need", "can run everything",
+  "The closest", "WARNING: These", "WARNING: All", "panel makes", "battery holds", "tried alone",
+  "you would need", "can run everything",
 ]
 
 test "the page says what the rules give, for homes of every kind" {

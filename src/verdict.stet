@@ -1,9 +1,11 @@
 // What a quote says, apart from its wording.
 import ./appliances { Appliance, essentials, load_of }
+import ./hours { Hours }
 import ./kits { Kit }
 import ./model
 import ./supplied { Supplied }
 import ./trial { Conditions }
+import ./weather { Day }
 
 pub type Verdict = nothing_essential | refusal(Refusal) | offer(Offer)
 
@@ -11,14 +13,14 @@ pub data Refusal { needs: List<Appliance>, closest: Kit }
 
 pub data Plan { runs: List<Appliance>, left_out: List<Appliance> }
 
-pub data Offer {
-  kit: Kit,
-  plan: Plan,
-  // What the plan uses in a day, if that's more than the panel makes on any kind of day.
-  unmet_use: Size?,
-  // The cheapest kit that runs the whole household, if any does.
-  kit_for_everything: Kit?,
-}
+// Why a kit that passes the test, which it starts full, would run flat even in the best weather.
+// `small_panel` has what's used in a day.
+pub type Drain = small_panel(Size) | small_battery
+
+// The cheapest kit that runs the whole household.
+pub data Upgrade { kit: Kit, drain: Drain? }
+
+pub data Offer { kit: Kit, plan: Plan, drain: Drain?, upgrade: Upgrade? }
 
 pub spec fn Verdict.is_true(
   self,
@@ -74,32 +76,35 @@ pub spec fn Offer.is_true(
 
   is_recommended
     and @plan.is_true(@kit, household, conditions)
-    and is_unmet_use(@unmet_use, @kit, @plan.runs, supplied, conditions)
-    and is_cheapest_kit(@kit_for_everything, kits, household, conditions)
+    and is_drain(@drain, @kit, @plan.runs, supplied.weather, conditions.shade)
+    and is_upgrade(@upgrade, supplied, household, conditions)
 }
 
-spec fn is_unmet_use(
-  unmet: Size?,
-  kit: Kit,
-  runs: [Appliance],
+// A kit is said to drain exactly when it keeps up on no kind of day. The panel is blamed if it
+// never makes enough.
+spec fn is_drain(drain: Drain?, kit: Kit, load: [Appliance], weather: [Day], shade: Hours) -> Bool {
+  used = model.daily_use(load)
+  is_panel_small = every day in weather { model.daily_yield(kit, day, shade) < used }
+  keeps_up = any day in weather { model.keeps_up(kit, load, day, shade) }
+  match drain {
+    none => keeps_up
+    some(:small_panel(amount)) => is_panel_small and amount == used
+    some(:small_battery) => not keeps_up and not is_panel_small
+  }
+}
+
+spec fn is_upgrade(
+  upgrade: Upgrade?,
   supplied: Supplied,
-  conditions: Conditions,
-) -> Bool {
-  used = model.daily_use(runs)
-  is_unmet = every day in supplied.weather { model.daily_yield(kit, day, conditions.shade) < used }
-  if unmet is some(amount) { is_unmet and amount == used } else { not is_unmet }
-}
-
-spec fn is_cheapest_kit(
-  choice: Kit?,
-  kits: [Kit],
   household: [Appliance],
   conditions: Conditions,
 ) -> Bool {
-  chosen = choice else return trial.is_cheapest(none, kits, household, conditions)
-  any index, kit in kits {
-    kit == chosen and trial.is_cheapest(index, kits, household, conditions)
-  }
+  kits = supplied.kits
+  chosen = upgrade else return trial.is_cheapest(none, kits, household, conditions)
+  is_drain(chosen.drain, chosen.kit, household, supplied.weather, conditions.shade)
+    and any index, kit in kits {
+      kit == chosen.kit and trial.is_cheapest(index, kits, household, conditions)
+    }
 }
 
 pub fn reach(supplied: Supplied, household: [Appliance], conditions: Conditions) -> Verdict {
@@ -119,8 +124,8 @@ pub fn reach(supplied: Supplied, household: [Appliance], conditions: Conditions)
       plan = plan_for(kit, household, conditions)
       :offer(Offer {
         kit,
-        unmet_use: unmet_use(kit, plan.runs, supplied, conditions),
-        kit_for_everything: cheapest_kit(kits, household, conditions),
+        drain: drain_of(kit, plan.runs, supplied.weather, conditions.shade),
+        upgrade: upgrade_for(supplied, household, conditions),
         plan,
       })
     }
@@ -172,20 +177,23 @@ proof fn more_use_fails(
   }
 }
 
-// A battery that starts full can hide a panel that's too small, or too shaded, for a few days.
-fn unmet_use(kit: Kit, runs: [Appliance], supplied: Supplied, conditions: Conditions) -> Size? {
-  claim is_unmet_use(result, kit, runs, supplied, conditions)
+fn drain_of(kit: Kit, load: [Appliance], weather: [Day], shade: Hours) -> Drain? {
+  claim is_drain(result, kit, load, weather, shade)
 
-  used: Size = load_of(runs).sum(demand => demand.energy)
-  if supplied.weather.any(day => trial.daily_harvest(kit, day, conditions.shade) >= used) {
-    return none
+  used: Size = load_of(load).sum(demand => demand.energy)
+  var drain = Drain.small_panel(used)
+  for day in weather {
+    if trial.daily_harvest(kit, day, shade) < used { continue }
+    if trial.carries(kit, load, Conditions { days: [day, day], shade }) { return none }
+    drain = :small_battery
   }
 
-  used
+  drain
 }
 
-fn cheapest_kit(kits: [Kit], household: [Appliance], conditions: Conditions) -> Kit? {
-  claim is_cheapest_kit(result, kits, household, conditions)
+fn upgrade_for(supplied: Supplied, household: [Appliance], conditions: Conditions) -> Upgrade? {
+  claim is_upgrade(result, supplied, household, conditions)
 
-  kits[try trial.cheapest(kits, household, conditions)]
+  kit = supplied.kits[try trial.cheapest(supplied.kits, household, conditions)]
+  Upgrade { kit, drain: drain_of(kit, household, supplied.weather, conditions.shade) }
 }
