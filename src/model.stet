@@ -250,3 +250,78 @@ pub proof fn midnight_is_counted_once(item: Appliance, from: Hour, to: Hour) {
   // Look at each of the day's hours in turn.
   prove hours_on(item.hours, 24) == (24 - from) + to by { unfold hours_on(item.hours, 24) 25 }
 }
+
+// A kit that keeps up on a kind of day lasts through any number of them.
+pub proof fn keeps_up_for_good(kit: Kit, household: [Appliance], day: Day, run: Conditions) {
+  require keeps_up(kit, household, day, run.shade), every other in run.days { other == day }
+  claim lasts(kit, household, run)
+
+  pair = Conditions { days: [day, day], shade: run.shade }
+  hours_add_up(kit, household, day, pair, 24)
+  second_day_keeps_pace(kit, household, day, pair, 24)
+  later_days_keep_pace(kit, household, day, pair, run, run.days.size * 24)
+}
+
+// What's used less what's made, from midnight until `end` on the clock.
+spec fn net_use(kit: Kit, household: [Appliance], day: Day, shade: Hours, end: Int) -> Int {
+  range_list(0, end).sum(hour => energy_used(household, hour))
+    - range_list(0, end).sum(hour => if shade.has(hour.floor_mod(24)) {
+      0
+    } else {
+      kit.panel_watts * day.sunlight[hour.floor_mod(24)] * 3 / 4
+    })
+}
+
+// A day's hours add up to the same from dawn as from midnight.
+proof fn hours_add_up(kit: Kit, household: [Appliance], day: Day, pair: Conditions, end: Int) {
+  require pair.days == [day, day], 0 <= end <= 24
+  claim shortfall(kit, household, pair, 0, end)
+    == net_use(kit, household, day, pair.shade, min(6 + end, 24))
+      - net_use(kit, household, day, pair.shade, 6)
+      + net_use(kit, household, day, pair.shade, max(end - 18, 0))
+
+  if end > 0 { hours_add_up(kit, household, day, pair, end - 1) }
+}
+
+// So the second day ends with no less charge than the first, if the panel replaces a day's use.
+proof fn second_day_keeps_pace(
+  kit: Kit,
+  household: [Appliance],
+  day: Day,
+  pair: Conditions,
+  end: Int,
+) {
+  require pair.days == [day, day], 0 <= end <= 24
+  claim balance(kit, household, pair, 24 + end) >= min(
+    balance(kit, household, pair, end),
+    balance(kit, household, pair, 24) - shortfall(kit, household, pair, 0, end),
+  )
+
+  if end > 0 { second_day_keeps_pace(kit, household, day, pair, end - 1) }
+}
+
+// Each later day has at least the second day's charge, hour for hour.
+proof fn later_days_keep_pace(
+  kit: Kit,
+  household: [Appliance],
+  day: Day,
+  pair: Conditions,
+  run: Conditions,
+  end: Int,
+) {
+  require pair.days == [day, day], pair.shade == run.shade, every other in run.days { other == day }
+  require lasts(kit, household, pair), 0 <= end <= run.days.size * 24
+  require balance(kit, household, pair, 48) >= balance(kit, household, pair, 24)
+  claim balance(kit, household, run, end)
+    >= balance(kit, household, pair, if end < 24 { end } else { 24 + end % 24 })
+  claim stays_on_until(kit, household, run, end)
+
+  if end > 0 {
+    later_days_keep_pace(kit, household, day, pair, run, end - 1)
+    at = if end - 1 < 24 { end - 1 } else { 24 + (end - 1) % 24 }
+    prove stays_on(kit, household, pair, at)
+    prove energy_made(kit, run, end - 1) == energy_made(kit, pair, at)
+    prove energy_used(household, 6 + end - 1) == energy_used(household, 6 + at)
+    prove power_drawn(household, 6 + end - 1) == power_drawn(household, 6 + at)
+  }
+}
