@@ -320,8 +320,6 @@ proof fn later_days_keep_pace(
     later_days_keep_pace(kit, household, day, pair, run, end - 1)
     at = if end - 1 < 24 { end - 1 } else { 24 + (end - 1) % 24 }
     prove stays_on(kit, household, pair, at)
-    prove energy_made(kit, run, end - 1) == energy_made(kit, pair, at)
     prove energy_used(household, 6 + end - 1) == energy_used(household, 6 + at)
-    prove power_drawn(household, 6 + end - 1) == power_drawn(household, 6 + at)
   }
 }
