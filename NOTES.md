@@ -1,9 +1,11 @@
 # Notes
 
 ## Open questions
-- **Whose demand rejects a kit?** SPEC.md says "simultaneous demand". It's taken to be that of the essential appliances, so that a wished-for television can't raise the price of the recommendation. The quote names each extra that would overload the kit.
-- **How full is the battery when the test starts?** It's taken to be full. So a kit can pass a short test on that first charge, and the quote warns if it would run flat even in the best weather.
-- **Where are the supplied tables?** None came with SPEC.md. The program has made-up samples, reads real ones from CSV files, and says on the quote when it used a sample.
+- **Whose demand rejects a kit?** SPEC.md says "simultaneous demand". It's taken to be that of the essential appliances, so that a wished-for television can't raise the price of the recommendation. The quote names each extra that would overload the kit. But a home with a 3 W lamp and a 30 W television is recommended a 15 W kit, whose lights go out whenever the television is on. The alternative is to count every appliance against the output.
+- **How full is the battery when the test starts?** It's taken to be full. So a kit can pass a short test on that first charge, and the quote warns if it would run flat even in the best weather. That kit is still recommended, even for a roof that's shaded all day. Advice has no such warning: "Switch it off at 21:00 each day, and the lights stay on" is true of the test days, and on a shaded roof can fail within a week. The alternative is to pass only what can be kept up, which would raise some prices.
+- **Where are the supplied tables?** None came with SPEC.md. The program has made-up samples, reads real ones from CSV files, and says on the quote when it used a sample. A visit doesn't remember its tables, so if it's reopened without `--kits`, the other screens show sample kits and don't say so. Should the tables be required?
+- **Should a refrigerator's starting surge count?** It doesn't, so a 60 W refrigerator passes on a kit whose output is 60 W, and a real one would probably trip it. The alternative is a surge figure for each appliance and each kit.
+- **Should an old quote be kept?** `w` replaces quote.txt without asking, and nothing says when the visit has changed since it was written. The alternative is a new file for each quote.
 
 ## Rules that must always hold
 1. The recommended kit keeps my essential appliances on through every hour of the test days.
@@ -11,14 +13,14 @@
 3. I'm never recommended a kit whose output is less than my essential appliances draw at once.
 4. Use that crosses midnight is counted once, in full.
 5. What the quote says that the kit can run, it can run, all together.
-6. If I'm told that changing a habit keeps the lights on, it does.
+6. If I'm told that changing a habit keeps the lights on, it does, through the test days.
 7. A visit that I've entered isn't lost or overwritten without my being told.
 
 ## Other rules
 - A test day runs from 06:00 to 06:00, so a use that goes on past 06:00 has its morning hours at the start of the day. All 24 hours take their sunlight from that day's row.
 - A panel gives 75% of its rating at 1,000 W/m², and in proportion at other levels. It gives nothing in a shaded hour. The 75% stands for all losses.
 - Within an hour, sunlight and use are netted against each other. A battery that's exactly used up, or demand exactly at the output, passes.
-- Appliances that share an hour are taken to be on at the same moment, at their full watts. The running percentage lowers only the energy. A motor's starting surge isn't modeled.
+- Appliances that share an hour are taken to be on at the same moment, at their full watts. The running percentage lowers only the energy.
 - In an hour of overload the kit supplies nothing, and goes on charging.
 - Of two kits at one price, the one listed first is recommended.
 - Nothing is recommended or quoted until an essential appliance has some hours. If no kit will do, the quote offers none, and names the one with the fewest hours of outage, or the cheaper of two that tie.
