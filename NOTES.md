@@ -34,6 +34,6 @@
 - An appliance is 0.1 to 100,000 W, with up to 1,000 on a row. A kit's ratings go up to 1,000,000, its price to KSh 1,000,000,000, and sunlight to 1,500 W/m².
 - A change is saved within about a quarter of a second, and at exit. What's typed in a box counts only after Enter. If the last save fails, the visit is printed and the exit code is 1.
 - A visit isn't opened if its file is damaged, if it names weather that isn't in the table, or if another window has it open. Its folder may be a link, but the files in it may not.
-- If a visit's folder is renamed or moved while its form is open, the visit and its quote go with it.
+- If a visit's folder is renamed, or moved on the same disk, while its form is open, the visit and its quote go with it.
 - If something else changes visit.json while the form is open, the form leaves that file alone, and says that its own visit isn't saved. It saves again once that file has been renamed or removed.
 - quote.txt changes only at `w`, so it stays as it was given to the customer. Its date is the day in Kenya when the form was opened.
