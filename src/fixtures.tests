@@ -88,3 +88,7 @@ pub fn between(text: Str, opening: Str, closing: Str) -> Str {
   rest = text.cut_text(opening).1 else panic("{opening} isn't in: {text}")
   rest.cut_text(closing).0
 }
+
+pub fn unwrapped(text: Str) -> Text { text.words().list().join(" ") }
+
+pub const caution = "That lasts through the test days, but not for good."

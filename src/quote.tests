@@ -1,7 +1,7 @@
 import random
 import ./appliances { essentials }
 import ./kits { Kit }
-import ./fixtures { at, between, bright, dark, dull, essential, extra, kit, through, today }
+import ./fixtures { at, between, bright, dark, dull, essential, extra, kit, through, today, unwrapped }
 
 const lamp = essential("Lamp", 10, "18-22")
 const stock = [kit(100, 400, 100, price: 40_000), kit(20, 100, 50, price: 12_000)]
@@ -16,8 +16,6 @@ fn quote_for(household: [Appliance], shade: Str = "") -> Text {
 
   write(visit, Supplied { kits: stock, weather: [bright, dull] }, today) else "none"
 }
-
-fn unwrapped(text: Str) -> Text { text.words().list().join(" ") }
 
 test "the whole quote" {
   household = [extra("TV", 30, "19-21"), lamp, extra("Phone", 5, "12-14"), extra("Fan", 9, "")]

@@ -1,7 +1,7 @@
 // A Session runs the view with no terminal.
 import random
 import ./quote
-import ./fixtures { at, essential, extra }
+import ./fixtures { at, between, caution, essential, extra, unwrapped }
 import ./supplied { Supplied }
 import ./visit { Visit }
 
@@ -25,8 +25,12 @@ fn Form.new(household: [Appliance] = []) -> Form {
 // Types the keys, and returns the text on the screen.
 fn Form.press(edit self, keys: Str) -> Text {
   @session.send_keys(keys, uses_alt: false)
+  @frame().text()
+}
+
+fn Form.frame(edit self) -> tui.Frame {
   edit state = @app
-  @session.render((edit provider) => with ui.View = edit provider { show(edit state) }).text()
+  @session.render((edit provider) => with ui.View = edit provider { show(edit state) })
 }
 
 const lamp = essential("Lamp", 3, "18-22")
@@ -414,5 +418,78 @@ test "a box opens on what it's about" {
 
 test "advice on the essentials alone can't be taken to mean an extra of the same name" {
   var form = Form([extra("Lamp", 1, "18-22"), essential("Lamp", 6, "18-22")])
-  expect form.press("3e{home}").words().list().join(" ").contains("is the Lamp (6 W) from 18:00")
+  expect unwrapped(form.press("3e{home}")).contains("is the Lamp (6 W) from 18:00")
+}
+
+// Opens the quote's screen, and returns all of the quote on one line.
+fn Form.read_quote(edit self) -> Text {
+  _ = @press("4")
+  unwrapped(@app.quote else "")
+}
+
+fn shaded_form(household: [Appliance], shade: Str) -> Form {
+  var form = Form(household)
+  form.app.visit.shade = at(shade)
+  form
+}
+
+const small_home = [essential("Lamp", 1, "18-22"), extra("Television", 5, "19-23")]
+
+test "advice that only lasts through the test days says so" {
+  var form = shaded_form(small_home, "9-17")
+  advice = "Switch it off at 20:00 each day, and the lights stay on. {caution}"
+  screen = form.press("3")
+  expect screen.contains("Recommended: Taa 10") and unwrapped(screen).contains(advice)
+  lamp_alone = unwrapped(form.press("e"))
+  expect lamp_alone.contains("The lights stay on") and not lamp_alone.contains(caution)
+
+  (runs, some(left_out)) = form.read_quote().cut_text("CANNOT RUN") else panic("it's left out")
+  expect left_out.contains(advice)
+  expect not runs.contains(caution) and not runs.contains("WARNING")
+}
+
+test "a kit that only lasts through the test days isn't shown as staying on" {
+  var form = shaded_form(small_home, "9-17")
+  screen = form.press("3")
+  for kit in form.app.supplied.kits {
+    expect line_with(screen, kit.name).contains("{kit.price_text()} stays on")
+  }
+
+  expect line_with(screen, "Taa 20") == "Taa 20 KSh 12,900 stays on test days only"
+  expect line_with(screen, "Nyumba 50") == "Nyumba 50 KSh 27,500 stays on stays on"
+  runs = form.frame().runs().flat_map(line => copy line)
+  expect runs.all(run => not run.text.contains("stays on") or run.style.color == :green)
+  expect runs.all(run => not run.text.contains("test days only") or run.style.color != :green)
+}
+
+test "the same home with no shade needs no caution" {
+  var form = Form(small_home)
+  expect unwrapped(form.press("3")).contains("Switch it off at 22:00")
+  expect form.read_quote().contains("Switch it off at 22:00")
+  expect not form.read_quote().contains(caution)
+  text = unwrapped(form.press("3{down.repeat(each(0..6))}{each("", "e")}"))
+  expect not text.contains(caution) and not text.contains("test days only")
+}
+
+test "each promise is judged by its own appliances, hours and shade" {
+  var form = shaded_form([lamp, extra("Television", 12, "19-23")], "9-17")
+  screen = form.press("3")
+  expect line_with(screen, "Taa 10").contains("KSh 6,500 test days only")
+  expect line_with(screen, "Taa 20").contains("KSh 12,900 test days only")
+  expect between(unwrapped(form.press("{home}{down}{down}")), "Switch it off ", " Battery,")
+    == "at 22:00 each day, and the lights stay on. {caution} "
+      + "Moving the panel out of the shade would be enough by itself."
+  expect between(unwrapped(form.press(down)), "The lights stay on", " Battery,")
+    .ends_with("%. {caution}")
+
+  runs = between(form.read_quote(), "WHAT IT CAN RUN", "WHAT IT CANNOT RUN")
+  expect runs.contains("%. WARNING: These") and not runs.contains(caution)
+}
+
+test "moving out of the shade isn't promised for good if the battery can't last the night" {
+  var form = shaded_form([essential("Lamp", 2.8, "18-8")], "6-19")
+  form.app.visit.test_days = ["sunny"]
+  expect between(unwrapped(form.press("3{home}")), "Switch it off ", " Battery,")
+    == "at 06:00 each day, and the lights stay on. {caution} "
+      + "Moving the panel out of the shade would be enough by itself. {caution}"
 }
