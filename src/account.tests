@@ -1,5 +1,5 @@
 import random
-import ./fixtures { at, between, bright, dark, dull, essential, extra, kit, through }
+import ./fixtures { at, between, bright, dark, dull, essential, extra, kit, obeying, through }
 
 const lamp = essential("Lamp", 10, "18-22")
 
@@ -79,21 +79,6 @@ test "a later start is named however many hours must go, even past midnight" {
   night_lamp = essential("Lamp", 10, "20-1")
   expect of_trial(kit(1, 999, 50), [night_lamp, extra("TV", 45, "22-4")], through([dark]))
     .ends_with("Wait until 01:00 to switch it on each day, and the lights stay on.")
-}
-
-// The household of a customer who knows only the words "the APPLIANCE from HH:00 to HH:00" and
-// "the always-on APPLIANCE", and what the rest of the text says to do about that habit.
-fn obeying(household: [Appliance], named_habit: Str, text: Str) -> List<Appliance> {
-  is_always_on = named_habit.starts_with("the always-on ")
-  var from = if is_always_on { "0" } else { between(named_habit, " from ", ":") }
-  var to = if is_always_on { "24" } else { between(named_habit, " to ", ":") }
-  if text.contains("Wait until ") { to = between(text, "Wait until ", ":") }
-  if text.contains("Switch it off at ") { from = between(text, "Switch it off at ", ":") }
-
-  var changed = copy household
-  edit item = changed.first_where(item => named_habit.contains(item.name)) else panic("it's named")
-  for span in at("{from}-{to}").spans() { item.hours = item.hours.minus(span) }
-  changed
 }
 
 test "a customer who follows the words gets what they promise" {

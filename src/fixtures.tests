@@ -92,3 +92,18 @@ pub fn between(text: Str, opening: Str, closing: Str) -> Str {
 pub fn unwrapped(text: Str) -> Text { text.words().list().join(" ") }
 
 pub const caution = "That lasts through the test days, but not for good."
+
+// The household of a customer who knows only the words "the APPLIANCE from HH:00 to HH:00" and
+// "the always-on APPLIANCE", and what the rest of the text says to do about that habit.
+pub fn obeying(household: [Appliance], named_habit: Str, text: Str) -> List<Appliance> {
+  is_always_on = named_habit.starts_with("the always-on ")
+  var from = if is_always_on { "0" } else { between(named_habit, " from ", ":") }
+  var to = if is_always_on { "24" } else { between(named_habit, " to ", ":") }
+  if text.contains("Wait until ") { to = between(text, "Wait until ", ":") }
+  if text.contains("Switch it off at ") { from = between(text, "Switch it off at ", ":") }
+
+  var changed = copy household
+  edit item = changed.first_where(item => named_habit.contains(item.name)) else panic("it's named")
+  for span in at("{from}-{to}").spans() { item.hours = item.hours.minus(span) }
+  changed
+}

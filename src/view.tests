@@ -3,6 +3,7 @@ import random
 import ./quote
 import ./fixtures { at, between, caution, essential, extra, unwrapped }
 import ./supplied { Supplied }
+import ./verdict
 import ./visit { Visit }
 
 const up = "\x1b[A"
@@ -368,8 +369,12 @@ test "the grid shows the shade, and each appliance's hours and whether it's esse
   expect cells_on(form.press(down), "Roof is shaded") == marks_of(visit.shade)
 }
 
-fn result_in_words(kit: Kit, household: [Appliance], conditions: Conditions) -> Text {
-  outage = trial.first_outage(kit, household, conditions) else return "stays on"
+fn result_in_words(kit: Kit, household: [Appliance], app: App) -> Text {
+  outage = trial.first_outage(kit, household, app.conditions()) else {
+    is_kept = runs_for_good(kit, household, app.supplied.weather, app.visit.shade)
+    return if is_kept { "stays on" } else { "test days only" }
+  }
+
   time = hours.clock((6 + outage.elapsed) % 24)
   if outage.cause is :overload { return "overload at {time}" }
   "flat {if outage.elapsed % 24 < 18 { "day" } else { "night" }} {1 + outage.elapsed / 24}, {time}"
@@ -377,6 +382,7 @@ fn result_in_words(kit: Kit, household: [Appliance], conditions: Conditions) -> 
 
 test "each kit's row and chart show its own trial" {
   var form = some_form(each(0..10))
+  form.app.visit.test_days.truncate(each(1, 6))
   App { visit, supplied, .. } = copy form.app
   conditions = visit.conditions(supplied.weather)
   needs = essentials(visit.appliances)
@@ -387,7 +393,7 @@ test "each kit's row and chart show its own trial" {
     expect screen.contains("Recommended: {kit.name}, {kit.price_text()}") == is_recommended
     expect line_with(screen, kit.name)
       == "{if is_recommended { "► " } else { "" }}{kit.name} {kit.price_text()} "
-        + "{result_in_words(kit, needs, conditions)} {result_in_words(kit, visit.appliances, conditions)}"
+        + "{result_in_words(kit, needs, form.app)} {result_in_words(kit, visit.appliances, form.app)}"
 
     expect screen.contains("Battery, with everything")
     for day, readings in trial.run(kit, visit.appliances, conditions).chunks(24).list() {
@@ -492,4 +498,87 @@ test "moving out of the shade isn't promised for good if the battery can't last 
   expect between(unwrapped(form.press("3{home}")), "Switch it off ", " Battery,")
     == "at 06:00 each day, and the lights stay on. {caution} "
       + "Moving the panel out of the shade would be enough by itself. {caution}"
+}
+
+// Whether a week of some one weather has no outage, and leaves the battery as it did a day before.
+// Every later day is then the same. This doesn't use the warning's rule.
+fn runs_for_good(kit: Kit, household: [Appliance], weather: [Day], shade: Hours) -> Bool {
+  weather.any(day => {
+    week = trial.run(kit, household, Conditions { days: List.filled(7, day), shade })
+    week.all(reading => reading.outage is none) and week[143].charge == week[167].charge
+  })
+}
+
+// Takes each promise in an account at its word. Adds its kind and whether it was kept to `seen`.
+fn check_promises(
+  text: Str,
+  kit: Kit,
+  household: [Appliance],
+  app: App,
+  edit seen: Set<(Text, Bool)>,
+) {
+  var cautions = 0
+  for ending in ["%.", "and the lights stay on.", "enough by itself."] {
+    rest = text.cut_text(ending).1 else continue
+    load = if ending == "and the lights stay on." {
+      fixtures.obeying(household, between(text, "makes the difference is ", "."), text)
+    } else {
+      copy household
+    }
+
+    shade = if ending == "enough by itself." { at("") } else { app.visit.shade }
+    is_kept = runs_for_good(kit, load, app.supplied.weather, shade)
+    expect is_kept == not (rest.starts_with(" {caution}") or rest.starts_with(" WARNING"))
+    if not is_kept and not text.contains("WARNING") { cautions += 1 }
+    seen.add((ending, is_kept))
+  }
+
+  expect text.count(caution) == cautions
+}
+
+// After a short test, many kits are still living on their first charge.
+fn briefly_tested_form(seed: Int) -> Form {
+  var form = some_form(seed)
+  form.app.visit.test_days.truncate(1 + seed % 2)
+  form
+}
+
+test "a promise on the Kits screen has a caution exactly if it wouldn't be kept for good" {
+  var seen = Set<(Text, Bool)>()
+  for seed in 0..40 {
+    var form = briefly_tested_form(seed)
+    if seed % 4 == 0 { _ = form.press("3e") }
+    app = copy form.app
+    household = app.visit.appliances.filter(item => item.is_essential or app.shows_extras)
+    for index, kit in app.supplied.kits {
+      screen = unwrapped(form.press("3{home}{down.repeat(index)}"))
+      check_promises(between(screen, "W at once", "Battery,"), kit, household, app, edit seen)
+    }
+  }
+
+  expect seen.size == 6
+}
+
+test "a promise on the quote has a caution or a warning exactly if it wouldn't be kept for good" {
+  var seen = Set<(Text, Bool)>()
+  for seed in 0..400 {
+    var app = briefly_tested_form(seed).app
+    app.supplied.kits.truncate(2)
+    page = unwrapped(quote.write(app.visit, app.supplied, app.today) else continue)
+    text = page.cut_text("HOW IT WAS TESTED").0.cut_text("To run everything").0
+    match verdict.reach(app.supplied, app.visit.appliances, app.conditions()) {
+      :nothing_essential => panic("there's a quote")
+      :refusal(refusal) => check_promises(text, refusal.closest, refusal.needs, app, edit seen)
+      :offer(offer) => {
+        (runs, left_out) = text.cut_text("WHAT IT CANNOT RUN")
+        check_promises(runs, offer.kit, offer.plan.runs, app, edit seen)
+        for item in offer.plan.left_out {
+          told = between(left_out else "", "- {item.name},", " - Thing")
+          check_promises(told, offer.kit, offer.plan.runs + [item], app, edit seen)
+        }
+      }
+    }
+  }
+
+  expect seen.size == 6
 }
