@@ -2,7 +2,6 @@
 
 ## Open questions
 - **Whose demand rejects a kit?** SPEC.md says "simultaneous demand". It's taken to be that of the essential appliances, so that a wished-for television can't raise the price of the recommendation. The quote names each extra that would overload the kit. But a home with a 3 W lamp and a 30 W television is recommended a 15 W kit, whose lights go out whenever the television is on. The alternative is to count every appliance against the output.
-- **How full is the battery when the test starts?** It's taken to be full. So a kit can pass a short test on that first charge, and the quote warns if it would run flat even in the best weather. That kit is still recommended, even for a roof that's shaded all day. Advice has no such warning: "Switch it off at 21:00 each day, and the lights stay on" is true of the test days, and on a shaded roof can fail within a week. The alternative is to pass only what can be kept up, which would raise some prices.
 - **Where are the supplied tables?** None came with SPEC.md. The program has made-up samples, reads real ones from CSV files, and says on the quote when it used a sample. A visit doesn't remember its tables, so if it's reopened without `--kits`, the other screens show sample kits and don't say so. Should the tables be required?
 - **Should a refrigerator's starting surge count?** It doesn't, so a 60 W refrigerator passes on a kit whose output is 60 W, and a real one would probably trip it. The alternative is a surge figure for each appliance and each kit.
 - **Should an old quote be kept?** `w` replaces quote.txt without asking, and nothing says when the visit has changed since it was written. The alternative is a new file for each quote.
@@ -15,8 +14,10 @@
 5. What the quote says that the kit can run, it can run, all together.
 6. If I'm told that changing a habit keeps the lights on, it does, through the test days.
 7. A visit that I've entered isn't lost or overwritten without my being told.
+8. Whenever I'm told with no warning that the lights stay on, they would for good in at least one kind of weather in the table.
 
 ## Other rules
+- The battery starts full, and a kit that passes the test days can be recommended, even if it can't keep that up.
 - A test day runs from 06:00 to 06:00, so a use that goes on past 06:00 has its morning hours at the start of the day. All 24 hours take their sunlight from that day's row.
 - A panel gives 75% of its rating at 1,000 W/m², and in proportion at other levels. It gives nothing in a shaded hour. The 75% stands for all losses.
 - Within an hour, sunlight and use are netted against each other. A battery that's exactly used up, or demand exactly at the output, passes.
@@ -26,6 +27,7 @@
 - Nothing is recommended or quoted until an essential appliance has some hours. If no kit will do, the quote offers none, and names the one with the fewest hours of outage, or the cheaper of two that tie.
 - Lamps and phones start as essential, and other appliances as extras. The quote tries the extras in the order entered, each on top of those that fitted.
 - The quote warns about the recommended kit, and about the kit to run everything, if no one kind of day in the weather table would keep it going day after day. It says whether the panel or the battery is too small.
+- Every other promise is judged by that rule too, with the appliances, hours and shade that it speaks of. Where the rule would warn, a cell of the Kits table reads "test days only" and isn't green. A sentence that says that the lights stay on, or that moving out of the shade would be enough, is followed by "That lasts through the test days, but not for good.", unless the quote's WARNING follows it.
 - Wherever the quote lists an appliance, it gives its rating, its hours and any running percentage below 100. One with no hours is listed as not tested.
 - A habit is one unbroken stretch of one appliance's use. The advice stops it earlier, starts it later or drops it. Extras give way first, then the change of the fewest hours, and then the one that saves the most energy. What's on all day is only ever dropped whole.
 - If two appliances share a name and a habit's hours but draw differently, the advice gives the rating of the one that it means.

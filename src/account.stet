@@ -6,14 +6,20 @@ import ./hours { Hour, Hours, Span, clock, hour_after_dawn }
 import ./kits { Kit }
 import ./model
 import ./trial { Conditions, Outage }
+import ./verdict
+import ./weather { Day }
+
+const caution = "That lasts through the test days, but not for good."
 
 // Says whether the lights stay on. If they don't, it says when, why and what would help.
+// `weather` is the whole table, by which it judges whether a promise holds after the test days.
 // If only a part of the home is on trial, pass all of it as `home`, so that the advice can't be
 // taken to mean an appliance that was left out.
 pub fn of_trial(
   kit: Kit,
   household: [Appliance],
   conditions: Conditions,
+  weather: [Day],
   home: [Appliance] = [],
 ) -> Text {
   // The lights are said to stay on only if they do, and a change is advised only if it works.
@@ -26,19 +32,31 @@ pub fn of_trial(
 
   claim before change(cut) { cut.is_cure(kit, household, conditions) }
 
-  outage =
-    trial.first_outage(kit, household, conditions) else return reserve(kit, household, conditions)
+  outage = trial.first_outage(kit, household, conditions) else return promise(
+    reserve(kit, household, conditions),
+    kit,
+    household,
+    weather,
+    conditions.shade,
+  )
 
   var text = "The lights go out {when(outage, conditions)}, {why(outage, kit, household)}. "
-  text.add(advice(kit, household, conditions, home))
+  text.add(advice(kit, household, conditions, weather, home))
   if trial.carries(kit, household, Conditions { ..conditions, shade: Hours.new() }) {
-    text.add(" Moving the panel out of the shade would be enough by itself.")
+    remark = " Moving the panel out of the shade would be enough by itself."
+    text.add(promise(remark, kit, household, weather, Hours.new()))
   }
 
   text
 }
 
-fn reserve(kit: Kit, household: [Appliance], conditions: Conditions) -> Text {
+// Adds the caution to words that say that the kit runs this load in this shade, if they need it.
+fn promise(words: Str, kit: Kit, load: [Appliance], weather: [Day], shade: Hours) -> Text {
+  if verdict.keeps_up(kit, load, weather, shade) { words } else { "{words} {caution}" }
+}
+
+// This has no caution, so it's for a caller that gives a warning of its own.
+pub fn reserve(kit: Kit, household: [Appliance], conditions: Conditions) -> Text {
   lowest = trial.run(kit, household, conditions).map(reading => reading.charge).min()
     else panic("there's at least one test day")
   "The lights stay on, and the battery never falls below {lowest * 100 / trial.capacity(kit)}%."
@@ -68,9 +86,16 @@ fn why(outage: Outage, kit: Kit, household: [Appliance]) -> Text {
   }
 }
 
-fn advice(kit: Kit, household: [Appliance], conditions: Conditions, home: [Appliance]) -> Text {
+fn advice(
+  kit: Kit,
+  household: [Appliance],
+  conditions: Conditions,
+  weather: [Day],
+  home: [Appliance],
+) -> Text {
   if habits.smallest_cure(kit, household, conditions) is some(cut) {
-    return "The habit that makes the difference is {habit(cut, household, home)}. {change(cut)} and the lights stay on."
+    words = "The habit that makes the difference is {habit(cut, household, home)}. {change(cut)} and the lights stay on."
+    return promise(words, kit, cut.applied_to(household), weather, conditions.shade)
   }
 
   cut = habits.greatest_help(kit, household, conditions)

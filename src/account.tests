@@ -3,82 +3,88 @@ import ./fixtures { at, between, bright, dark, dull, essential, extra, kit, obey
 
 const lamp = essential("Lamp", 10, "18-22")
 
+// A panel of 1 W can't keep up with the lamp in any of this weather, so its promises have a
+// caution.
+fn in_words(small: Kit, household: [Appliance], days: Conditions) -> Text {
+  of_trial(small, household, days, fixtures.all_weather)
+}
+
 test "a kit that lasts has its reserve given, rounded down" {
-  expect of_trial(kit(1, 60, 50), [lamp], through([dark]))
-    == "The lights stay on, and the battery never falls below 33%."
+  expect in_words(kit(1, 60, 50), [lamp], through([dark]))
+    == "The lights stay on, and the battery never falls below 33%. {caution}"
 }
 
 test "a flat battery is explained, with the habit to change" {
-  expect of_trial(kit(1, 260, 50), [lamp, extra("TV", 30, "19-23")], through([bright, dark]))
+  expect in_words(kit(1, 260, 50), [lamp, extra("TV", 30, "19-23")], through([bright, dark]))
     == "The lights go out between 21:00 and 22:00 on day 2 (dark), when the battery runs flat. "
       + "The habit that makes the difference is the TV from 19:00 to 23:00. "
-      + "Switch it off at 22:00 each day, and the lights stay on."
+      + "Switch it off at 22:00 each day, and the lights stay on. {caution}"
 }
 
 test "an overload is explained in watts" {
-  expect of_trial(kit(1, 999, 50), [lamp, extra("TV", 40.5, "21-1")], through([dark]))
+  expect in_words(kit(1, 999, 50), [lamp, extra("TV", 40.5, "21-1")], through([dark]))
     == "The lights go out at 21:00 on day 1 (dark), "
       + "when 50.5 W is needed at once and the kit gives only 50 W. "
       + "The habit that makes the difference is the TV from 21:00 to 01:00. "
-      + "Wait until 22:00 to switch it on each day, and the lights stay on."
+      + "Wait until 22:00 to switch it on each day, and the lights stay on. {caution}"
 }
 
 test "an overload counts the full watts of every appliance on a row" {
   pumps = Appliance { ..extra("Pump", 30, "9-10"), count: 2, running_percent: 10 }
-  text = of_trial(kit(1, 999, 50), [pumps], through([dark]))
+  text = in_words(kit(1, 999, 50), [pumps], through([dark]))
   expect text.contains("when 60 W is needed at once")
     and text.contains("is the Pump (2) from 09:00")
 }
 
 test "an outage after midnight belongs to the night of the day before" {
-  text = of_trial(kit(1, 45, 50), [lamp, extra("Fan", 10, "2-3")], through([dark, dark]))
+  text = in_words(kit(1, 45, 50), [lamp, extra("Fan", 10, "2-3")], through([dark, dark]))
   expect text.starts_with(
     "The lights go out between 02:00 and 03:00 in the night after day 1 (dark),"
   )
   expect text.ends_with(
-    "is the Lamp from 18:00 to 22:00. Switch it off at 19:00 each day, and the lights stay on."
+    "is the Lamp from 18:00 to 22:00. Switch it off at 19:00 each day, and the lights stay on. {caution}"
   )
 }
 
 test "when no one habit is enough, the one that helps most is named" {
-  text = of_trial(kit(1, 35, 50), [lamp, extra("TV", 40, "16-18")], through([dark]))
+  text = in_words(kit(1, 35, 50), [lamp, extra("TV", 40, "16-18")], through([dark]))
   expect text.ends_with(
     "Going without the TV from 16:00 to 18:00 helps most: the hours with a power cut fall from 6 to 1."
   )
 }
 
 test "the shade is blamed only when it's the cause" {
-  expect of_trial(kit(20, 50, 50), [lamp], through([bright, bright], "11-17")).contains("shade")
-  expect not of_trial(kit(20, 50, 50), [lamp], through([bright, dark], "11-17")).contains("shade")
+  expect in_words(kit(20, 50, 50), [lamp], through([bright, bright], "11-17")).contains("shade")
+  expect not in_words(kit(20, 50, 50), [lamp], through([bright, dark], "11-17")).contains("shade")
 }
 
 test "what's never switched off has no hours to name" {
-  expect of_trial(kit(1, 50, 50), [lamp, extra("Fridge", 20, "0-24")], through([dark]))
-    .ends_with("is the always-on Fridge. Go without it and the lights stay on.")
+  expect in_words(kit(1, 50, 50), [lamp, extra("Fridge", 20, "0-24")], through([dark]))
+    .ends_with("is the always-on Fridge. Go without it and the lights stay on. {caution}")
 }
 
 test "of two appliances with one name and the same hours, the advice says which" {
   bulb = essential("lamp", 1, "18-22, 5-6")
-  expect of_trial(kit(1, 35, 50), [bulb, lamp], through([dark]))
+  expect in_words(kit(1, 35, 50), [bulb, lamp], through([dark]))
     .contains("is the Lamp (10 W) from 18:00 to 22:00. Switch it off at 21:00")
 
   fridge = extra("Fridge", 10, "0-24")
-  expect of_trial(kit(1, 50, 50), [Appliance { ..fridge, running_percent: 10 }, fridge], through([
+  expect in_words(kit(1, 50, 50), [Appliance { ..fridge, running_percent: 10 }, fridge], through([
     dark,
   ])).contains("is the always-on Fridge (10 W, running 100% of the time). Go without it")
 }
 
 test "a rating isn't given if the hours tell two appliances apart, or either would do" {
   other = each(essential("Lamp", 1, "18-23"), lamp)
-  expect of_trial(kit(1, 44, 50), [Appliance { ..lamp, is_essential: false }, other], through([
+  expect in_words(kit(1, 44, 50), [Appliance { ..lamp, is_essential: false }, other], through([
     dark,
   ])).contains("is the Lamp from 18:00 to 22:00.")
 }
 
 test "a later start is named however many hours must go, even past midnight" {
   night_lamp = essential("Lamp", 10, "20-1")
-  expect of_trial(kit(1, 999, 50), [night_lamp, extra("TV", 45, "22-4")], through([dark]))
-    .ends_with("Wait until 01:00 to switch it on each day, and the lights stay on.")
+  expect in_words(kit(1, 999, 50), [night_lamp, extra("TV", 45, "22-4")], through([dark]))
+    .ends_with("Wait until 01:00 to switch it on each day, and the lights stay on. {caution}")
 }
 
 test "a customer who follows the words gets what they promise" {
@@ -88,7 +94,7 @@ test "a customer who follows the words gets what they promise" {
     household = fixtures.some_household(edit rng)
     small = fixtures.some_kit(edit rng)
     days = fixtures.some_conditions(edit rng)
-    text = of_trial(small, household, days)
+    text = in_words(small, household, days)
     lasts = trial.carries(small, household, days)
     expect text.starts_with(if lasts { "The lights stay on" } else { "The lights go out" })
     expect text.contains("out of the shade")
@@ -127,13 +133,13 @@ test "an outage is put on the right day, at the turn of the day and of the night
 }
 
 test "the reserve is the lowest charge of the whole test, rounded down" {
-  expect of_trial(kit(100, 120, 50), [lamp], through([bright, dark, bright]))
+  expect in_words(kit(100, 120, 50), [lamp], through([bright, dark, bright]))
     .ends_with("below 33%.")
-  expect of_trial(kit(100, 120, 50), [lamp], through([bright])).ends_with("below 66%.")
+  expect in_words(kit(100, 120, 50), [lamp], through([bright])).ends_with("below 66%.")
 }
 
 test "of two rows with one name and the same hours, the advice says which, whatever their counts" {
   bulbs = Appliance { ..essential("Lamp", 0.5, "18-22"), count: 2 }
-  expect of_trial(kit(1, 35, 50), [bulbs, lamp], through([dark]))
+  expect in_words(kit(1, 35, 50), [bulbs, lamp], through([dark]))
     .contains("is the Lamp (10 W) from 18:00 to 22:00. Switch it off at 21:00")
 }

@@ -40,6 +40,7 @@ fn steady_day(name: Str, level: Sunlight) -> Day {
 pub const bright = steady_day("bright", 1000)
 pub const dull = steady_day("dull", 200)
 pub const dark = steady_day("dark", 0)
+pub const all_weather: List<Day> = [dull, bright, dark]
 
 pub fn through(days: [Day], shade: Str = "") -> Conditions { Conditions { days, shade: at(shade) } }
 

@@ -44,8 +44,8 @@ spec fn is_selected_trial(
 
 fn selected_trial(app: App) {
   // The account and the chart are of the selected kit, in the home that was entered.
-  claim before account.of_trial(told, load, tested, _) {
-    is_selected_trial(told, load, tested, app)
+  claim before account.of_trial(told, load, tested, weather, _) {
+    is_selected_trial(told, load, tested, app) and weather == app.supplied.weather
   }
 
   claim before battery_chart(drawn, load, tested) { is_selected_trial(drawn, load, tested, app) }
@@ -55,7 +55,9 @@ fn selected_trial(app: App) {
   conditions = app.conditions()
   ui.label("{kit.name}: {kit.ratings_text()}", style: Style { bold: true })
   ui.scroll("trial", takes_focus: false, () => {
-    ui.text(account.of_trial(kit, household, conditions, app.visit.appliances))
+    ui.text(
+      account.of_trial(kit, household, conditions, app.supplied.weather, app.visit.appliances)
+    )
     timeline_heading("Battery, with {if app.shows_extras { "everything" } else { "essentials" }}")
     battery_chart(kit, household, conditions)
     ui.label("Bars: charge at the hour's end   xx battery flat   !! overload", style: muted)
@@ -63,13 +65,15 @@ fn selected_trial(app: App) {
 }
 
 fn kit_table(edit app: App) {
-  claim before trial.first_outage(_, household, tested) {
+  claim before result_cell(_, _, household, tested, weather) {
     everything = (old app).visit.appliances
     is_as_entered(tested, old app)
+      and weather == (old app).supplied.weather
       and (household == everything or household == everything.filter(item => item.is_essential))
   }
 
   kits = app.supplied.kits
+  weather = app.supplied.weather
   conditions = app.conditions()
   recommendation = app.recommendation()
   height: ui.Length = :fixed(min(kits.size, max_kit_rows) + 1)
@@ -87,18 +91,28 @@ fn kit_table(edit app: App) {
           ui.label("{mark} {kit.name}", style: Style { reverse: row == app.kit })
         }
         1 => ui.label(kit.price_text(), align: :right)
-        2 => result_cell(
-          "  ",
-          trial.first_outage(kit, essentials(app.visit.appliances), conditions),
-        )
-        else => result_cell("", trial.first_outage(kit, app.visit.appliances, conditions))
+        2 => result_cell("  ", kit, essentials(app.visit.appliances), conditions, weather)
+        else => result_cell("", kit, app.visit.appliances, conditions, weather)
       }
     },
   )
 }
 
-fn result_cell(indent: Str, result: Outage?) {
-  outage = result else return ui.label("{indent}stays on", style: good)
+fn result_cell(
+  indent: Str,
+  kit: Kit,
+  household: [Appliance],
+  conditions: Conditions,
+  weather: [Day],
+) {
+  outage = trial.first_outage(kit, household, conditions) else {
+    if verdict.keeps_up(kit, household, weather, conditions.shade) {
+      return ui.label("{indent}stays on", style: good)
+    }
+
+    return ui.label("{indent}test days only", style: Style { color: :yellow })
+  }
+
   hour = hour_after_dawn(outage.elapsed)
   time = hours.clock(hour)
   period = if hour < hours.dawn { "night" } else { "day" }

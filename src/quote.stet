@@ -8,6 +8,7 @@ import ./supplied { Supplied }
 import ./trial { Conditions }
 import ./verdict { Drain, Offer, Refusal }
 import ./visit { Visit }
+import ./weather { Day }
 
 const page_width = 76
 
@@ -28,7 +29,12 @@ pub fn write(visit: Visit, supplied: Supplied, today: time.Date) -> Text? {
     == every item in visit.appliances { not item.is_essential or item.hours.count() == 0 }
 
   conditions = visit.conditions(supplied.weather)
-  var page = Page { text: "SOLAR KIT QUOTE, {today}\n", home: visit.appliances }
+  var page = Page {
+    text: "SOLAR KIT QUOTE, {today}\n",
+    home: visit.appliances,
+    weather: supplied.weather,
+  }
+
   if not visit.customer.is_empty() { page.add("For {visit.customer}") }
   match verdict.reach(supplied, visit.appliances, conditions) {
     :nothing_essential => return none
@@ -40,7 +46,7 @@ pub fn write(visit: Visit, supplied: Supplied, today: time.Date) -> Text? {
   page.text
 }
 
-type Page { text: Text, home: List<Appliance> }
+type Page { text: Text, home: List<Appliance>, weather: List<Day> }
 
 // Adds a paragraph. Its first line begins with `bullet`, and the others line up after that.
 fn Page.add(edit self, paragraph: Str, bullet: Str = "") {
@@ -69,7 +75,7 @@ fn Page.add_offer(edit self, offer: Offer, conditions: Conditions) {
 
   @add_heading("WHAT IT CAN RUN, ALL TOGETHER, EVERY DAY")
   for item in plan.runs.filter(item => item.is_used()) { @add(describe(item), "- ") }
-  @add(account.of_trial(kit, plan.runs, conditions, @home))
+  @add(account.reserve(kit, plan.runs, conditions))
   if offer.drain is some(drain) { @add_heading(drain_warning(drain, "These", "the")) }
 
   if plan.left_out.is_empty() { return }
@@ -80,7 +86,7 @@ fn Page.add_offer(edit self, offer: Offer, conditions: Conditions) {
 
   for item in plan.left_out {
     @add(describe(item), "- ")
-    @add(account.of_trial(kit, copy plan.runs + [item], conditions, @home), "  ")
+    @add(account.of_trial(kit, copy plan.runs + [item], conditions, @weather, @home), "  ")
   }
 
   upgrade = offer.upgrade else return @add_heading("None of our kits can run everything.")
@@ -115,7 +121,7 @@ fn Page.add_refusal(edit self, refusal: Refusal, conditions: Conditions) {
   for item in needs.filter(item => item.is_used()) { @add(describe(item), "- ") }
 
   @add_heading("The closest is {closest.name}, at {closest.price_text()}.")
-  @add(account.of_trial(closest, needs, conditions, @home))
+  @add(account.of_trial(closest, needs, conditions, @weather, @home))
 }
 
 fn Page.add_method(edit self, visit: Visit, supplied: Supplied) {

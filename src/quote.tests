@@ -1,7 +1,9 @@
 import random
 import ./appliances { essentials }
 import ./kits { Kit }
-import ./fixtures { at, between, bright, dark, dull, essential, extra, kit, through, today, unwrapped }
+import ./fixtures {
+  all_weather, at, between, bright, dark, dull, essential, extra, kit, through, today, unwrapped,
+}
 
 const lamp = essential("Lamp", 10, "18-22")
 const stock = [kit(100, 400, 100, price: 40_000), kit(20, 100, 50, price: 12_000)]
@@ -168,7 +170,7 @@ fn priced(kit: Kit) -> Text { "{kit.name}, at KSh {kit.price.with_commas()}." }
 fn expected_refusal(by_price: [Kit], needs: [Appliance], days: Conditions) -> Text {
   closest = by_price.sorted_by(kit => trial.hours_out(kit, needs, days))[0]
   "None of our kits keeps your essential appliances on through the test days: {listed(needs)} "
-    + "The closest is {priced(closest)} {account.of_trial(closest, needs, days)}"
+    + "The closest is {priced(closest)} {account.of_trial(closest, needs, days, all_weather)}"
 }
 
 fn expected_drain(kit: Kit, load: [Appliance], days: Conditions) -> Drain? {
@@ -188,7 +190,7 @@ fn expected_offer(kit: Kit, by_price: [Kit], household: [Appliance], days: Condi
     "{kit.name}: KSh {kit.price.with_commas()}",
     "{kit.panel_watts} W panel, {kit.battery_watt_hours} Wh battery, up to {kit.output_watts} W at once",
     "This is the cheapest of our kits that keeps your essential appliances on through the test days.",
-    "WHAT IT CAN RUN, ALL TOGETHER, EVERY DAY {listed(runs)} {account.of_trial(kit, runs, days)}",
+    "WHAT IT CAN RUN, ALL TOGETHER, EVERY DAY {listed(runs)} {account.reserve(kit, runs, days)}",
   ]
   if expected_drain(kit, runs, days) is some(drain) {
     parts.push(drain_warning(drain, "These", "the"))
@@ -204,7 +206,7 @@ fn expected_offer(kit: Kit, by_price: [Kit], household: [Appliance], days: Condi
   }
 
   for item in left_out {
-    parts.push("{listed([item])} {account.of_trial(kit, runs + [item], days)}")
+    parts.push("{listed([item])} {account.of_trial(kit, runs + [item], days, all_weather)}")
   }
 
   larger = by_price.first_where(other => trial.carries(other, household, days))
@@ -236,7 +238,7 @@ test "the page says what the rules give, for homes of every kind" {
     }
 
     needs = essentials(household)
-    page = write(visit, Supplied { kits, weather: [dull, bright, dark] }, today)
+    page = write(visit, Supplied { kits, weather: all_weather }, today)
     expect (page is none) == needs.is_empty()
     text = unwrapped(page else continue)
 
@@ -368,7 +370,7 @@ test "what a kit is said to run with no warning, it runs for a month of the best
     test_days: days.days.map(day => day.name),
   }
 
-  supplied = Supplied { kits, weather: [dull, bright, dark] }
+  supplied = Supplied { kits, weather: all_weather }
   :offer(offer) = verdict.reach(supplied, household, days) else return
   text = unwrapped(write(visit, supplied, today) else "none")
   (first, second) = text.cut_text("you would need ")

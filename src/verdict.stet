@@ -191,6 +191,12 @@ fn drain_of(kit: Kit, load: [Appliance], weather: [Day], shade: Hours) -> Drain?
   drain
 }
 
+// Whether the kit would run the load for good, in at least one kind of weather. This is the rule of
+// the quote's warning, and every other promise that the lights stay on is judged by it too.
+pub fn keeps_up(kit: Kit, load: [Appliance], weather: [Day], shade: Hours) -> Bool {
+  drain_of(kit, load, weather, shade) is none
+}
+
 fn upgrade_for(supplied: Supplied, household: [Appliance], conditions: Conditions) -> Upgrade? {
   claim is_upgrade(result, supplied, household, conditions)
 

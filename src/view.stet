@@ -10,7 +10,8 @@ import ./appliances { Appliance, essentials, in_whole_units }
 import ./draft { Draft, Preset }
 import ./hours { Hour, Hours, hour_after_dawn }
 import ./kits { Kit }
-import ./trial { Conditions, Outage }
+import ./trial { Conditions }
+import ./verdict
 import ./weather { Day }
 
 // A reversed row would turn its timeline inside out, so `row_title` marks the selection instead.

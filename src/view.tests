@@ -3,7 +3,6 @@ import random
 import ./quote
 import ./fixtures { at, between, caution, essential, extra, unwrapped }
 import ./supplied { Supplied }
-import ./verdict
 import ./visit { Visit }
 
 const up = "\x1b[A"
@@ -221,7 +220,7 @@ test "the shade counts on every screen" {
 
   screen = form.press(up)
   expect line_with(screen, "Taa 10") == "Taa 10 KSh 6,500 flat day 3, 19:00 flat night 2, 01:00"
-  expect line_with(screen, "Taa 20") == "► Taa 20 KSh 12,900 stays on stays on"
+  expect line_with(screen, "Taa 20") == "► Taa 20 KSh 12,900 test days only test days only"
   expect screen.contains("between 01:00 and 02:00 in the night after day 2 (cloudy)")
   expect line_with(screen, "Day 3")
     == "Day 3, cloudy ________________________xxxxxxxxxx____xxxx______"
