@@ -277,3 +277,43 @@ test "the form never takes its own half-finished saves for someone else's" {
   Stdin.after(3s, "q")
   expect main() == 0 and saved_names() == ["Lamp", "Television", "Phone", "Refrigerator"]
 }
+
+// Returns the names of the visit's files, apart from hidden ones.
+fn file_names() -> List<Text> {
+  io.list_names("amina").filter(name => not name.starts_with("."))
+}
+
+test "a quote that was given is kept when another is written" {
+  run_as_written()
+  Stdin.after(1s, "l18-22\r4wwq")
+  expect main() == 0 and file_names() == ["quote.txt", "visit.json"]
+  given = io.read_text("amina/quote.txt")
+  expect given.contains("Taa 10: KSh 6,500")
+
+  Stdin.after(1s, "t19-23\re4wq")
+  expect main() == 0 and file_names() == ["quote-1.txt", "quote.txt", "visit.json"]
+  expect io.read_text("amina/quote-1.txt") == given
+  expect io.read_text("amina/quote.txt").contains("Nyumba 100: KSh 48,000")
+}
+
+// Saves a visit with a lamp, and puts these files beside it.
+fn visit_with(files: [(Str, Str)]) {
+  Stdin.after(1s, "l18-22\rq")
+  expect main() == 0
+  for (name, contents) in files { io.save("amina/{name}", contents) }
+}
+
+const old_quotes: [(Str, Str)] = [
+  ("quote-1.txt", "first"),
+  ("quote-3.txt", "third"),
+  ("quote.txt", "edited"),
+]
+
+test "a quote that was edited by hand is kept under the next number" {
+  run_as_written()
+  visit_with(old_quotes)
+  Stdin.after(1s, "4wq")
+  expect main() == 0 and Fs.files["amina/quote.txt"].contains("Taa 10")
+  expect file_names() == ["quote-1.txt", "quote-3.txt", "quote-4.txt", "quote.txt", "visit.json"]
+  expect [1, 3, 4].map(n => io.read_text("amina/quote-{n}.txt")) == ["first", "third", "edited"]
+}
