@@ -1,8 +1,11 @@
 // These tests run the real main on a fake terminal. Time is simulated, so waiting takes no time.
+import file_details
 import sockets { FakeSignals }
 import system { FakeDisk, FakeEnv, FakeLog, FakeStdin, FakeStdout }
 import tasks
 import unix { FakeTerminal }
+import extra/tui
+import ./fixtures { unwrapped }
 import ./kits
 import ./weather
 
@@ -278,6 +281,26 @@ test "the form never takes its own half-finished saves for someone else's" {
   expect main() == 0 and saved_names() == ["Lamp", "Television", "Phone", "Refrigerator"]
 }
 
+// Runs the form, types the keys, and returns what's then on its screen of 80 by 24, as one line.
+// `failing_calls` makes calls to the disk fail, counting from the first key.
+fn screen_after(keys: Str, failing_calls: [Int] = []) -> Text {
+  Stdin.after(1600ms, keys)
+  Stdin.after(2200ms, "\x03")
+  (_, output) = tasks.all(
+    () => main(),
+    () => {
+      _ = tasks.sleep(1500ms)
+      Fs.failing_calls = copy failing_calls
+      _ = tasks.sleep(600ms)
+      copy Stdout.out
+    },
+  )
+
+  var pane = tui.Pane.new(80, 24, 0)
+  _ = pane.push(output)
+  unwrapped(pane.frame(0).text())
+}
+
 // Returns the names of the visit's files, apart from hidden ones.
 fn file_names() -> List<Text> {
   io.list_names("amina").filter(name => not name.starts_with("."))
@@ -312,8 +335,95 @@ const old_quotes: [(Str, Str)] = [
 test "a quote that was edited by hand is kept under the next number" {
   run_as_written()
   visit_with(old_quotes)
-  Stdin.after(1s, "4wq")
-  expect main() == 0 and Fs.files["amina/quote.txt"].contains("Taa 10")
+  expect screen_after("4w").contains("quote-4.txt")
+  expect Fs.files["amina/quote.txt"].contains("Taa 10")
   expect file_names() == ["quote-1.txt", "quote-3.txt", "quote-4.txt", "quote.txt", "visit.json"]
   expect [1, 3, 4].map(n => io.read_text("amina/quote-{n}.txt")) == ["first", "third", "edited"]
+}
+
+// Every old quote is still in the folder, and quote.txt is whole. It's new unless the screen said
+// not.
+fn check_nothing_lost(screen: Str) {
+  texts = file_names().map(name => io.read_text("amina/{name}"))
+  expect texts.has("edited")
+  expect io.read_text("amina/quote-1.txt") == "first"
+    and io.read_text("amina/quote-3.txt") == "third"
+
+  current = io.read_text("amina/quote.txt")
+  expect current.ends_with("not measurements.\n")
+    or (current == "edited" and screen.contains("The quote isn't saved"))
+}
+
+test "no quote is lost however little room is left on the disk" {
+  run_as_written()
+  visit_with(old_quotes)
+  room = each(0, 3, 6, 100)
+  Fs.free_bytes = room
+  screen = screen_after("4w")
+  expect screen.contains("The quote isn't saved")
+  expect screen.contains("kept as quote-4.txt") == (room >= "edited".size)
+  check_nothing_lost(screen)
+}
+
+test "no quote is lost whichever call to the disk fails, even if w is pressed again" {
+  run_as_written()
+  visit_with(old_quotes)
+  screen = screen_after(each("4w", "4ww"), failing_calls: [each(0..90)])
+  Fs.failing_calls = []
+  check_nothing_lost(screen)
+}
+
+test "no quote is lost wherever the power fails" {
+  run_as_written()
+  visit_with(old_quotes)
+
+  // Opening the folder is one change to the disk, and each of two saves is up to six more.
+  Disk.power_loss_after = each(1..=14)
+  screen = screen_after("4w")
+  Disk.restart(each(0..6))
+  check_nothing_lost(screen)
+}
+
+test "whatever quote.txt holds is kept byte for byte" (contents: List<u8>) {
+  run_as_written()
+  visit_with([])
+  io.save("amina/quote.txt", contents)
+  expect screen_after("4ww").contains("The quote is in quote.txt")
+  expect io.read("amina/quote-1.txt") == contents and not io.exists("amina/quote-2.txt")
+}
+
+test "a quote.txt that can't be read isn't replaced, and the screen says why" {
+  run_as_written()
+  visit_with([("old.txt", "edited")])
+  is_link = each(false, true)
+  if is_link {
+    file_details.make_symlink("old.txt", "amina/quote.txt")
+  } else {
+    io.save("amina/quote.txt", "edited")
+    Fs.denied = ["amina/quote.txt"]
+  }
+
+  reason = screen_after("4w").cut_text("The quote isn't saved: ").1 else "none"
+  expect reason.starts_with("can't read the old one")
+    and reason.contains(if is_link { "link" } else { "denied" })
+  Fs.denied = []
+  expect io.read_text("amina/quote.txt") == "edited"
+  expect file_names() == ["old.txt", "quote.txt", "visit.json"]
+}
+
+test "the old quote's number is one more than the highest, whatever else is in the folder" {
+  run_as_written()
+  (names, expected) = each(
+    ("quote-9.txt quote-10.txt", "quote-11.txt"),
+    ("quote-007.txt", "quote-8.txt"),
+    (
+      "quote-.txt quote--4.txt quote-+4.txt quote-4a.txt quote-5.txt.bak my-quote-6.txt",
+      "quote-1.txt",
+    ),
+    ("quote-99999999999999999999.txt", "quote-100000000000000000000.txt"),
+  )
+  visit_with([("quote.txt", "edited")])
+  for name in names.words() { io.save("amina/{name}", "other") }
+  expect screen_after("4w").contains(expected)
+  expect io.read_text("amina/{expected}") == "edited"
 }

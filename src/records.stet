@@ -68,8 +68,9 @@ pub fn save_visit(folder: io.Folder, visit: Visit, edit own: List<Visit>) {
     any io.Folder.save(_, _, contents, _, _) returned _ { contents == visit.to_json() }
   }
 
-  claim before io.Folder.save(_, _, _, _, _) {
-    last read_visit(_) returned found
+  claim before io.Folder.save(_, name, _, _, _) {
+    name == "visit.json"
+      and last read_visit(_) returned found
       and if found is some(other) { other == visit or (old own).has(other) }
   }
 
@@ -89,4 +90,17 @@ pub fn save_visit(folder: io.Folder, visit: Visit, edit own: List<Visit>) {
   own = [visit]
 }
 
-pub fn save_quote(folder: io.Folder, quote: Str) { folder.save("quote.txt", quote) }
+pub fn save_quote(folder: io.Folder, quote: Str) {
+  // No quote is lost. A file is saved over only if it was found to be missing or the same, or if
+  // all that it held has been saved under a name that was free.
+  claim before io.Folder.save(_, name, contents, _, _) {
+    (any io.Folder.read(_, path, _) failed io.Error(e) { path == name and e.reason is :missing })
+      or any io.Folder.read(_, path, _) returned found {
+        path == name
+          and (found == contents
+            or any io.Folder.save_new(_, _, kept, _, _) returned _ { kept == found })
+      }
+  }
+
+  folder.save("quote.txt", quote)
+}
