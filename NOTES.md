@@ -4,7 +4,6 @@
 - **Whose demand rejects a kit?** SPEC.md says "simultaneous demand". It's taken to be that of the essential appliances, so that a wished-for television can't raise the price of the recommendation. The quote names each extra that would overload the kit. But a home with a 3 W lamp and a 30 W television is recommended a 15 W kit, whose lights go out whenever the television is on. The alternative is to count every appliance against the output.
 - **Where are the supplied tables?** None came with SPEC.md. The program has made-up samples, reads real ones from CSV files, and says on the quote when it used a sample. A visit doesn't remember its tables, so if it's reopened without `--kits`, the other screens show sample kits and don't say so. Should the tables be required?
 - **Should a refrigerator's starting surge count?** It doesn't, so a 60 W refrigerator passes on a kit whose output is 60 W, and a real one would probably trip it. The alternative is a surge figure for each appliance and each kit.
-- **Should an old quote be kept?** `w` replaces quote.txt without asking, and nothing says when the visit has changed since it was written. The alternative is a new file for each quote.
 
 ## Rules that must always hold
 1. The recommended kit keeps my essential appliances on through every hour of the test days.
@@ -15,6 +14,7 @@
 6. If I'm told that changing a habit keeps the lights on, it does, through the test days.
 7. A visit that I've entered isn't lost or overwritten without my being told.
 8. Whenever I'm told with no warning that the lights stay on, they would for good in at least one kind of weather in the table.
+9. A quote that's been written is never lost by writing another, even if the disk fills or the power fails partway.
 
 ## Other rules
 - The battery starts full, and a kit that passes the test days can be recommended, even if it can't keep that up.
@@ -39,3 +39,4 @@
 - If a visit's folder is renamed, or moved on the same disk, while its form is open, the visit and its quote go with it.
 - If something else changes visit.json while the form is open, the form leaves that file alone, and says that its own visit isn't saved. It saves again once that file has been renamed or removed.
 - quote.txt changes only at `w`, so it stays as it was given to the customer. Its date is the day in Kenya when the form was opened.
+- If quote.txt holds any other text, even just another date, `w` first copies it to quote-N.txt, where N is one more than the highest in the folder, and the screen names that file. If it can't be read or copied, it isn't replaced, and the screen says why.

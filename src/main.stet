@@ -32,7 +32,7 @@ claim never uses files except [
 ]
 
 // Files are saved only through an open folder. A path could come to name another visit's.
-claim never uses files except [files.read, records.claim_folder, io.Folder.save]
+claim never uses files except [files.read, records.claim_folder, io.Folder.save, io.Folder.save_new]
 
 // How long the program has to finish after a signal such as SIGTERM.
 const time_to_stop = 5s
@@ -74,11 +74,19 @@ fn handle_saving(folder: io.Folder, edit state: State) {
   }
 
   if state.app.quote is some(quote) and ui.is_pressed(:char('w'), help: "write quote.txt") {
-    state.app.quote_notice = "The quote is in quote.txt, in the visit's folder."
-    records.save_quote(folder, quote) catch e {
-      state.app.quote_notice = "The quote isn't saved: {e}"
-    }
+    state.app.quote_notice = write_quote(folder, quote)
   }
+}
+
+// Returns what to tell the agent.
+fn write_quote(folder: io.Folder, quote: Str) -> Text {
+  var notice = "The quote is in quote.txt, in the visit's folder.", kept_as: Text? = none
+  records.save_quote(folder, quote, edit kept_as) catch e {
+    notice = "The quote isn't saved: {e.message}"
+  }
+
+  if kept_as is some(name) { notice.add("\nThe old one is kept as {name}.") }
+  notice
 }
 
 // Takes over the terminal, runs the form until it ends, and then puts the terminal back.

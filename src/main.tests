@@ -282,15 +282,19 @@ test "the form never takes its own half-finished saves for someone else's" {
 }
 
 // Runs the form, types the keys, and returns what's then on its screen of 80 by 24, as one line.
-// `failing_calls` makes calls to the disk fail, counting from the first key.
-fn screen_after(keys: Str, failing_calls: [Int] = []) -> Text {
+fn screen_after(keys: Str) -> Text {
+  screen_after_fault(keys, () => {})
+}
+
+// `set_fault` is called once the form has opened, just before the first key.
+fn screen_after_fault(keys: Str, set_fault: fn()) -> Text {
   Stdin.after(1600ms, keys)
   Stdin.after(2200ms, "\x03")
   (_, output) = tasks.all(
     () => main(),
     () => {
       _ = tasks.sleep(1500ms)
-      Fs.failing_calls = copy failing_calls
+      set_fault()
       _ = tasks.sleep(600ms)
       copy Stdout.out
     },
@@ -368,7 +372,8 @@ test "no quote is lost however little room is left on the disk" {
 test "no quote is lost whichever call to the disk fails, even if w is pressed again" {
   run_as_written()
   visit_with(old_quotes)
-  screen = screen_after(each("4w", "4ww"), failing_calls: [each(0..90)])
+  call = each(0..90)
+  screen = screen_after_fault(each("4w", "4ww"), () => Fs.failing_calls = [call])
   Fs.failing_calls = []
   check_nothing_lost(screen)
 }
@@ -377,9 +382,9 @@ test "no quote is lost wherever the power fails" {
   run_as_written()
   visit_with(old_quotes)
 
-  // Opening the folder is one change to the disk, and each of two saves is up to six more.
-  Disk.power_loss_after = each(1..=14)
-  screen = screen_after("4w")
+  // Each of the two saves is up to six changes to the disk.
+  changes = each(0..=13)
+  screen = screen_after_fault("4w", () => Disk.power_loss_after = changes)
   Disk.restart(each(0..6))
   check_nothing_lost(screen)
 }

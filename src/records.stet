@@ -1,4 +1,5 @@
 // Keeps a visit and its quote in the visit's folder.
+import big { Nat }
 import io
 import json
 import ./visit { Visit }
@@ -90,7 +91,36 @@ pub fn save_visit(folder: io.Folder, visit: Visit, edit own: List<Visit>) {
   own = [visit]
 }
 
-pub fn save_quote(folder: io.Folder, quote: Str) {
+// Returns none only if the file is missing. It may have been edited, so it needn't be text.
+fn read_quote(folder: io.Folder) -> List<u8>? {
+  folder.read("quote.txt") catch e {
+    if e.reason is :missing { return none }
+    fail e
+  }
+}
+
+// Returns quote-N.txt, where N is one more than the highest among these names.
+fn next_quote_name(names: [Text]) -> Text {
+  var highest = Nat.zero()
+  for name in names {
+    digits = name.strip_prefix("quote-")?.strip_suffix(".txt") else continue
+    if Nat.parse_decimal(digits) is some(number) and number.compare(highest) > 0 {
+      highest = number
+    }
+  }
+
+  "quote-{highest.add(Nat.from_u64(1))}.txt"
+}
+
+// It's copied and not renamed, so that there's still a quote.txt if the new one can't be saved.
+fn keep_quote(folder: io.Folder, contents: [u8]) -> Text {
+  name = next_quote_name(folder.list_names())
+  folder.save_new(name, contents)
+  name
+}
+
+// Sets `kept_as` once an old quote has been kept, even if the new one then can't be saved.
+pub fn save_quote(folder: io.Folder, quote: Str, edit kept_as: Text?) {
   // No quote is lost. A file is saved over only if it was found to be missing or the same, or if
   // all that it held has been saved under a name that was free.
   claim before io.Folder.save(_, name, contents, _, _) {
@@ -102,5 +132,12 @@ pub fn save_quote(folder: io.Folder, quote: Str) {
       }
   }
 
-  folder.save("quote.txt", quote)
+  found = read_quote(folder) catch e { fail Problem { message: "can't read the old one: {e}" } }
+  if found is some(contents) and contents != quote {
+    kept_as = keep_quote(folder, contents) catch e {
+      fail Problem { message: "can't keep the old one: {e}" }
+    }
+  }
+
+  folder.save("quote.txt", quote) catch e { fail Problem { message: "{e}" } }
 }
