@@ -432,3 +432,13 @@ test "the old quote's number is one more than the highest, whatever else is in t
   expect screen_after("4w").contains(expected)
   expect io.read_text("amina/{expected}") == "edited"
 }
+
+test "a quote is out of date once it's edited, or there's nothing to quote" {
+  run_as_written()
+  expect screen_after("4").contains("Not written yet")
+  visit_with(old_quotes)
+  expect screen_after("4").contains("quote.txt is out of date")
+  expect screen_after("4w").contains("quote.txt is up to date")
+  screen = screen_after("\x1b[Be4")
+  expect screen.contains("nothing to quote") and screen.contains("quote.txt is out of date")
+}

@@ -98,3 +98,24 @@ test "of three windows that open a visit at once, one gets it" with scenarios {
     expect saved_text().contains("Lamp")
   })
 }
+
+test "the quote's screen says whether quote.txt is up to date, also on the next day"
+    with scenarios {
+  scenarios.run(program.main, autostart: false, () => {
+    form = start_command("amina", has_terminal: true)
+    press(form, "l18-22\r4", "Not written yet")
+    press(form, "ww", "quote.txt is up to date")
+    press(form, "1t19-23\re4", "quote.txt is out of date")
+    press(form, "w", "quote.txt is up to date")
+    expect screen(form).contains("quote-1.txt")
+    form.type_text("q")
+    expect form.wait_for_exit(1s) == 0
+
+    wait(24h)
+    reopened = start_command("amina", has_terminal: true)
+    press(reopened, "4", "quote.txt is up to date")
+    expect screen(reopened).contains("SOLAR KIT QUOTE, 2027-03-02")
+    reopened.type_text("q")
+    expect reopened.wait_for_exit(1s) == 0
+  })
+}
