@@ -1,5 +1,6 @@
 // These tests run the real main on a fake terminal. Time is simulated, so waiting takes no time.
 import file_details
+import random
 import sockets { FakeSignals }
 import system { FakeDisk, FakeEnv, FakeLog, FakeStdin, FakeStdout }
 import tasks
@@ -7,6 +8,7 @@ import unix { FakeTerminal }
 import extra/tui
 import ./fixtures { unwrapped }
 import ./kits
+import ./quote
 import ./weather
 
 with Env = FakeEnv { vars: Map(), arguments: ["amina"] },
@@ -91,10 +93,10 @@ test "the supplied tables take the place of the samples" {
   Env.arguments = ["amina", "--kits", "kits.csv", "--weather", "days.csv"]
   Stdin.after(1s, "l18-22\r4wq")
   expect main() == 0
-  quote = io.read_text("amina/quote.txt")
-  expect quote.contains("Jua: KSh 999")
-    and quote.contains("mist, mist")
-    and not quote.contains("sample")
+  page = io.read_text("amina/quote.txt")
+  expect page.contains("Jua: KSh 999")
+    and page.contains("mist, mist")
+    and not page.contains("sample")
 }
 
 test "a table that's missing or wrong stops the program" {
@@ -186,9 +188,9 @@ test "a table that isn't supplied is still called a sample" {
   Env.arguments = ["amina", option, "table.csv"]
   Stdin.after(1s, "l18-22\r4wq")
   expect main() == 0
-  quote = io.read_text("amina/quote.txt")
-  expect quote.contains("prices are samples") == (option != "--kits")
-  expect quote.contains("figures are samples") == (option != "--weather")
+  page = io.read_text("amina/quote.txt")
+  expect page.contains("prices are samples") == (option != "--kits")
+  expect page.contains("figures are samples") == (option != "--weather")
 }
 
 // Runs the form, and does something else a second and a half after it has opened.
@@ -441,4 +443,65 @@ test "a quote is out of date once it's edited, or there's nothing to quote" {
   expect screen_after("4w").contains("quote.txt is up to date")
   screen = screen_after("\x1b[Be4")
   expect screen.contains("nothing to quote") and screen.contains("quote.txt is out of date")
+}
+
+const statuses: List<Text> = [
+  "Not written yet",
+  "quote.txt is up to date",
+  "quote.txt is out of date",
+]
+
+// Does something to quote.txt while the form is closed, or lets a day pass.
+fn some_interlude(edit rng: random.Rng) {
+  text = io.read_text("amina/quote.txt") catch io.Error { reason: :missing, .. } { return }
+  match rng.below(8) {
+    0 => io.remove("amina/quote.txt")
+    1 => io.save("amina/quote.txt", text.replace("KSh ", "KSh 1"))
+    2 => io.save("amina/quote.txt", text.replace("QUOTE, ", "QUOTE, paid "))
+    3 => io.save("amina/quote.txt", "{text}Paid\n")
+    else => _ = tasks.sleep(24h)
+  }
+}
+
+test "quote.txt is called up to date exactly if it's this visit's quote, from any day" {
+  run_as_written()
+  visit_with([])
+  var rng = random.new(each(0..4)), seen = Set<Text>(), written_on = fixtures.today
+  for _ in 0..30 {
+    some_interlude(edit rng)
+    keys = ["4", "4", "4w", "4w", "41cA\r4", "42a4", "4w1p12-14\r4", "41\x1b[Be4"][rng.below(8)]
+    before = copy Fs.files.get("amina/quote.txt")
+    screen = screen_after(keys)
+    if Fs.files.get("amina/quote.txt") != before { written_on = time.date(Clock.now() + 3h) }
+
+    supplied = Supplied.samples()
+    visit = records.load_visit(io.Folder.open_to_read("amina"), supplied.weather)
+    expected = match Fs.files.get("amina/quote.txt") {
+      none => statuses[0]
+      some(file) if quote.write(visit, supplied, written_on) is some(page) and file == page =>
+        statuses[1]
+      some(_) => statuses[2]
+    }
+
+    expect statuses.filter(status => screen.contains(status)) == [expected]
+    seen.add(expected)
+  }
+
+  expect seen == Set.of(statuses)
+}
+
+test "a quote.txt that's edited while it's on the screen is soon called out of date" {
+  run_as_written()
+  Stdin.after(1s, "l18-22\r4w")
+  screen = screen_after_fault("", () => Fs.write_file("amina/quote.txt", "edited"))
+  expect screen.contains("quote.txt is out of date")
+}
+
+test "a quote.txt that can't be read is called neither up to date nor unwritten" {
+  run_as_written()
+  expect screen_after("l18-22\r4w").contains("quote.txt is up to date")
+  Fs.denied = ["amina/quote.txt"]
+  screen = screen_after("4")
+  expect screen.contains("quote.txt can't be read") and screen.contains("denied")
+  expect not statuses.any(status => screen.contains(status))
 }
