@@ -40,3 +40,4 @@
 - If something else changes visit.json while the form is open, the form leaves that file alone, and says that its own visit isn't saved. It saves again once that file has been renamed or removed.
 - quote.txt changes only at `w`, so it stays as it was given to the customer. Its date is the day in Kenya when the form was opened.
 - If quote.txt holds any other text, even just another date, `w` first copies it to quote-N.txt, where N is one more than the highest in the folder, and the screen names that file. If it can't be read or copied, it isn't replaced, and the screen says why.
+- The Quote screen says "Not written yet", "quote.txt is up to date" or "quote.txt is out of date", by what the file holds, which it reads every second. A different date alone doesn't make it out of date, but having nothing to quote does. If the file can't be read, it says that instead, and why.

@@ -11,6 +11,9 @@ import ./visit { Customer, Visit }
 // An appliance is named by its position in the visit, and a new one has none yet.
 pub type Dialog = appliance(Size?, Draft) | shade(Text) | customer(Text) | removal(Size)
 
+// How quote.txt compares with the quote for the visit as it is now.
+pub type QuoteFile = missing | up_to_date | out_of_date | unreadable(Text)
+
 pub table Screen | key: Char | title: Str {
   home           | '1'       | "Home"
   days           | '2'       | "Test days"
@@ -32,6 +35,8 @@ pub data App {
   shows_extras: Bool = true,
   // Written when the quote's screen opens, where the visit can't be changed. It's none elsewhere.
   quote: Text? = none,
+  // It's none from a change of screen until the file has been read.
+  quote_file: QuoteFile? = none,
   quote_notice: Text? = none,
   save_failure: Text? = none,
   dialog: Dialog? = none,
@@ -66,7 +71,7 @@ pub fn App.go_to(edit self, screen: Screen) {
   }
 
   @screen = screen
-  @quote_notice = none
+  (@quote_file, @quote_notice) = (none, none)
   if screen is :kits and @recommendation() is :kit(index) { @kit = index }
   @quote = if screen is :quote { quote.write(@visit, @supplied, @today) } else { none }
 }

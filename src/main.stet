@@ -8,7 +8,8 @@ import system
 import terminal
 import time
 import extra/term_ui as ui
-import ./app { App }
+import ./app { App, QuoteFile }
+import ./quote
 import ./records { Problem }
 import ./supplied { Supplied }
 import ./view
@@ -38,6 +39,9 @@ claim never uses files except [files.read, records.claim_folder, io.Folder.save,
 const time_to_stop = 5s
 
 const save_interval = 250ms
+
+// How often quote.txt is read while its status is shown, since it may be edited by hand.
+const check_interval = 1s
 
 // Kenya is three hours ahead of UTC all year.
 const kenya_offset = 3h
@@ -72,16 +76,30 @@ fn handle_saving(folder: io.Folder, edit state: State) {
       state.app.save_failure = "The visit isn't saved: {e.message}"
     }
   }
+}
 
-  if state.app.quote is some(quote) and ui.is_pressed(:char('w'), help: "write quote.txt") {
-    state.app.quote_notice = write_quote(folder, quote)
+fn handle_quote(folder: io.Folder, edit app: App) {
+  if app.quote is some(page) and ui.is_pressed(:char('w'), help: "write quote.txt") {
+    app.quote_notice = write_quote(folder, page)
+    app.quote_file = none
+  }
+
+  if app.screen is :quote and (ui.every("check", check_interval) or app.quote_file is none) {
+    app.quote_file = check_quote(folder, app.quote)
   }
 }
 
+fn check_quote(folder: io.Folder, current: Text?) -> QuoteFile {
+  found = records.read_quote(folder) catch e { return :unreadable("{e}") }
+  file = found else return :missing
+  page = current else return :out_of_date
+  if quote.is_same_apart_from_date(file, page) { :up_to_date } else { :out_of_date }
+}
+
 // Returns what to tell the agent.
-fn write_quote(folder: io.Folder, quote: Str) -> Text {
+fn write_quote(folder: io.Folder, page: Str) -> Text {
   var notice = "The quote is in quote.txt, in the visit's folder.", kept_as: Text? = none
-  records.save_quote(folder, quote, edit kept_as) catch e {
+  records.save_quote(folder, page, edit kept_as) catch e {
     notice = "The quote isn't saved: {e.message}"
   }
 
@@ -96,6 +114,7 @@ fn run_on_screen(folder: io.Folder, edit state: State) -> ui.Ending {
     ui.run(edit state, options, (edit draft, edit provider) => with ui.View = edit provider {
       view.show(edit draft.app)
       handle_saving(folder, edit draft)
+      handle_quote(folder, edit draft.app)
     })
   }) catch e {
     fail Problem { message: "can't use the terminal: {e}" }

@@ -8,7 +8,6 @@ import unix { FakeTerminal }
 import extra/tui
 import ./fixtures { unwrapped }
 import ./kits
-import ./quote
 import ./weather
 
 with Env = FakeEnv { vars: Map(), arguments: ["amina"] },

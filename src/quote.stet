@@ -11,6 +11,7 @@ import ./visit { Visit }
 import ./weather { Day }
 
 const page_width = 76
+const page_title = "SOLAR KIT QUOTE, "
 
 // Returns none if nothing essential has been entered.
 pub fn write(visit: Visit, supplied: Supplied, today: time.Date) -> Text? {
@@ -30,7 +31,7 @@ pub fn write(visit: Visit, supplied: Supplied, today: time.Date) -> Text? {
 
   conditions = visit.conditions(supplied.weather)
   var page = Page {
-    text: "SOLAR KIT QUOTE, {today}\n",
+    text: "{page_title}{today}\n",
     home: visit.appliances,
     weather: supplied.weather,
   }
@@ -44,6 +45,13 @@ pub fn write(visit: Visit, supplied: Supplied, today: time.Date) -> Text? {
 
   page.add_method(visit, supplied)
   page.text
+}
+
+// Whether a file holds this quote, as it would have been written on any day.
+pub fn is_same_apart_from_date(file: [u8], quote: Str) -> Bool {
+  (first_line, rest) = file.cut('\n')
+  date = first_line.strip_prefix(page_title) else return false
+  time.Date.parse(date) is not none and rest == quote.bytes.cut('\n').1
 }
 
 type Page { text: Text, home: List<Appliance>, weather: List<Day> }

@@ -92,7 +92,7 @@ pub fn save_visit(folder: io.Folder, visit: Visit, edit own: List<Visit>) {
 }
 
 // Returns none only if the file is missing. It may have been edited, so it needn't be text.
-fn read_quote(folder: io.Folder) -> List<u8>? {
+pub fn read_quote(folder: io.Folder) -> List<u8>? {
   folder.read("quote.txt") catch e {
     if e.reason is :missing { return none }
     fail e

@@ -58,11 +58,21 @@ fn screen_tabs(edit app: App) {
 }
 
 fn quote_screen(app: App) {
-  text =
-    app.quote else return ui.text("There's nothing to quote for yet. Press 1 to enter appliances.")
-  lines = text.lines()
-  ui.scroll_list("quote", lines.size, index => ui.label(" {lines[index]}"))
+  if app.quote is some(text) {
+    lines = text.lines()
+    ui.scroll_list("quote", lines.size, index => ui.label(" {lines[index]}"))
+  } else {
+    ui.text("There's nothing to quote for yet. Press 1 to enter appliances.")
+  }
+
   if app.quote_notice is some(notice) { ui.text(notice, style: Style { reverse: true }) }
+  file = app.quote_file else return
+  match file {
+    :missing => ui.label("Not written yet", style: Style { bold: true })
+    :up_to_date => ui.label("quote.txt is up to date", style: good)
+    :out_of_date => ui.label("quote.txt is out of date", style: warning)
+    :unreadable(reason) => ui.text("quote.txt can't be read: {reason}", style: warning)
+  }
 }
 
 fn recommendation_line(app: App) {
