@@ -108,3 +108,9 @@ pub fn obeying(household: [Appliance], named_habit: Str, text: Str) -> List<Appl
   for span in at("{from}-{to}").spans() { item.hours = item.hours.minus(span) }
   changed
 }
+
+// Returns the fullest notice of sample tables that's on a screen, or "" if there's none.
+pub fn sample_notice(screen: Str) -> Text {
+  notices: List<Text> = ["SAMPLE KITS AND WEATHER", "SAMPLE KITS", "SAMPLE WEATHER", "SAMPLE"]
+  notices.first_where(notice => screen.contains(notice)) else ""
+}

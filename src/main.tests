@@ -504,3 +504,17 @@ test "a quote.txt that can't be read is called neither up to date nor unwritten"
   expect screen.contains("quote.txt can't be read") and screen.contains("denied")
   expect not statuses.any(status => screen.contains(status))
 }
+
+test "every screen says which tables are samples" {
+  run_as_written()
+  io.save("kits.csv", kits.sample_table)
+  io.save("days.csv", weather.sample_table)
+  (options, expected) = each(
+    ("", "SAMPLE KITS AND WEATHER"),
+    ("--kits kits.csv", "SAMPLE WEATHER"),
+    ("--weather days.csv", "SAMPLE KITS"),
+    ("--kits kits.csv --weather days.csv", ""),
+  )
+  Env.arguments = "amina {options}".words().map(word => copy word)
+  expect fixtures.sample_notice(screen_after("l18-22\r{each(1..=4)}")) == expected
+}
