@@ -581,3 +581,15 @@ test "a promise on the quote has a caution or a warning exactly if it wouldn't b
 
   expect seen.size == 6
 }
+
+test "no keys, boxes or crowding hide the notice of samples" (choices: List<u8>) {
+  var form = Form(List.filled(25, Appliance { ..lamp, name: "Lamp ".repeat(60) }) + [television])
+  form.app.visit.test_days = List.filled(25, "cloudy")
+  form.app.save_failure = "The visit isn't saved. ".repeat(10)
+  expect fixtures.sample_notice(form.press("")) == "SAMPLE KITS AND WEATHER"
+  for choice in choices.first_items(30) {
+    events = form.session.active_events()
+    form.session.send_event(events[choice % events.size])
+    expect fixtures.sample_notice(form.press("")) == "SAMPLE KITS AND WEATHER"
+  }
+}
