@@ -2,7 +2,6 @@
 
 ## Open questions
 - **Whose demand rejects a kit?** SPEC.md says "simultaneous demand". It's taken to be that of the essential appliances, so that a wished-for television can't raise the price of the recommendation. The quote names each extra that would overload the kit. But a home with a 3 W lamp and a 30 W television is recommended a 15 W kit, whose lights go out whenever the television is on. The alternative is to count every appliance against the output.
-- **Where are the supplied tables?** None came with SPEC.md. The program has made-up samples, reads real ones from CSV files, and says on the quote when it used a sample. A visit doesn't remember its tables, so if it's reopened without `--kits`, the other screens show sample kits and don't say so. Should the tables be required?
 - **Should a refrigerator's starting surge count?** It doesn't, so a 60 W refrigerator passes on a kit whose output is 60 W, and a real one would probably trip it. The alternative is a surge figure for each appliance and each kit.
 
 ## Rules that must always hold
@@ -33,6 +32,7 @@
 - If two appliances share a name and a habit's hours but draw differently, the advice gives the rating of the one that it means.
 - Overlapping ranges merge. A range such as `6-6` is refused as unclear.
 - A new visit is tested on the table's sunniest day, and then its dullest twice. There's always at least one test day.
+- The tables are optional, and a visit doesn't remember them. Every screen shows "SAMPLE KITS", "SAMPLE WEATHER" or "SAMPLE KITS AND WEATHER" while the built-in ones are in use.
 - An appliance is 0.1 to 100,000 W, with up to 1,000 on a row. A kit's ratings go up to 1,000,000, its price to KSh 1,000,000,000, and sunlight to 1,500 W/m².
 - A change is saved within about a quarter of a second, and at exit. What's typed in a box counts only after Enter. If the last save fails, the visit is printed and the exit code is 1.
 - A visit isn't opened if its file is damaged, if it names weather that isn't in the table, or if another window has it open. Its folder may be a link, but the files in it may not.

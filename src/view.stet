@@ -54,7 +54,20 @@ fn screen_tabs(edit app: App) {
     ui.label("Solar Home Site Visit", style: muted)
   })
 
-  ui.separator()
+  ui.row(() => {
+    ui.column(width: :fill, () => ui.separator())
+    if samples_in_use(app.supplied.has_sample_kits, app.supplied.has_sample_weather)
+        is some(tables) {
+      ui.label(" SAMPLE {tables} ", style: Style { color: :yellow, bold: true, reverse: true })
+    }
+  })
+}
+
+table samples_in_use(has_sample_kits: Bool, has_sample_weather: Bool) -> Str? {
+  true  | true  => "KITS AND WEATHER"
+  true  | false => "KITS"
+  false | true  => "WEATHER"
+  false | false => none
 }
 
 fn quote_screen(app: App) {
