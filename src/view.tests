@@ -593,3 +593,31 @@ test "no keys, boxes or crowding hide the notice of samples" (choices: List<u8>)
     expect fixtures.sample_notice(form.press("")) == "SAMPLE KITS AND WEATHER"
   }
 }
+
+const bundle = "Jua Home System 500X with 24 inch television and radio bundle"
+
+fn jua_form() -> Form {
+  var form = Form([lamp, essential("Television", 30, "19-23")])
+  form.app.supplied.kits = [
+    Kit { ..fixtures.kit(20, 75, 40, price: 9000), name: "Jua Home System 200X" },
+    Kit { ..fixtures.kit(50, 160, 60, price: 31_000), name: "Jua Home System 500X" },
+    Kit { ..fixtures.kit(100, 400, 120, price: 52_000), name: bundle },
+  ]
+  form
+}
+
+test "kits whose names differ only at the end can be told apart" {
+  var form = jua_form()
+  screen = form.press("3")
+  expect line_with(screen, "KSh 9,000").starts_with("Jua Home System 200X KSh 9,000 flat")
+  expect line_with(screen, "KSh 31,000").starts_with("Jua Home System 500X KSh 31,000 flat")
+  row = line_with(screen, "KSh 52,000")
+  expect row.starts_with("► Jua") and row.ends_with("bundle KSh 52,000 stays on stays on")
+}
+
+test "a long name doesn't push the price or the ratings off the screen" {
+  var form = jua_form()
+  expect line_with(form.press(""), "Recommended: Jua").ends_with("bundle, KSh 52,000")
+  expect unwrapped(form.press("3"))
+    .contains("{bundle}: 100 W panel, 400 Wh battery, up to 120 W at once")
+}
