@@ -621,3 +621,57 @@ test "a long name doesn't push the price or the ratings off the screen" {
   expect unwrapped(form.press("3"))
     .contains("{bundle}: 100 W panel, 400 Wh battery, up to 120 W at once")
 }
+
+// Whether this is the whole name, or as much of its start as of its end with a gap between them.
+fn is_name_or_its_ends(shown: Str, name: Str) -> Bool {
+  (start, rest) = shown.cut_text("…")
+  ending = rest else return shown == name
+  name.starts_with(start)
+    and name.ends_with(ending)
+    and (unicode.display_width(start) - unicode.display_width(ending)).abs() <= 3
+}
+
+test "a kit's name gets all the room that its price and results leave, and never more" {
+  seed = each(0..40)
+  var rng = random.new(seed), form = some_form(seed)
+  form.app.visit.test_days = List.filled([1, 3, 120][rng.below(3)], "sunny") + ["cloudy"]
+  for index, edit kit in form.app.supplied.kits {
+    letters = List.filled_by(rng.below(70), _ => ["a", "b", "ũ", "光"][rng.below(4)])
+    kit.name = "Jua{letters.join("")}{index}"
+    kit.price = 1 + rng.below([10, 100_000, 1_000_000_000][seed % 3])
+  }
+
+  columns = [80, 81, 120][rng.below(3)]
+  form.session.resize((columns, 24))
+  screen = form.press("3")
+  App { visit, supplied, .. } = copy form.app
+  needs = essentials(visit.appliances)
+  cells = supplied.kits.map(kit => [
+    kit.price_text(),
+    result_in_words(kit, needs, form.app),
+    result_in_words(kit, visit.appliances, form.app),
+  ])
+
+  // The mark takes two columns, and so does each gap. No column is narrower than its title.
+  var room = columns - 2
+  for column, title in ["Price", "Essentials", "Everything"] {
+    room -= 2 + max(title.size, cells.map(row => row[column].size).max() else 0)
+  }
+
+  for index, kit in supplied.kits {
+    row = unwrapped(screen.lines()[3 + index]).trim_prefix("► ")
+    shown = row.strip_suffix(" {cells[index].join(" ")}") else panic("a cell is cut: {row}")
+    expect is_name_or_its_ends(shown, kit.name)
+    expect (shown == kit.name) == (unicode.display_width(kit.name) <= room)
+    expect shown == kit.name or unicode.display_width(shown) >= room - 1
+  }
+
+  expect screen.contains(supplied.kits[form.app.kit].ratings_text())
+  :kit(index) = form.app.recommendation() else return
+  line = line_with(screen, "Recommended: ")
+  kit = supplied.kits[index]
+  expect line.ends_with(", {kit.price_text()}")
+  shown = between(line, "Recommended: ", ", KSh")
+  expect is_name_or_its_ends(shown, kit.name)
+  expect shown == kit.name or unicode.display_width(line) >= columns - 1
+}
