@@ -1,11 +1,13 @@
 // Every kit's result, and the selected kit's battery hour by hour.
 part of view
 
+// The name has all the width that the others don't need. A space before each of those doubles its
+// gap.
 const kit_columns = [
   ui.TableColumn { title: "  Kit" },
-  ui.TableColumn { title: "Price", width: :fixed(17), align: :right },
-  ui.TableColumn { title: "  Essentials", width: :fixed(22) },
-  ui.TableColumn { title: "Everything", width: :fixed(20) },
+  ui.TableColumn { title: " Price", width: :fit, align: :right },
+  ui.TableColumn { title: " Essentials", width: :fit },
+  ui.TableColumn { title: " Everything", width: :fit },
 ]
 
 // A longer table scrolls, to leave room for the chart.
@@ -53,7 +55,7 @@ fn selected_trial(app: App) {
   kit = app.supplied.kits[app.kit]
   household = if app.shows_extras { app.visit.appliances } else { essentials(app.visit.appliances) }
   conditions = app.conditions()
-  ui.label("{kit.name}: {kit.ratings_text()}", style: Style { bold: true })
+  kit_heading(kit)
   ui.scroll("trial", takes_focus: false, () => {
     ui.text(
       account.of_trial(kit, household, conditions, app.supplied.weather, app.visit.appliances)
@@ -64,8 +66,19 @@ fn selected_trial(app: App) {
   })
 }
 
+// A long name gets a line of its own, since the table may have shown only its ends.
+fn kit_heading(kit: Kit) {
+  style = Style { bold: true }
+  heading = "{kit.name}: {kit.ratings_text()}"
+  ui.with_size(height: :fit, (columns, _) => {
+    if unicode.display_width(heading) <= columns { return ui.label(heading, style) }
+    name_label("", kit.name, ":", style)
+    ui.label(kit.ratings_text(), style)
+  })
+}
+
 fn kit_table(edit app: App) {
-  claim before result_cell(_, _, household, tested, weather) {
+  claim before result_cell(_, household, tested, weather) {
     everything = (old app).visit.appliances
     is_as_entered(tested, old app)
       and weather == (old app).supplied.weather
@@ -88,29 +101,23 @@ fn kit_table(edit app: App) {
       match column {
         0 => {
           mark = if recommendation == :kit(row) { "►" } else { " " }
-          ui.label("{mark} {kit.name}", style: Style { reverse: row == app.kit })
+          name_label("{mark} ", kit.name, "", Style { reverse: row == app.kit })
         }
-        1 => ui.label(kit.price_text(), align: :right)
-        2 => result_cell("  ", kit, essentials(app.visit.appliances), conditions, weather)
-        else => result_cell("", kit, app.visit.appliances, conditions, weather)
+        1 => ui.label(" {kit.price_text()}", align: :right)
+        2 => result_cell(kit, essentials(app.visit.appliances), conditions, weather)
+        else => result_cell(kit, app.visit.appliances, conditions, weather)
       }
     },
   )
 }
 
-fn result_cell(
-  indent: Str,
-  kit: Kit,
-  household: [Appliance],
-  conditions: Conditions,
-  weather: [Day],
-) {
+fn result_cell(kit: Kit, household: [Appliance], conditions: Conditions, weather: [Day]) {
   outage = trial.first_outage(kit, household, conditions) else {
     if verdict.keeps_up(kit, household, weather, conditions.shade) {
-      return ui.label("{indent}stays on", style: good)
+      return ui.label(" stays on", style: good)
     }
 
-    return ui.label("{indent}test days only", style: Style { color: :yellow })
+    return ui.label(" test days only", style: Style { color: :yellow })
   }
 
   hour = hour_after_dawn(outage.elapsed)
@@ -121,7 +128,7 @@ fn result_cell(
     :flat_battery => "flat {period} {outage.elapsed / 24 + 1}, {time}"
   }
 
-  ui.label("{indent}{text}", style: Style { color: :red })
+  ui.label(" {text}", style: Style { color: :red })
 }
 
 fn battery_chart(kit: Kit, household: [Appliance], conditions: Conditions) {

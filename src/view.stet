@@ -96,9 +96,24 @@ fn recommendation_line(app: App) {
       ui.label("No listed kit carries the essentials through the test days.", style: warning)
     :kit(index) => {
       kit = app.supplied.kits[index]
-      ui.label("► Recommended: {kit.name}, {kit.price_text()}", style: Style { ..good, bold: true })
+      name_label("► Recommended: ", kit.name, ", {kit.price_text()}", Style { ..good, bold: true })
     }
   }
+}
+
+// Draws one line, in which the name gives way to what's before and after it.
+fn name_label(before: Str, name: Str, after: Str, style: Style) {
+  ui.with_size(height: :fixed(1), (columns, _) => {
+    room = columns - unicode.display_width(before) - unicode.display_width(after)
+    ui.label("{before}{cut_in_middle(name, room)}{after}", style)
+  })
+}
+
+// Kits of one range often differ only at the end of their names.
+fn cut_in_middle(name: Str, width: Int) -> Text {
+  if unicode.display_width(name) <= width { return name }
+  start = unicode.truncate(name, width / 2, ellipsis: "")
+  start + unicode.truncate_start(name, width - unicode.display_width(start))
 }
 
 // Draws an hour's cell as a bar, which is as tall as the row at `full` or above.

@@ -652,8 +652,8 @@ test "a kit's name gets all the room that its price and results leave, and never
     result_in_words(kit, visit.appliances, form.app),
   ])
 
-  // The mark takes two columns, and so does each gap. No column is narrower than its title.
-  var room = columns - 2
+  // The scroll bar takes one column, and the mark and each gap two. A title can widen its column.
+  var room = columns - 3
   for column, title in ["Price", "Essentials", "Everything"] {
     room -= 2 + max(title.size, cells.map(row => row[column].size).max() else 0)
   }
@@ -674,4 +674,18 @@ test "a kit's name gets all the room that its price and results leave, and never
   shown = between(line, "Recommended: ", ", KSh")
   expect is_name_or_its_ends(shown, kit.name)
   expect shown == kit.name or unicode.display_width(line) >= columns - 1
+}
+
+test "a wider price or result is whole as soon as it scrolls into view" {
+  var form = jua_form()
+  form.app.supplied.kits =
+    List.filled_by(9, index => Kit { ..fixtures.kit(100, 400, 120), name: "{bundle} {index}" })
+  form.app.supplied.kits.push(Kit {
+    ..fixtures.kit(1, 270, 120, price: 1_000_000_000),
+    name: bundle,
+  })
+
+  expect not form.press("3").contains("flat day")
+  row = line_with(form.press(each(end, down.repeat(9))), "KSh 1,000,000,000")
+  expect row.contains("bundle KSh 1,000,000,000 flat day 3, 19:00 flat day 3, 19:00")
 }
