@@ -381,3 +381,20 @@ test "what a kit is said to run with no warning, it runs for a month of the best
     expect rest.contains("WARNING") or trial.carries(larger, household, month)
   }
 }
+
+fn fan_quote(percent: appliances.Percent) -> Text {
+  fan = Appliance { ..essential("Fan", 10, "13-15"), running_percent: percent }
+  visit = Visit { appliances: [fan], test_days: ["sunny", "cloudy", "cloudy"] }
+  unwrapped(write(visit, Supplied.samples(), today) else "none")
+}
+
+test "every running percentage below 100 is given" {
+  percent = each(1..=99)
+  text = fan_quote(percent)
+  expect text.contains("Taa 10: KSh 6,500")
+  expect text.contains("- Fan, 10 W, 13:00-15:00, running {percent}% of the time (essential)")
+}
+
+test "an appliance that runs all the time has no percentage" {
+  expect fan_quote(100).contains("- Fan, 10 W, 13:00-15:00 (essential)")
+}
