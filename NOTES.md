@@ -1,8 +1,7 @@
 # Notes
 
 ## Open questions
-- **Whose demand rejects a kit?** SPEC.md says "simultaneous demand". It's taken to be that of the essential appliances, so that a wished-for television can't raise the price of the recommendation. The quote names each extra that would overload the kit. But a home with a 3 W lamp and a 30 W television is recommended a 15 W kit, whose lights go out whenever the television is on. The alternative is to count every appliance against the output.
-- **Should a refrigerator's starting surge count?** It doesn't, so a 60 W refrigerator passes on a kit whose output is 60 W, and a real one would probably trip it. The alternative is a surge figure for each appliance and each kit.
+None.
 
 ## Rules that must always hold
 1. The recommended kit keeps my essential appliances on through every hour of the test days.
@@ -16,6 +15,7 @@
 9. A quote that's been written is never lost by writing another, even if the disk fills or the power fails partway.
 
 ## Other rules
+- Only the essentials' demand rejects a kit. The quote names each extra that would overload it.
 - The battery starts full, and a kit that passes the test days can be recommended, even if it can't keep that up.
 - A test day runs from 06:00 to 06:00, so a use that goes on past 06:00 has its morning hours at the start of the day. All 24 hours take their sunlight from that day's row.
 - A panel gives 75% of its rating at 1,000 W/m², and in proportion at other levels. It gives nothing in a shaded hour. The 75% stands for all losses.
@@ -28,6 +28,7 @@
 - The quote warns about the recommended kit, and about the kit to run everything, if no one kind of day in the weather table would keep it going day after day. It says whether the panel or the battery is too small.
 - Every other promise is judged by that rule too, with the appliances, hours and shade that it speaks of. Where the rule would warn, a cell of the Kits table reads "test days only" and isn't green. A sentence that says that the lights stay on, or that moving out of the shade would be enough, is followed by "That lasts through the test days, but not for good.", unless the quote's WARNING follows it.
 - Wherever the quote lists an appliance, it gives its rating, its hours and any running percentage below 100. One with no hours is listed as not tested.
+- When any appliance that has hours runs less than 100% of the time, the quote says that a motor's extra power to start wasn't tested.
 - A habit is one unbroken stretch of one appliance's use. The advice stops it earlier, starts it later or drops it. Extras give way first, then the change of the fewest hours, and then the one that saves the most energy. What's on all day is only ever dropped whole.
 - If two appliances share a name and a habit's hours but draw differently, the advice gives the rating of the one that it means.
 - Overlapping ranges merge. A range such as `6-6` is refused as unclear.

@@ -142,6 +142,10 @@ fn Page.add_method(edit self, visit: Visit, supplied: Supplied) {
   @add("Your roof is {shade}.", "- ")
   @add("We count on {trial.harvest_percent}% of the panel's rating, and on nothing in shade.", "- ")
   @add("More use, or more cloud than this, can put the lights out.", "- ")
+  if visit.appliances.any(item => item.is_used() and item.running_percent < 100) {
+    @add("A motor, as in a refrigerator, needs extra power to start. That wasn't tested.", "- ")
+  }
+
   for item in visit.appliances.filter(item => not item.is_used()) {
     @add("Not tested: {describe(item)}", "- ")
   }

@@ -388,13 +388,25 @@ fn fan_quote(percent: appliances.Percent) -> Text {
   unwrapped(write(visit, Supplied.samples(), today) else "none")
 }
 
-test "every running percentage below 100 is given" {
+const motor_line =
+  "- A motor, as in a refrigerator, needs extra power to start. That wasn't tested."
+
+test "every running percentage below 100 is given, with the line about a motor" {
   percent = each(1..=99)
   text = fan_quote(percent)
   expect text.contains("Taa 10: KSh 6,500")
   expect text.contains("- Fan, 10 W, 13:00-15:00, running {percent}% of the time (essential)")
+  expect between(text, "HOW IT WAS TESTED", "The kits and prices").contains(motor_line)
 }
 
-test "an appliance that runs all the time has no percentage" {
+test "an appliance that runs all the time has no percentage, and no line about a motor" {
   expect fan_quote(100).contains("- Fan, 10 W, 13:00-15:00 (essential)")
+  expect not fan_quote(100).contains("motor")
+}
+
+test "the line about a motor is given once, for any appliance that has hours" {
+  fridge = Appliance { ..extra("Fridge", each(1, 900), each("0-24", "")), running_percent: 35 }
+  need = each(lamp, essential("Iron", 1000, "7-8"))
+  expect unwrapped(quote_for([need, fridge, fridge])).count(motor_line)
+    == if fridge.hours == at("") { 0 } else { 1 }
 }
