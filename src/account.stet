@@ -32,6 +32,14 @@ pub fn of_trial(
 
   claim before change(cut) { cut.is_cure(kit, household, conditions) }
 
+  // An account that ends in a promise has the caution, unless the promise holds for good.
+  spec unshaded = Conditions { ..conditions, shade: Hours.new() }
+  claim if model.lasts(kit, household, conditions) {
+    model.can_keep_up(kit, household, weather, conditions.shade) or result.ends_with(caution)
+  } else if model.lasts(kit, household, unshaded) {
+    model.can_keep_up(kit, household, weather, unshaded.shade) or result.ends_with(caution)
+  }
+
   outage = trial.first_outage(kit, household, conditions) else return promise(
     reserve(kit, household, conditions),
     kit,
@@ -52,11 +60,19 @@ pub fn of_trial(
 
 // Adds the caution to words that say that the kit runs this load in this shade, if they need it.
 fn promise(words: Str, kit: Kit, load: [Appliance], weather: [Day], shade: Hours) -> Text {
+  claim if model.can_keep_up(kit, load, weather, shade) {
+    result == words
+  } else {
+    result.starts_with(words) and result.ends_with(caution)
+  }
+
   if verdict.keeps_up(kit, load, weather, shade) { words } else { "{words} {caution}" }
 }
 
 // This has no caution, so it's for a caller that gives a warning of its own.
 pub fn reserve(kit: Kit, household: [Appliance], conditions: Conditions) -> Text {
+  proved require model.lasts(kit, household, conditions)
+
   lowest = trial.run(kit, household, conditions).map(reading => reading.charge).min()
     else panic("there's at least one test day")
   "The lights stay on, and the battery never falls below {lowest * 100 / trial.capacity(kit)}%."
@@ -93,6 +109,11 @@ fn advice(
   weather: [Day],
   home: [Appliance],
 ) -> Text {
+  claim every change(cut) returned _ {
+    model.can_keep_up(kit, cut.followed_by(household), weather, conditions.shade)
+      or result.ends_with(caution)
+  }
+
   if habits.smallest_cure(kit, household, conditions) is some(cut) {
     words = "The habit that makes the difference is {habit(cut, household, home)}. {change(cut)} and the lights stay on."
     return promise(words, kit, cut.applied_to(household), weather, conditions.shade)

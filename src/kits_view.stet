@@ -112,6 +112,13 @@ fn kit_table(edit app: App) {
 }
 
 fn result_cell(kit: Kit, household: [Appliance], conditions: Conditions, weather: [Day]) {
+  claim before ui.label(text, style, _, _, _) {
+    if text == " stays on" or style == good {
+      model.lasts(kit, household, conditions)
+        and model.can_keep_up(kit, household, weather, conditions.shade)
+    }
+  }
+
   outage = trial.first_outage(kit, household, conditions) else {
     if verdict.keeps_up(kit, household, weather, conditions.shade) {
       return ui.label(" stays on", style: good)

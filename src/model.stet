@@ -81,6 +81,10 @@ pub spec fn keeps_up(kit: Kit, household: [Appliance], day: Day, shade: Hours) -
     and lasts(kit, household, Conditions { days: [day, day], shade })
 }
 
+pub spec fn can_keep_up(kit: Kit, household: [Appliance], weather: [Day], shade: Hours) -> Bool {
+  any day in weather { keeps_up(kit, household, day, shade) }
+}
+
 pub spec fn is_overloaded(kit: Kit, household: [Appliance], elapsed: Int) -> Bool {
   power_drawn(household, 6 + elapsed) > kit.output_watts * 1000
 }

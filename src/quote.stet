@@ -4,6 +4,7 @@ import unicode
 import unicode/wrapping
 import ./account
 import ./appliances { Appliance, in_whole_units }
+import ./model
 import ./supplied { Supplied }
 import ./trial { Conditions }
 import ./verdict { Drain, Offer, Refusal }
@@ -74,6 +75,8 @@ fn Page.add_heading(edit self, heading: Str) {
 }
 
 fn Page.add_offer(edit self, offer: Offer, conditions: Conditions) {
+  proved require model.lasts(offer.kit, offer.plan.runs, conditions)
+
   Offer { kit, plan, .. } = offer
   @add_heading("{kit.name}: {kit.price_text()}")
   @add(kit.ratings_text())

@@ -85,7 +85,7 @@ pub spec fn Offer.is_true(
 spec fn is_drain(drain: Drain?, kit: Kit, load: [Appliance], weather: [Day], shade: Hours) -> Bool {
   used = model.daily_use(load)
   is_panel_small = every day in weather { model.daily_yield(kit, day, shade) < used }
-  keeps_up = any day in weather { model.keeps_up(kit, load, day, shade) }
+  keeps_up = model.can_keep_up(kit, load, weather, shade)
   match drain {
     none => keeps_up
     some(:small_panel(amount)) => is_panel_small and amount == used
@@ -194,6 +194,8 @@ fn drain_of(kit: Kit, load: [Appliance], weather: [Day], shade: Hours) -> Drain?
 // Whether the kit would run the load for good, in at least one kind of weather. This is the rule of
 // the quote's warning, and every other promise that the lights stay on is judged by it too.
 pub fn keeps_up(kit: Kit, load: [Appliance], weather: [Day], shade: Hours) -> Bool {
+  claim result == model.can_keep_up(kit, load, weather, shade)
+
   drain_of(kit, load, weather, shade) is none
 }
 

@@ -10,6 +10,7 @@ import ./appliances { Appliance, essentials, in_whole_units }
 import ./draft { Draft, Preset }
 import ./hours { Hour, Hours, hour_after_dawn }
 import ./kits { Kit }
+import ./model
 import ./trial { Conditions }
 import ./verdict
 import ./weather { Day }
