@@ -40,13 +40,10 @@ pub fn of_trial(
     model.can_keep_up(kit, household, weather, unshaded.shade) or result.ends_with(caution)
   }
 
-  outage = trial.first_outage(kit, household, conditions) else return promise(
-    reserve(kit, household, conditions),
-    kit,
-    household,
-    weather,
-    conditions.shade,
-  )
+  outage = trial.first_outage(kit, household, conditions) else {
+    words = reserve(kit, household, conditions)
+    return promise(words, kit, household, weather, conditions.shade)
+  }
 
   var text = "The lights go out {when(outage, conditions)}, {why(outage, kit, household)}. "
   text.add(advice(kit, household, conditions, weather, home))

@@ -122,13 +122,14 @@ fn keep_quote(folder: io.Folder, contents: [u8]) -> Text {
 // Sets `kept_as` once an old quote has been kept, even if the new one then can't be saved.
 pub fn save_quote(folder: io.Folder, quote: Str, edit kept_as: Text?) {
   // No quote is lost. A file is saved over only if it was found to be missing or the same, or if
-  // all that it held has been saved under a name that was free.
+  // all that it held has been saved durably under a name that was free.
   claim before io.Folder.save(_, name, contents, _, _) {
     (any io.Folder.read(_, path, _) failed io.Error(e) { path == name and e.reason is :missing })
       or any io.Folder.read(_, path, _) returned found {
         path == name
-          and (found == contents
-            or any io.Folder.save_new(_, _, kept, _, _) returned _ { kept == found })
+          and (found == contents or any io.Folder.save_new(_, _, kept, _, durable) returned _ {
+            kept == found and durable
+          })
       }
   }
 
