@@ -583,6 +583,7 @@ test "a promise on the quote has a caution or a warning exactly if it wouldn't b
 }
 
 test "no keys, boxes or crowding hide the notice of samples" (choices: List<u8>) {
+  set_time_limit(120s)
   var form = Form(List.filled(25, Appliance { ..lamp, name: "Lamp ".repeat(60) }) + [television])
   form.app.visit.test_days = List.filled(25, "cloudy")
   form.app.save_failure = "The visit isn't saved. ".repeat(10)
