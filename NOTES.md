@@ -5,7 +5,7 @@ None.
 
 ## Rules that must always hold
 1. The recommended kit keeps my essential appliances on through every hour of the test days.
-2. I'm never quoted a kit when a cheaper listed one would do, nor told that none will do when one would.
+2. I'm never recommended a kit when a cheaper listed one would do, nor told that none will do when one would.
 3. I'm never recommended a kit whose output is less than my essential appliances draw at once.
 4. Use that crosses midnight is counted once, in full.
 5. What the quote says that the kit can run, it can run, all together.
@@ -13,6 +13,10 @@ None.
 7. A visit that I've entered isn't lost or overwritten without my being told.
 8. Whenever I'm told with no warning that the lights stay on, they would for good in at least one kind of weather in the table.
 9. A quote that's been written is never lost by writing another, even if the disk fills or the power fails partway.
+10. If I keep to a timetable, the lights stay on through the test days, and for good in at least one kind of weather.
+11. A timetable never takes away an hour that would fit. An hour that's moved isn't taken away, and what's on all day fits whole or not at all.
+12. A quote never moves, shortens or drops an essential without saying so.
+13. The hours that I entered are never changed by a choice, a timetable or a quote.
 
 ## Other rules
 - Only the essentials' demand rejects a kit. The quote names each extra that would overload it.
@@ -23,9 +27,21 @@ None.
 - Appliances that share an hour are taken to be on at the same moment, at their full watts. The running percentage lowers only the energy.
 - In an hour of overload the kit supplies nothing, and goes on charging.
 - Of two kits at one price, the one listed first is recommended.
-- Nothing is recommended or quoted until an essential appliance has some hours. If no kit will do, the quote offers none, and names the one with the fewest hours of outage, or the cheaper of two that tie.
+- Nothing is recommended or quoted until an essential appliance has some hours, even if a kit is chosen. If no kit will do and none is chosen, the quote offers none, and names the one with the fewest hours of outage, or the cheaper of two that tie.
 - Lamps and phones start as essential, and other appliances as extras. The quote tries the extras in the order entered, each on top of those that fitted.
-- The quote warns about the recommended kit, and about the kit to run everything, if no one kind of day in the weather table would keep it going day after day. It says whether the panel or the battery is too small.
+- `c` on the Kits screen chooses a kit, or clears the choice. It's saved by name, and every screen shows it. While the table lacks that name, the choice is kept, the screens say so, and there's nothing to quote. Choosing another kit replaces it.
+- The quote offers the chosen kit. Unless that's the recommended one, it says "You chose this kit.", and names the recommended kit and its price, or says that there's none. If the recommended kit would get the WARNING with the essentials alone, the caution below follows its name.
+- "Could move to" changes no trial or recommendation. Only a timetable uses it.
+- A chosen kit that doesn't carry the essentials as entered gets a timetable, which starts empty and hands out hours:
+  - An hour fits if, with all that's been handed out, the kit passes the test days and wouldn't get the WARNING.
+  - The essentials take turns, in the order entered. At its turn, each takes its next hour that fits. It stops at as many hours as it has now, or when none is left to try. Once they've all stopped, the extras do the same.
+  - An appliance tries its own hours, in order from 12:00 round the clock.
+  - One that could move tries those hours and its own together, sunniest first, so it may move even if its own hours would fit. That's by the hour's sunlight summed over the test days, with none in shade. Ties go to its own hours, and then in order from 12:00.
+  - What's on all day gets all 24 hours at its first turn, or none.
+- A timetable's quote lists what got hours, with "Instead of" the entered hours where they differ and how many fewer it has, and then what got none. Both lists have the essentials first. It always names the kit to run everything, since the chosen kit can't run everything as entered.
+- If a timetable gives no essential an hour, the quote offers nothing. It lists the essentials, and names the recommended kit or says that there's none.
+- With no kit or the recommended one chosen, the quote adds "HOW TO PAY LESS" for the cheapest kit whose timetable takes no hour from any essential, or the first listed of two that tie, if that's cheaper than the recommended kit or none is recommended. It speaks of the essentials alone, and says so if there are extras.
+- The quote warns about the kit that it offers, and about the kit to run everything, if no one kind of day in the weather table would keep it going day after day. It says whether the panel or the battery is too small.
 - Every other promise is judged by that rule too, with the appliances, hours and shade that it speaks of. Where the rule would warn, a cell of the Kits table reads "test days only" and isn't green. A sentence that says that the lights stay on, or that moving out of the shade would be enough, is followed by "That lasts through the test days, but not for good.", unless the quote's WARNING follows it.
 - Wherever the quote lists an appliance, it gives its rating, its hours and any running percentage below 100. One with no hours is listed as not tested.
 - When any appliance that has hours runs less than 100% of the time, the quote says that a motor's extra power to start wasn't tested.
