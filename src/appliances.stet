@@ -21,6 +21,8 @@ pub data Appliance {
   running_percent: Percent = 100,
   hours: Hours,
   is_essential: Bool,
+  // Other hours that would suit the customer. Only a timetable uses them.
+  could_move_to: Hours = Hours.new(),
 }
 
 // Power is in milliwatts and energy in milliwatt-hours, so that nothing is ever rounded.

@@ -52,9 +52,10 @@ fn appliance_fields(edit draft: Draft) -> Bool {
     field("Running, % of the hour", edit draft.running_percent),
   ]
   ui.checkbox("essential", "Essential: the kit must keep it on", edit draft.is_essential)
+  is_last_entered = field("Could move to", edit draft.could_move_to, "other hours, such as 9-17")
 
   // A text field takes Enter itself, but the tick box passes it on.
-  ui.is_pressed(:enter) or entered.has(true)
+  ui.is_pressed(:enter) or entered.has(true) or is_last_entered
 }
 
 fn field(title: Str, edit value: Text, placeholder: Str = "") -> Bool {

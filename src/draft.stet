@@ -20,6 +20,7 @@ pub data Draft {
   watts: Text,
   running_percent: Text,
   is_essential: Bool,
+  could_move_to: Text = "",
 }
 
 pub table Mistake | message: Str {
@@ -28,6 +29,7 @@ pub table Mistake | message: Str {
   bad_count       | "How many must be a whole number from 1 to 1,000."
   bad_watts       | "Watts must be from 0.1 to 100,000, with one decimal at most."
   bad_percent     | "Running time must be a whole number from 1 to 100."
+  bad_move        | "Use whole hours for Could move to, as in 9-17, or leave it empty."
 }
 
 pub fn Draft.from_preset(preset: Preset) -> Draft {
@@ -49,6 +51,7 @@ pub fn Draft.from_appliance(appliance: Appliance) -> Draft {
     watts: appliance.watts.text().without_trailing_zeros(),
     running_percent: "{appliance.running_percent}",
     is_essential: appliance.is_essential,
+    could_move_to: "{appliance.could_move_to}",
   }
 }
 
@@ -58,7 +61,16 @@ pub fn Draft.appliance(self) -> Appliance fails Mistake {
   count = read_count(@count) else fail Mistake.bad_count
   watts = read_watts(@watts) else fail Mistake.bad_watts
   running_percent = read_percent(@running_percent) else fail Mistake.bad_percent
-  Appliance { name, count, watts, running_percent, hours, is_essential: @is_essential }
+  could_move_to = Hours.read(@could_move_to) else fail Mistake.bad_move
+  Appliance {
+    name,
+    count,
+    watts,
+    running_percent,
+    hours,
+    is_essential: @is_essential,
+    could_move_to,
+  }
 }
 
 fn read_count(text: Str) -> Count? { Count.of(try text.trim().to_int()) }

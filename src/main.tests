@@ -518,3 +518,15 @@ test "every screen says which tables are samples" {
   Env.arguments = "amina {options}".words().map(word => copy word)
   expect fixtures.sample_notice(screen_after("l18-22\r{each(1..=4)}")) == expected
 }
+
+test "a visit from before hours could move still opens" {
+  run_as_written()
+  io.make_folders("amina")
+  io.save(
+    "amina/visit.json",
+    `{"customer": "Amina", "shade": "", "test_days": ["sunny"], "appliances": [{"name": "Lamp",`
+      + `"count": 1, "watts": 3.0, "running_percent": 100, "hours": "18-22", "is_essential": true}]}`,
+  )
+  expect screen_after("p12-14\r").contains("Recommended: Taa 10")
+  expect saved_names() == ["Lamp", "Phone"]
+}

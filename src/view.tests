@@ -193,7 +193,7 @@ test "Enter accepts an appliance from the Essential tick box" {
 }
 
 test "Enter accepts an appliance once, or explains its mistake, from any field" {
-  moves = down.repeat(each(0..6))
+  moves = down.repeat(each(0..7))
   var form = Form()
   _ = form.press("t19-23{moves}\r")
   expect form.app.visit.appliances == [television] and form.app.dialog is none
@@ -689,4 +689,25 @@ test "a wider price or result is whole as soon as it scrolls into view" {
   expect not form.press("3").contains("flat day")
   row = line_with(form.press(each(end, down.repeat(9))), "KSh 1,000,000,000")
   expect row.contains("bundle KSh 1,000,000,000 flat day 3, 19:00 flat day 3, 19:00")
+}
+
+test "the hours that an appliance could move to are its last field, and start empty" {
+  var form = Form()
+  screen = form.press("l18-22")
+  expect screen.cut_text("Essential:").1 is some(rest) and rest.contains("Could move to")
+  _ = form.press("\r")
+  expect form.app.visit.appliances == [lamp] and lamp.could_move_to == at("")
+
+  _ = form.press("\r{down.repeat(5)}9-17\r")
+  expect form.app.visit.appliances == [Appliance { ..lamp, could_move_to: at("9-17") }]
+  expect form.press("\r{down.repeat(5)}pm\r").contains("Use whole hours for Could move to")
+  _ = form.press("{erase_line}\r")
+  expect form.app.visit.appliances == [lamp]
+}
+
+test "hours that could move change no trial or recommendation" {
+  seed = each(0..5)
+  var fixed = some_form(seed), movable = some_form(seed)
+  for edit item in movable.app.visit.appliances { item.could_move_to = at("9-17") }
+  for keys in ["", "3", "e", end] { expect movable.press(keys) == fixed.press(keys) }
 }
