@@ -50,7 +50,7 @@ None.
 - Overlapping ranges merge. A range such as `6-6` is refused as unclear.
 - A new visit is tested on the table's sunniest day, and then its dullest twice. There's always at least one test day.
 - The tables are optional, and a visit doesn't remember them. Every screen shows "SAMPLE KITS", "SAMPLE WEATHER" or "SAMPLE KITS AND WEATHER" while the built-in ones are in use.
-- In the Kits table and the "Recommended" line, a kit's name has all the width that's left, and is cut in the middle if it needs more. A price or a result is never cut.
+- In the Kits table and the "Recommended" and "Chosen" lines, a kit's name has all the width that's left, and is cut in the middle if it needs more. A price or a result is never cut.
 - An appliance is 0.1 to 100,000 W, with up to 1,000 on a row. A kit's ratings go up to 1,000,000, its price to KSh 1,000,000,000, and sunlight to 1,500 W/m².
 - A change is saved within about a quarter of a second, and at exit. What's typed in a box counts only after Enter. If the last save fails, the visit is printed and the exit code is 1.
 - A visit isn't opened if its file is damaged, if it names weather that isn't in the table, or if another window has it open. Its folder may be a link, but the files in it may not.

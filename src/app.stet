@@ -6,7 +6,7 @@ import ./hours { Hour, Hours }
 import ./quote
 import ./supplied { Supplied }
 import ./trial { Conditions, Recommendation }
-import ./visit { Customer, Visit }
+import ./visit { Choice, Customer, Visit }
 
 // An appliance is named by its position in the visit, and a new one has none yet.
 pub type Dialog = appliance(Size?, Draft) | shade(Text) | customer(Text) | removal(Size)
@@ -59,6 +59,15 @@ pub fn App.recommendation(self) -> Recommendation {
   )
 
   trial.recommend(@supplied.kits, @visit.appliances, @conditions())
+}
+
+pub fn App.choice(self) -> Choice { @visit.choice(@supplied.kits) }
+
+// Chooses the selected kit, or clears the choice if it's already chosen.
+pub fn App.toggle_choice(edit self) {
+  claim @visit == Visit { ..old @visit, chosen_kit: @visit.chosen_kit }
+
+  @visit.chosen_kit = if @choice() == :kit(@kit) { none } else { @supplied.kits[@kit].name }
 }
 
 pub fn App.go_to(edit self, screen: Screen) {

@@ -19,6 +19,15 @@ pub fn extra(name: Str, watts: Watts, ranges: Str) -> Appliance {
   Appliance { name, watts, hours: at(ranges), is_essential: false }
 }
 
+// With the sample tables, this needs Nyumba 50, or Taa 20 if the phones are charged by day.
+pub const two_lamps = Appliance { ..essential("Lamp", 3, "18-22"), count: 2 }
+
+pub const two_phones = Appliance {
+  ..essential("Phone", 5, "19-21"),
+  count: 2,
+  could_move_to: at("9-17"),
+}
+
 pub fn kit(panel: Rating, battery: Rating, output: Rating, price: Shillings = 1000) -> Kit {
   Kit {
     name: "Kit {price}",

@@ -22,6 +22,11 @@ fn kits_screen(edit app: App) {
   ui.separator()
   selected_trial(app)
 
+  is_chosen = app.choice() == :kit(app.kit)
+  if ui.is_pressed(:char('c'), help: if is_chosen { "clear choice" } else { "choose" }) {
+    app.toggle_choice()
+  }
+
   if ui.is_pressed(
     :char('e'),
     help: if app.shows_extras { "essentials only" } else { "everything" },

@@ -37,6 +37,7 @@ pub fn show(edit app: App) {
 
   ui.separator()
   recommendation_line(app)
+  choice_line(app)
   if app.save_failure is some(failure) { ui.text(failure, style: warning) }
 
   if ui.is_pressed(:char('q'), help: "quit") { ui.quit() }
@@ -98,6 +99,17 @@ fn recommendation_line(app: App) {
     :kit(index) => {
       kit = app.supplied.kits[index]
       name_label("► Recommended: ", kit.name, ", {kit.price_text()}", Style { ..good, bold: true })
+    }
+  }
+}
+
+fn choice_line(app: App) {
+  match app.choice() {
+    :undecided => {}
+    :unlisted(name) => name_label("  The chosen kit isn't in the table: ", name, "", warning)
+    :kit(index) => {
+      kit = app.supplied.kits[index]
+      name_label("  Chosen: ", kit.name, ", {kit.price_text()}", Style { bold: true })
     }
   }
 }

@@ -1,7 +1,7 @@
 // A Session runs the view with no terminal.
 import random
 import ./quote
-import ./fixtures { at, between, caution, essential, extra, unwrapped }
+import ./fixtures { at, between, caution, essential, extra, two_lamps, two_phones, unwrapped }
 import ./supplied { Supplied }
 import ./visit { Visit }
 
@@ -710,4 +710,37 @@ test "hours that could move change no trial or recommendation" {
   var fixed = some_form(seed), movable = some_form(seed)
   for edit item in movable.app.visit.appliances { item.could_move_to = at("9-17") }
   for keys in ["", "3", "e", end] { expect movable.press(keys) == fixed.press(keys) }
+}
+
+test "every screen shows the chosen kit as well as the recommended one" {
+  var form = Form([two_lamps, two_phones])
+  screen = form.press("3{up}c{each(1..=4)}")
+  expect line_with(screen, "Chosen") == "Chosen: Taa 20, KSh 12,900"
+  expect screen.contains("Recommended: Nyumba 50, KSh 27,500") and screen.contains("q quit")
+  expect form.press("1{down}{down}").contains("Phone (2): 19:00-21:00")
+  expect form.app.visit.appliances == [two_lamps, two_phones]
+}
+
+test "c moves the choice to another kit, and clears it on the chosen one" {
+  var form = Form([lamp])
+  expect not form.press("3").contains("Chosen")
+  expect form.press("c").contains("Chosen: Taa 10, KSh 6,500")
+  expect form.press(down).contains("c choose")
+  screen = form.press("c")
+  expect screen.contains("Chosen: Taa 20, KSh 12,900") and screen.contains("c clear choice")
+  expect not form.press("c").contains("Chosen") and form.app.visit.chosen_kit is none
+}
+
+test "a choice that the table lacks is kept and shown until another kit is chosen" {
+  var form = Form([lamp])
+  form.app.visit.chosen_kit = "Taa 15"
+  expect form.press("{each(1..=4)}").contains("The chosen kit isn't in the table: Taa 15")
+  expect form.app.visit.chosen_kit == "Taa 15"
+  expect form.press("3c").contains("Chosen: Taa 10")
+}
+
+test "a long name doesn't push the chosen kit's price off the screen" {
+  var form = jua_form()
+  form.app.supplied.kits[2].name = bundle.repeat(2)
+  expect line_with(form.press("3c"), "Chosen: Jua").ends_with("bundle, KSh 52,000")
 }

@@ -1,7 +1,8 @@
 // All that the agent enters about one home.
 import json { Json }
-import ./appliances { Appliance, is_one_line }
+import ./appliances { Appliance, Name, is_one_line }
 import ./hours { Hours }
+import ./kits { Kit }
 import ./trial { Conditions }
 import ./weather { Day }
 
@@ -15,7 +16,12 @@ pub data Visit {
   appliances: List<Appliance> = [],
   shade: Hours = Hours.new(),
   test_days: TestDays,
+  // It's kept by name, since the visit may be opened with another table.
+  chosen_kit: Name? = none,
 }
+
+// What the customer has chosen. `kit` has a position in the table.
+pub type Choice = undecided | unlisted(Name) | kit(Size)
 
 pub Visit is Json { is_saved = true }
 
@@ -34,6 +40,17 @@ pub fn Visit.unknown_day(self, table: [Day]) -> Text? {
   }
 
   @test_days.first_where(name => not table.any(day => day.name == name))
+}
+
+pub fn Visit.choice(self, table: [Kit]) -> Choice {
+  claim match result {
+    :undecided => @chosen_kit is none
+    :unlisted(name) => @chosen_kit == name and every kit in table { kit.name != name }
+    :kit(index) => index < table.size and @chosen_kit is some(name) and table[index].name == name
+  }
+
+  name = @chosen_kit else return :undecided
+  :kit(table.find_where(kit => kit.name == name) else return :unlisted(name))
 }
 
 pub fn Visit.conditions(self, table: [Day]) -> Conditions {
