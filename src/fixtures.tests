@@ -2,7 +2,7 @@
 import random
 import time
 import ./appliances { Appliance, Tenths, Watts }
-import ./hours { Hours, Span }
+import ./hours { Hour, Hours, Span }
 import ./kits { Kit, Rating, Shillings }
 import ./trial { Conditions }
 import ./weather { Day, Sunlight }
@@ -77,6 +77,21 @@ pub fn some_household(edit rng: random.Rng) -> List<Appliance> {
   })
 }
 
+// About half of its appliances could move, and a few have no hours.
+pub fn some_flexible_household(edit rng: random.Rng) -> List<Appliance> {
+  var household = some_household(edit rng)
+  for edit item in household {
+    item.is_essential = rng.below(3) > 0
+    if rng.below(2) == 0 {
+      item.could_move_to = [at("9-17"), some_hours(edit rng)][rng.below(2)]
+    }
+
+    if rng.below(12) == 0 { item.hours = Hours.new() }
+  }
+
+  household
+}
+
 pub fn some_kit(edit rng: random.Rng) -> Kit {
   kit(
     5 + rng.below(120),
@@ -91,6 +106,60 @@ pub fn some_conditions(edit rng: random.Rng) -> Conditions {
     days: List.filled_by(1 + rng.below(3), _ => [bright, dull, dark][rng.below(3)]),
     shade: if rng.below(2) == 0 { some_hours(edit rng) } else { Hours.new() },
   }
+}
+
+// Whether a week of some one weather has no outage, and leaves the battery as it did a day before.
+// Every later day is then the same. This doesn't use the warning's rule.
+pub fn runs_for_good(kit: Kit, household: [Appliance], weather: [Day], shade: Hours) -> Bool {
+  weather.any(day => {
+    week = trial.run(kit, household, Conditions { days: List.filled(7, day), shade })
+    week.all(reading => reading.outage is none) and week[143].charge == week[167].charge
+  })
+}
+
+// The timetable's rules, followed slowly and to the letter.
+pub fn plain_timetable(
+  kit: Kit,
+  household: [Appliance],
+  conditions: Conditions,
+  weather: [Day],
+) -> List<Appliance> {
+  var given = household.map(item => Appliance { ..item, hours: Hours.new() })
+  var tried = household.map(_ => 0)
+  for is_essential in [true, false] {
+    for _ in 0..24 {
+      for index, item in household {
+        if item.is_essential != is_essential { continue }
+        wishes = plain_wishes(item, conditions)
+        while given[index].hours.count() < item.hours.count() and tried[index] < wishes.size {
+          var wider = copy given
+          for hour in wishes[tried[index]] { wider[index].hours.toggle(hour) }
+          tried[index] += 1
+          if trial.hours_out(kit, wider, conditions) == 0
+              and runs_for_good(kit, wider, weather, conditions.shade) {
+            given = wider
+            break
+          }
+        }
+      }
+    }
+  }
+
+  given
+}
+
+fn plain_wishes(item: Appliance, conditions: Conditions) -> List<List<Hour>> {
+  from_noon: List<Hour> = List.filled_by(24, step => (12 + step) % 24)
+  own = from_noon.filter(hour => item.hours.has(hour))
+  if own.size == 24 { return [own] }
+  var order = own + from_noon.filter(hour => item.could_move_to.has(hour) and not own.has(hour))
+  if item.could_move_to != Hours.new() {
+    order.sort_by(hour => {
+      conditions.days.sum(day => if conditions.shade.has(hour) { 0 } else { -day.sunlight[hour] })
+    })
+  }
+
+  order.map(hour => List.filled(1, hour))
 }
 
 // Returns the text after the first `opening`, as far as the next `closing`.

@@ -1,7 +1,9 @@
 // A Session runs the view with no terminal.
 import random
 import ./quote
-import ./fixtures { at, between, caution, essential, extra, two_lamps, two_phones, unwrapped }
+import ./fixtures {
+  at, between, caution, essential, extra, runs_for_good, two_lamps, two_phones, unwrapped,
+}
 import ./supplied { Supplied }
 import ./visit { Visit }
 
@@ -497,15 +499,6 @@ test "moving out of the shade isn't promised for good if the battery can't last 
   expect between(unwrapped(form.press("3{home}")), "Switch it off ", " Battery,")
     == "at 06:00 each day, and the lights stay on. {caution} "
       + "Moving the panel out of the shade would be enough by itself. {caution}"
-}
-
-// Whether a week of some one weather has no outage, and leaves the battery as it did a day before.
-// Every later day is then the same. This doesn't use the warning's rule.
-fn runs_for_good(kit: Kit, household: [Appliance], weather: [Day], shade: Hours) -> Bool {
-  weather.any(day => {
-    week = trial.run(kit, household, Conditions { days: List.filled(7, day), shade })
-    week.all(reading => reading.outage is none) and week[143].charge == week[167].charge
-  })
 }
 
 // Takes each promise in an account at its word. Adds its kind and whether it was kept to `seen`.
