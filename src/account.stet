@@ -9,7 +9,7 @@ import ./trial { Conditions, Outage }
 import ./verdict
 import ./weather { Day }
 
-const caution = "That lasts through the test days, but not for good."
+pub const caution = "That lasts through the test days, but not for good."
 
 // Says whether the lights stay on. If they don't, it says when, why and what would help.
 // `weather` is the whole table, by which it judges whether a promise holds after the test days.

@@ -530,3 +530,27 @@ test "a visit from before hours could move still opens" {
   expect screen_after("p12-14\r").contains("Recommended: Taa 10")
   expect saved_names() == ["Lamp", "Phone"]
 }
+
+test "a choice is saved by name, and outlasts a table that lacks it" {
+  run_as_written()
+  down = "\x1b[B"
+  _ = screen_after("l18-22{down}\x152\rp19-21{down}\x152{down.repeat(4)}9-17\r4w")
+  given = io.read_text("amina/quote.txt")
+  expect given.contains("Nyumba 50: KSh 27,500")
+  expect screen_after("3\x1b[Ac4").contains("quote.txt is out of date")
+
+  expect screen_after("").contains("Chosen: Taa 20, KSh 12,900")
+  expect screen_after("{down}{down}\r").contains("Could move to 9-17")
+
+  io.save("kits.csv", kits.sample_table.replace("Taa 20", "Taa 25"))
+  Env.arguments = ["amina", "--kits", "kits.csv"]
+  screen = screen_after("4w")
+  expect screen.contains("The chosen kit isn't in the table: Taa 20")
+  expect screen.contains("nothing to quote without the chosen kit")
+  expect file_names() == ["quote.txt", "visit.json"] and io.read_text("amina/quote.txt") == given
+
+  Env.arguments = ["amina"]
+  expect screen_after("").contains("Chosen: Taa 20, KSh 12,900")
+  cleared = screen_after("3\x1b[Ac4")
+  expect cleared.contains("quote.txt is up to date") and not cleared.contains("Chosen")
+}

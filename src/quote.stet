@@ -1,25 +1,31 @@
-// The customer's quote: the recommended kit, and a plain account of what it can run.
+// The customer's quote: the chosen or recommended kit, and a plain account of what it can run.
 import time
 import unicode
 import unicode/wrapping
 import ./account
 import ./appliances { Appliance, in_whole_units }
+import ./kits { Kit }
 import ./model
 import ./supplied { Supplied }
 import ./trial { Conditions }
-import ./verdict { Drain, Offer, Refusal }
+import ./verdict { Alternative, Drain, Offer, Rationing, Refusal }
 import ./visit { Visit }
 import ./weather { Day }
 
 const page_width = 76
 const page_title = "SOLAR KIT QUOTE, "
 
-// Returns none if nothing essential has been entered.
+// Returns none if nothing essential has been entered, or the chosen kit isn't in the table.
 pub fn write(visit: Visit, supplied: Supplied, today: time.Date) -> Text? {
   // All that the page is told is true of the visit as it was entered.
   claim before Page.add_offer(_, offer, tested) {
     tested == visit.conditions(supplied.weather)
-      and offer.is_true(supplied, visit.appliances, tested)
+      and offer.is_true(supplied, visit.appliances, tested, visit.choice(supplied.kits))
+  }
+
+  claim before Page.add_rationing(_, rationing, tested) {
+    tested == visit.conditions(supplied.weather)
+      and rationing.is_true(supplied, visit.appliances, tested, visit.choice(supplied.kits))
   }
 
   claim before Page.add_refusal(_, refusal, tested) {
@@ -28,7 +34,8 @@ pub fn write(visit: Visit, supplied: Supplied, today: time.Date) -> Text? {
   }
 
   claim (result is none)
-    == every item in visit.appliances { not item.is_essential or item.hours.count() == 0 }
+    == (visit.choice(supplied.kits) is :unlisted(_)
+      or every item in visit.appliances { not item.is_essential or item.hours.count() == 0 })
 
   conditions = visit.conditions(supplied.weather)
   var page = Page {
@@ -38,10 +45,12 @@ pub fn write(visit: Visit, supplied: Supplied, today: time.Date) -> Text? {
   }
 
   if not visit.customer.is_empty() { page.add("For {visit.customer}") }
-  match verdict.reach(supplied, visit.appliances, conditions) {
-    :nothing_essential => return none
+  match verdict.reach(supplied, visit.appliances, conditions, visit.choice(supplied.kits)) {
+    :nothing_essential | :unlisted_choice => return none
     :refusal(refusal) => page.add_refusal(refusal, conditions)
     :offer(offer) => page.add_offer(offer, conditions)
+    :rationing(rationing) => page.add_rationing(rationing, conditions)
+    :too_small(kit, recommended) => page.add_too_small(kit, recommended)
   }
 
   page.add_method(visit, supplied)
@@ -74,15 +83,34 @@ fn Page.add_heading(edit self, heading: Str) {
   @add(heading)
 }
 
+fn Page.add_kit(edit self, kit: Kit) {
+  @add_heading("{kit.name}: {kit.price_text()}")
+  @add(kit.ratings_text())
+}
+
+fn Page.add_choice(edit self, recommended: Alternative?) {
+  @add("You chose this kit.")
+  @add(recommendation_text(recommended))
+}
+
+fn recommendation_text(recommended: Alternative?) -> Text {
+  Alternative { kit, drain } = recommended
+    else return "There's no recommended kit: none carries your essential appliances at your usual hours."
+  words = "The recommended kit is {kit.name}, at {kit.price_text()}."
+  if drain is none { words } else { "{words} {account.caution}" }
+}
+
 fn Page.add_offer(edit self, offer: Offer, conditions: Conditions) {
   proved require model.lasts(offer.kit, offer.plan.runs, conditions)
 
   Offer { kit, plan, .. } = offer
-  @add_heading("{kit.name}: {kit.price_text()}")
-  @add(kit.ratings_text())
-  @add(
-    "This is the cheapest of our kits that keeps your essential appliances on through the test days."
-  )
+  @add_kit(kit)
+  match offer.grounds {
+    :cheapest => @add(
+      "This is the cheapest of our kits that keeps your essential appliances on through the test days."
+    )
+    :chosen(recommended) => @add_choice(recommended)
+  }
 
   @add_heading("WHAT IT CAN RUN, ALL TOGETHER, EVERY DAY")
   for item in plan.runs.filter(item => item.is_used()) { @add(describe(item), "- ") }
@@ -100,13 +128,57 @@ fn Page.add_offer(edit self, offer: Offer, conditions: Conditions) {
     @add(account.of_trial(kit, copy plan.runs + [item], conditions, @weather, @home), "  ")
   }
 
-  upgrade = offer.upgrade else return @add_heading("None of our kits can run everything.")
+  @add_upgrade(offer.upgrade)
+}
+
+fn Page.add_upgrade(edit self, found: Alternative?) {
+  upgrade = found else return @add_heading("None of our kits can run everything.")
   @add_heading(
     "To run everything, you would need {upgrade.kit.name}, at {upgrade.kit.price_text()}."
   )
   if upgrade.drain is some(drain) {
     @add(drain_warning(drain, "All your appliances", "that kit's"))
   }
+}
+
+fn Page.add_rationing(edit self, rationing: Rationing, conditions: Conditions) {
+  Rationing { kit, timetable, .. } = rationing
+  @add_kit(kit)
+  @add_choice(rationing.recommended)
+
+  @add_heading("ONLY IF YOU KEEP TO THIS TIMETABLE")
+  var dropped = List<Appliance>()
+  for is_essential in [true, false] {
+    for index, given in timetable {
+      entered = @home[index]
+      if entered.is_essential != is_essential or not entered.is_used() { continue }
+      if given.is_used() { @add_timetabled(given, entered) } else { dropped.push(@home[index]) }
+    }
+  }
+
+  @add(account.reserve(kit, timetable, conditions))
+
+  if not dropped.is_empty() { @add_heading("WHAT YOU WOULD GO WITHOUT") }
+  for item in dropped { @add(describe(item), "- ") }
+  @add_upgrade(rationing.upgrade)
+}
+
+// Lists an appliance with the hours that it was given, and says how they differ from its own.
+fn Page.add_timetabled(edit self, given: Appliance, entered: Appliance) {
+  @add(describe(given), "- ")
+  if given.hours == entered.hours { return }
+  lost = entered.hours.count() - given.hours.count()
+  fewer = if lost > 0 { " {lost.with_noun("hour", "hours")} fewer." } else { "" }
+  @add("Instead of {entered.hours.in_words()}.{fewer}", "  ")
+}
+
+fn Page.add_too_small(edit self, kit: Kit, recommended: Alternative?) {
+  @add_heading("{kit.name} can't run any of your essential appliances.")
+  for item in @home.filter(item => item.is_essential and item.is_used()) {
+    @add(describe(item), "- ")
+  }
+
+  @add_heading(recommendation_text(recommended))
 }
 
 // Rows may share a name, so each is given in full.

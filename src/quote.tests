@@ -2,7 +2,8 @@ import random
 import ./appliances { essentials }
 import ./kits { Kit }
 import ./fixtures {
-  all_weather, at, between, bright, dark, dull, essential, extra, kit, through, today, unwrapped,
+  all_weather, at, between, bright, dark, dull, essential, extra, kit, through, today, two_lamps,
+  two_phones, unwrapped,
 }
 
 const lamp = essential("Lamp", 10, "18-22")
@@ -409,4 +410,149 @@ test "the line about a motor is given once, for any appliance that has hours" {
   need = each(lamp, essential("Iron", 1000, "7-8"))
   expect unwrapped(quote_for([need, fridge, fridge])).count(motor_line)
     == if fridge.hours == at("") { 0 } else { 1 }
+}
+
+// The tests below use the sample tables.
+
+const television = extra("Television", 30, "19-23")
+const small_lamp = essential("Lamp", 3, "18-22")
+const refrigerator = Appliance { ..essential("Refrigerator", 60, "0-24"), running_percent: 35 }
+const fixed_phones = Appliance { ..two_phones, could_move_to: at("") }
+
+fn sample_visit(household: [Appliance], take chosen_kit: appliances.Name? = none) -> Visit {
+  Visit { appliances: household, test_days: ["sunny", "cloudy", "cloudy"], chosen_kit }
+}
+
+// Returns the page from below its date to above its method.
+fn body_of(visit: Visit) -> Text {
+  page = write(visit, Supplied.samples(), today) else return "none"
+  between(page, "2027-01-07\n\n", "\n\nHOW IT WAS TESTED")
+}
+
+fn timetable_on(visit: Visit) -> Text {
+  between(unwrapped(body_of(visit)), "ONLY IF YOU KEEP TO THIS TIMETABLE ", "%.")
+    .replace("The lights stay on, and the battery never falls below", "Lowest:")
+}
+
+test "a smaller kit is quoted with a timetable" {
+  expect body_of(sample_visit([two_lamps, two_phones], "Taa 20")) == """
+    Taa 20: KSh 12,900
+    20 W panel, 75 Wh battery, up to 30 W at once
+    You chose this kit.
+    The recommended kit is Nyumba 50, at KSh 27,500.
+
+    ONLY IF YOU KEEP TO THIS TIMETABLE
+    - Lamp, 2 × 3 W, 18:00-22:00 (essential)
+    - Phone, 2 × 5 W, 11:00-13:00 (essential)
+      Instead of 19:00-21:00.
+    The lights stay on, and the battery never falls below 12%.
+
+    To run everything, you would need Nyumba 50, at KSh 27,500.
+    """
+}
+
+test "what moves keeps out of the shade" {
+  visit = Visit { ..sample_visit([two_lamps, two_phones], "Taa 20"), shade: at("12-13") }
+  expect timetable_on(visit)
+    == "- Lamp, 2 × 3 W, 18:00-22:00 (essential) "
+      + "- Phone, 2 × 5 W, 11:00-12:00, 13:00-14:00 (essential) Instead of 19:00-21:00. Lowest: 3"
+}
+
+test "if nothing could move, an hour is lost instead" {
+  expect timetable_on(sample_visit([two_lamps, fixed_phones], "Taa 20"))
+    == "- Lamp, 2 × 3 W, 18:00-21:00 (essential) Instead of 18:00-22:00. 1 hour fewer. "
+      + "- Phone, 2 × 5 W, 19:00-21:00 (essential) Lowest: 10"
+}
+
+test "an appliance can both move and lose hours" {
+  expect timetable_on(sample_visit([two_lamps, two_phones], "Taa 10"))
+    == "- Lamp, 2 × 3 W, 18:00-20:00 (essential) Instead of 18:00-22:00. 2 hours fewer. "
+      + "- Phone, 2 × 5 W, 12:00-13:00 (essential) Instead of 19:00-21:00. 1 hour fewer. Lowest: 6"
+}
+
+test "the extras get what the essentials can't use" {
+  household = [
+    Appliance { ..two_lamps, hours: at("18-22, 5-7") },
+    essential("Security light", 2, "19-6"),
+    extra("Radio", 1, "12-14"),
+    television,
+  ]
+  visit = sample_visit(household, "Taa 10")
+  expect timetable_on(visit).cut_text(" Lowest").0
+    == "- Lamp, 2 × 3 W, 18:00-20:00 (essential) Instead of 18:00-22:00, 05:00-07:00. 4 hours fewer. "
+      + "- Security light, 2 W, 19:00-22:00 (essential) Instead of 19:00-06:00. 8 hours fewer. "
+      + "- Radio, 1 W, 12:00-14:00 (extra)"
+  expect unwrapped(body_of(visit)).ends_with(
+    "WHAT YOU WOULD GO WITHOUT - Television, 30 W, 19:00-23:00 (extra) "
+      + "To run everything, you would need Nyumba 100, at KSh 48,000."
+  )
+}
+
+test "a night's use is shortened from its end, across midnight" {
+  expect timetable_on(sample_visit([essential("Lamp", 3, "22-6")], "Taa 10"))
+    .starts_with("- Lamp, 3 W, 22:00-04:00 (essential) Instead of 22:00-06:00. 2 hours fewer.")
+}
+
+test "an essential that gets no hours is listed as gone without" {
+  visit = sample_visit([small_lamp, refrigerator, television], "Nyumba 50")
+  expect timetable_on(visit).cut_text(" Lowest").0
+    == "- Lamp, 3 W, 18:00-22:00 (essential) "
+      + "- Television, 30 W, 19:00-21:00 (extra) Instead of 19:00-23:00. 2 hours fewer."
+  text = unwrapped(body_of(visit))
+  expect text.contains("The recommended kit is Familia 200, at KSh 89,000.")
+  expect text.ends_with(
+    "WHAT YOU WOULD GO WITHOUT - Refrigerator, 60 W, all day and night, running 35% of the time "
+      + "(essential) To run everything, you would need Familia 400, at KSh 165,000."
+  )
+}
+
+test "a kit that gives no essential an hour isn't offered, even if it could run an extra" {
+  household = [refrigerator, extra("Radio", 1, "12-14")][..each(1, 2)]
+  expect body_of(sample_visit(household, "Taa 10")) == """
+    Taa 10 can't run any of your essential appliances.
+    - Refrigerator, 60 W, all day and night, running 35% of the time (essential)
+
+    The recommended kit is Familia 200, at KSh 89,000.
+    """
+}
+
+test "an hour that would get the warning isn't handed out" {
+  visit = Visit {
+    ..sample_visit([essential("Lamp", 3, "18-6")], "Taa 10"),
+    shade: at("9-17"),
+    test_days: ["sunny"],
+  }
+
+  expect timetable_on(visit)
+    == "- Lamp, 3 W, 18:00-19:00 (essential) Instead of 18:00-06:00. 11 hours fewer. Lowest: 91"
+  expect unwrapped(body_of(visit)).contains("is Taa 20, at KSh 12,900. {fixtures.caution}")
+}
+
+test "a chosen kit that carries the essentials has no timetable" {
+  household = [small_lamp, television]
+  expect body_of(sample_visit(household, "Nyumba 100")) == """
+    Nyumba 100: KSh 48,000
+    100 W panel, 400 Wh battery, up to 120 W at once
+    You chose this kit.
+    The recommended kit is Taa 10, at KSh 6,500.
+
+    WHAT IT CAN RUN, ALL TOGETHER, EVERY DAY
+    - Lamp, 3 W, 18:00-22:00 (essential)
+    - Television, 30 W, 19:00-23:00 (extra)
+    The lights stay on, and the battery never falls below 59%.
+    """
+  expect body_of(sample_visit(household, "Taa 20"))
+    .contains("WHAT IT CANNOT RUN AS WELL\n- Television")
+  expect body_of(sample_visit(household, "Taa 10")) == body_of(sample_visit(household))
+}
+
+test "a chosen kit's quote says so if none is recommended" {
+  text = unwrapped(body_of(sample_visit([small_lamp, essential("Iron", 1000, "7-8")], "Taa 10")))
+  expect text.contains("You chose this kit. There's no recommended kit")
+  expect text.ends_with("07:00-08:00 (essential) None of our kits can run everything.")
+}
+
+test "there's no quote for a choice that the table lacks, or without something essential" {
+  expect body_of(sample_visit([small_lamp], "Taa 15")) == "none"
+  expect body_of(sample_visit([television], "Taa 20")) == "none"
 }

@@ -4,10 +4,18 @@ import ./hours { Hours }
 import ./kits { Kit }
 import ./model
 import ./supplied { Supplied }
+import ./timetable
 import ./trial { Conditions }
+import ./visit { Choice }
 import ./weather { Day }
 
-pub type Verdict = nothing_essential | refusal(Refusal) | offer(Offer)
+pub type Verdict =
+  | nothing_essential
+  | unlisted_choice
+  | refusal(Refusal)
+  | offer(Offer)
+  | rationing(Rationing)
+  | too_small(Kit, recommended: Alternative?)  // The chosen kit gives no essential an hour.
 
 pub data Refusal { needs: List<Appliance>, closest: Kit }
 
@@ -17,23 +25,73 @@ pub data Plan { runs: List<Appliance>, left_out: List<Appliance> }
 // `small_panel` has what's used in a day.
 pub type Drain = small_panel(Size) | small_battery
 
-// The cheapest kit that runs the whole household.
-pub data Upgrade { kit: Kit, drain: Drain? }
+// The cheapest kit that runs the whole household, or else the cheapest that runs its essentials.
+pub data Alternative { kit: Kit, drain: Drain? }
 
-pub data Offer { kit: Kit, plan: Plan, drain: Drain?, upgrade: Upgrade? }
+// Why a kit is offered. It's `cheapest` if it's the recommended one, even if it was chosen too.
+pub type Grounds = cheapest | chosen(recommended: Alternative?)
+
+pub data Offer { kit: Kit, grounds: Grounds, plan: Plan, drain: Drain?, upgrade: Alternative? }
+
+// The chosen kit can't carry the essentials as entered, so it's offered with a timetable.
+pub data Rationing {
+  kit: Kit,
+  recommended: Alternative?,
+  timetable: List<Appliance>,
+  upgrade: Alternative?,
+}
 
 pub spec fn Verdict.is_true(
   self,
   supplied: Supplied,
   household: [Appliance],
   conditions: Conditions,
+  choice: Choice,
 ) -> Bool {
   match self {
     :nothing_essential =>
       trial.is_right_recommendation(:nothing_essential, supplied.kits, household, conditions)
-    :refusal(refusal) => refusal.is_true(supplied.kits, household, conditions)
-    :offer(offer) => offer.is_true(supplied, household, conditions)
+    :unlisted_choice => choice is :unlisted(_)
+    :refusal(refusal) =>
+      choice is :undecided and refusal.is_true(supplied.kits, household, conditions)
+    :offer(offer) => offer.is_true(supplied, household, conditions, choice)
+    :rationing(rationing) => rationing.is_true(supplied, household, conditions, choice)
+    :too_small(kit, recommended) =>
+      is_other_choice(kit, recommended, supplied, household, conditions, choice)
   }
+}
+
+// The customer has chosen this kit, and it's `recommended` that's recommended instead.
+spec fn is_other_choice(
+  kit: Kit,
+  recommended: Alternative?,
+  supplied: Supplied,
+  household: [Appliance],
+  conditions: Conditions,
+  choice: Choice,
+) -> Bool {
+  :kit(index) = choice else return false
+  supplied.kits.get(index) == kit
+    and not trial.is_right_recommendation(:nothing_essential, supplied.kits, household, conditions)
+    and not trial.is_right_recommendation(:kit(index), supplied.kits, household, conditions)
+    and is_alternative(
+      recommended,
+      supplied,
+      household.filter(item => item.is_essential),
+      conditions,
+    )
+}
+
+pub spec fn Rationing.is_true(
+  self,
+  supplied: Supplied,
+  household: [Appliance],
+  conditions: Conditions,
+  choice: Choice,
+) -> Bool {
+  is_other_choice(@kit, @recommended, supplied, household, conditions, choice)
+    and not model.lasts(@kit, household.filter(item => item.is_essential), conditions)
+    and is_alternative(@upgrade, supplied, household, conditions)
 }
 
 // No kit will do, the list is of the essentials alone, and no kit comes closer or as close for
@@ -68,16 +126,23 @@ pub spec fn Offer.is_true(
   supplied: Supplied,
   household: [Appliance],
   conditions: Conditions,
+  choice: Choice,
 ) -> Bool {
   kits = supplied.kits
-  is_recommended = any index, kit in kits {
-    kit == @kit and trial.is_right_recommendation(:kit(index), kits, household, conditions)
+  is_right_kit = match @grounds {
+    :cheapest => any index, kit in kits {
+      kit == @kit
+        and trial.is_right_recommendation(:kit(index), kits, household, conditions)
+        and (choice is :undecided or choice == :kit(index))
+    }
+    :chosen(recommended) =>
+      is_other_choice(@kit, recommended, supplied, household, conditions, choice)
   }
 
-  is_recommended
+  is_right_kit
     and @plan.is_true(@kit, household, conditions)
     and is_drain(@drain, @kit, @plan.runs, supplied.weather, conditions.shade)
-    and is_upgrade(@upgrade, supplied, household, conditions)
+    and is_alternative(@upgrade, supplied, household, conditions)
 }
 
 // A kit is said to drain exactly when it keeps up on no kind of day. The panel is blamed if it
@@ -93,8 +158,8 @@ spec fn is_drain(drain: Drain?, kit: Kit, load: [Appliance], weather: [Day], sha
   }
 }
 
-spec fn is_upgrade(
-  upgrade: Upgrade?,
+spec fn is_alternative(
+  upgrade: Alternative?,
   supplied: Supplied,
   household: [Appliance],
   conditions: Conditions,
@@ -107,28 +172,68 @@ spec fn is_upgrade(
     }
 }
 
-pub fn reach(supplied: Supplied, household: [Appliance], conditions: Conditions) -> Verdict {
-  claim result.is_true(supplied, household, conditions)
+pub fn reach(
+  supplied: Supplied,
+  household: [Appliance],
+  conditions: Conditions,
+  choice: Choice = :undecided,
+) -> Verdict {
+  claim result.is_true(supplied, household, conditions, choice)
 
   kits = supplied.kits
-  match trial.recommend(kits, household, conditions) {
-    :nothing_essential => :nothing_essential
-    :no_kit => {
+  match (trial.recommend(kits, household, conditions), choice) {
+    (_, :unlisted(_)) => :unlisted_choice
+    (:nothing_essential, _) => :nothing_essential
+    (recommendation, :kit(index)) if recommendation != :kit(index) =>
+      for_chosen(kits[index], supplied, household, conditions)
+    (:no_kit, _) => {
       needs = essentials(household)
       closest = kits.min_by(kit => (trial.hours_out(kit, needs, conditions), kit.price))
         else panic("a table has at least one row")
       :refusal(Refusal { needs, closest })
     }
-    :kit(index) => {
-      kit = kits[index]
-      plan = plan_for(kit, household, conditions)
-      :offer(Offer {
-        kit,
-        drain: drain_of(kit, plan.runs, supplied.weather, conditions.shade),
-        upgrade: upgrade_for(supplied, household, conditions),
-        plan,
-      })
-    }
+    (:kit(index), _) => :offer(offer_of(kits[index], :cheapest, supplied, household, conditions))
+  }
+}
+
+// The verdict on a kit that the customer has chosen, and that isn't the recommended one.
+fn for_chosen(
+  kit: Kit,
+  supplied: Supplied,
+  household: [Appliance],
+  conditions: Conditions,
+) -> Verdict {
+  needs = essentials(household)
+  recommended = alternative_for(supplied, needs, conditions)
+  if trial.carries(kit, needs, conditions) {
+    return :offer(offer_of(kit, :chosen(recommended), supplied, household, conditions))
+  }
+
+  given = timetable.draw_up(kit, household, conditions, supplied.weather)
+  if not given.any(item => item.is_essential and item.is_used()) {
+    return :too_small(kit, recommended)
+  }
+
+  upgrade = alternative_for(supplied, household, conditions)
+  :rationing(Rationing { kit, recommended, timetable: given, upgrade })
+}
+
+fn offer_of(
+  kit: Kit,
+  take grounds: Grounds,
+  supplied: Supplied,
+  household: [Appliance],
+  conditions: Conditions,
+) -> Offer {
+  proved require model.lasts(kit, household.filter(item => item.is_essential), conditions)
+
+  plan = plan_for(kit, household, conditions)
+  Offer {
+    kit,
+    grounds,
+    drain: drain_of(kit, plan.runs, supplied.weather, conditions.shade),
+    upgrade: alternative_for(supplied, household, conditions),
+    plan,
   }
 }
 
@@ -199,9 +304,13 @@ pub fn keeps_up(kit: Kit, load: [Appliance], weather: [Day], shade: Hours) -> Bo
   drain_of(kit, load, weather, shade) is none
 }
 
-fn upgrade_for(supplied: Supplied, household: [Appliance], conditions: Conditions) -> Upgrade? {
-  claim is_upgrade(result, supplied, household, conditions)
+fn alternative_for(
+  supplied: Supplied,
+  household: [Appliance],
+  conditions: Conditions,
+) -> Alternative? {
+  claim is_alternative(result, supplied, household, conditions)
 
   kit = supplied.kits[try trial.cheapest(supplied.kits, household, conditions)]
-  Upgrade { kit, drain: drain_of(kit, household, supplied.weather, conditions.shade) }
+  Alternative { kit, drain: drain_of(kit, household, supplied.weather, conditions.shade) }
 }

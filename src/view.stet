@@ -76,6 +76,8 @@ fn quote_screen(app: App) {
   if app.quote is some(text) {
     lines = text.lines()
     ui.scroll_list("quote", lines.size, index => ui.label(" {lines[index]}"))
+  } else if app.choice() is :unlisted(_) {
+    ui.text("There's nothing to quote without the chosen kit. Press 3 to choose another.")
   } else {
     ui.text("There's nothing to quote for yet. Press 1 to enter appliances.")
   }

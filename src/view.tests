@@ -560,6 +560,7 @@ test "a promise on the quote has a caution or a warning exactly if it wouldn't b
     text = page.cut_text("HOW IT WAS TESTED").0.cut_text("To run everything").0
     match verdict.reach(app.supplied, app.visit.appliances, app.conditions()) {
       :nothing_essential => panic("there's a quote")
+      :unlisted_choice | :rationing(_) | :too_small(_, _) => panic("no kit is chosen")
       :refusal(refusal) => check_promises(text, refusal.closest, refusal.needs, app, edit seen)
       :offer(offer) => {
         (runs, left_out) = text.cut_text("WHAT IT CANNOT RUN")
