@@ -3,10 +3,11 @@ import time
 import unicode
 import unicode/wrapping
 import ./account
-import ./appliances { Appliance, in_whole_units }
+import ./appliances { Appliance, essentials, in_whole_units }
 import ./kits { Kit }
 import ./model
 import ./supplied { Supplied }
+import ./timetable { Saver }
 import ./trial { Conditions }
 import ./verdict { Alternative, Drain, Offer, Rationing, Refusal }
 import ./visit { Visit }
@@ -106,7 +107,7 @@ fn Page.add_offer(edit self, offer: Offer, conditions: Conditions) {
   Offer { kit, plan, .. } = offer
   @add_kit(kit)
   match offer.grounds {
-    :cheapest => @add(
+    :cheapest(_) => @add(
       "This is the cheapest of our kits that keeps your essential appliances on through the test days."
     )
     :chosen(recommended) => @add_choice(recommended)
@@ -117,7 +118,12 @@ fn Page.add_offer(edit self, offer: Offer, conditions: Conditions) {
   @add(account.reserve(kit, plan.runs, conditions))
   if offer.drain is some(drain) { @add_heading(drain_warning(drain, "These", "the")) }
 
-  if plan.left_out.is_empty() { return }
+  if not plan.left_out.is_empty() { @add_left_out(offer, conditions) }
+  if offer.grounds is :cheapest(some(saver)) { @add_saver(saver, kit) }
+}
+
+fn Page.add_left_out(edit self, offer: Offer, conditions: Conditions) {
+  Offer { kit, plan, .. } = offer
   @add_heading("WHAT IT CANNOT RUN AS WELL")
   if plan.left_out.size > 1 {
     @add("Each was tried alone with the list above, so its advice doesn't allow for the others.")
@@ -142,25 +148,45 @@ fn Page.add_upgrade(edit self, found: Alternative?) {
 }
 
 fn Page.add_rationing(edit self, rationing: Rationing, conditions: Conditions) {
-  Rationing { kit, timetable, .. } = rationing
+  kit = rationing.kit
   @add_kit(kit)
   @add_choice(rationing.recommended)
 
   @add_heading("ONLY IF YOU KEEP TO THIS TIMETABLE")
   var dropped = List<Appliance>()
   for is_essential in [true, false] {
-    for index, given in timetable {
+    for index, given in rationing.timetable {
       entered = @home[index]
       if entered.is_essential != is_essential or not entered.is_used() { continue }
       if given.is_used() { @add_timetabled(given, entered) } else { dropped.push(@home[index]) }
     }
   }
 
-  @add(account.reserve(kit, timetable, conditions))
+  @add(account.reserve(kit, rationing.timetable, conditions))
 
   if not dropped.is_empty() { @add_heading("WHAT YOU WOULD GO WITHOUT") }
   for item in dropped { @add(describe(item), "- ") }
   @add_upgrade(rationing.upgrade)
+}
+
+fn Page.add_saver(edit self, saver: Saver, recommended: Kit?) {
+  kit = saver.kit
+  saving = match recommended {
+    some(dearer) => " That's a saving of KSh {(dearer.price - kit.price).with_commas()}."
+    none => ""
+  }
+
+  @add_heading("HOW TO PAY LESS")
+  @add("You could buy {kit.name}, at {kit.price_text()}.{saving}")
+  @add("None of your essential appliances would lose an hour, if you moved these:")
+  for index, entered in essentials(@home) {
+    given = saver.timetable[index]
+    if given.hours != entered.hours { @add_timetabled(given, entered) }
+  }
+
+  if @home.any(item => item.is_used() and not item.is_essential) {
+    @add("That doesn't allow for your extras.")
+  }
 }
 
 // Lists an appliance with the hours that it was given, and says how they differ from its own.
@@ -174,9 +200,7 @@ fn Page.add_timetabled(edit self, given: Appliance, entered: Appliance) {
 
 fn Page.add_too_small(edit self, kit: Kit, recommended: Alternative?) {
   @add_heading("{kit.name} can't run any of your essential appliances.")
-  for item in @home.filter(item => item.is_essential and item.is_used()) {
-    @add(describe(item), "- ")
-  }
+  for item in essentials(@home).filter(item => item.is_used()) { @add(describe(item), "- ") }
 
   @add_heading(recommendation_text(recommended))
 }
@@ -199,12 +223,13 @@ fn drain_warning(drain: Drain, subject: Str, whose: Str) -> Text {
 }
 
 fn Page.add_refusal(edit self, refusal: Refusal, conditions: Conditions) {
-  Refusal { needs, closest } = refusal
+  Refusal { needs, closest, .. } = refusal
   @add_heading("None of our kits keeps your essential appliances on through the test days:")
   for item in needs.filter(item => item.is_used()) { @add(describe(item), "- ") }
 
   @add_heading("The closest is {closest.name}, at {closest.price_text()}.")
   @add(account.of_trial(closest, needs, conditions, @weather, @home))
+  if refusal.saver is some(saver) { @add_saver(saver, none) }
 }
 
 fn Page.add_method(edit self, visit: Visit, supplied: Supplied) {

@@ -556,3 +556,47 @@ test "there's no quote for a choice that the table lacks, or without something e
   expect body_of(sample_visit([small_lamp], "Taa 15")) == "none"
   expect body_of(sample_visit([television], "Taa 20")) == "none"
 }
+
+test "a cheaper kit is named if moving an essential is all that it needs" {
+  plain = body_of(sample_visit([two_lamps, fixed_phones]))
+  expect plain.starts_with("Nyumba 50: KSh 27,500") and not plain.contains("PAY LESS")
+  expect body_of(sample_visit([two_lamps, two_phones], each(none, "Nyumba 50"))) == """
+    {plain}
+
+    HOW TO PAY LESS
+    You could buy Taa 20, at KSh 12,900. That's a saving of KSh 14,600.
+    None of your essential appliances would lose an hour, if you moved these:
+    - Phone, 2 × 5 W, 11:00-13:00 (essential)
+      Instead of 19:00-21:00.
+    """
+}
+
+test "there's no advice on paying less once another kit is chosen" {
+  visit = sample_visit([two_lamps, two_phones], each("Taa 10", "Taa 20", "Nyumba 100"))
+  expect not body_of(visit).contains("PAY LESS")
+}
+
+test "paying less leaves the extras out, and says so" {
+  text = unwrapped(body_of(sample_visit([television, two_lamps, two_phones])))
+  expect between(text, "HOW TO PAY LESS ", "None of").contains("Taa 20")
+  expect text.ends_with("Instead of 19:00-21:00. That doesn't allow for your extras.")
+}
+
+test "when no kit is recommended, one that would do with a move is named with no saving" {
+  iron = Appliance { ..essential("Iron", 400, "19-20"), could_move_to: at("9-17") }
+  text = unwrapped(body_of(sample_visit([iron, essential("Kettle", 400, "19-20")])))
+  expect text.starts_with("None of our kits keeps")
+  expect text.contains("HOW TO PAY LESS You could buy Familia 400, at KSh 165,000. None of")
+  expect text.ends_with("these: - Iron, 400 W, 12:00-13:00 (essential) Instead of 19:00-20:00.")
+}
+
+test "the way to pay less is the first listed of two that tie, and must really cost less" {
+  var supplied = Supplied.samples()
+  supplied.kits.push(Kit { ..supplied.kits[1], name: "Jua 20" })
+  visit = sample_visit([two_lamps, two_phones])
+  expect (write(visit, supplied, today) else "").contains("You could buy Taa 20")
+  supplied.kits[6].price -= 1
+  expect (write(visit, supplied, today) else "").contains("You could buy Jua 20")
+  supplied.kits[2].price = supplied.kits[6].price
+  expect not (write(visit, supplied, today) else "PAY LESS").contains("PAY LESS")
+}

@@ -34,6 +34,27 @@ pub fn draw_up(
   sharing.given
 }
 
+// A kit that runs the essentials for all their hours, if they keep to its timetable.
+pub data Saver { kit: Kit, timetable: List<Appliance> }
+
+// Returns the cheapest kit whose timetable takes no hour from `needs`, which are the essentials.
+// The earlier one wins a tie.
+pub fn cheapest_in_full(
+  kits: [Kit],
+  needs: [Appliance],
+  conditions: Conditions,
+  weather: [Day],
+) -> Saver? {
+  for kit in kits.sorted_by(kit => kit.price) {
+    given = draw_up(kit, needs, conditions, weather)
+    if given.map(item => item.hours.count()) == needs.map(item => item.hours.count()) {
+      return Saver { kit, timetable: given }
+    }
+  }
+
+  none
+}
+
 fn Sharing.new(household: [Appliance], conditions: Conditions) -> Sharing {
   sunlight = sunlight_by_hour(conditions)
   Sharing {

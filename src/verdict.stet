@@ -4,7 +4,7 @@ import ./hours { Hours }
 import ./kits { Kit }
 import ./model
 import ./supplied { Supplied }
-import ./timetable
+import ./timetable { Saver }
 import ./trial { Conditions }
 import ./visit { Choice }
 import ./weather { Day }
@@ -17,7 +17,7 @@ pub type Verdict =
   | rationing(Rationing)
   | too_small(Kit, recommended: Alternative?)  // The chosen kit gives no essential an hour.
 
-pub data Refusal { needs: List<Appliance>, closest: Kit }
+pub data Refusal { needs: List<Appliance>, closest: Kit, saver: Saver? }
 
 pub data Plan { runs: List<Appliance>, left_out: List<Appliance> }
 
@@ -29,7 +29,7 @@ pub type Drain = small_panel(Size) | small_battery
 pub data Alternative { kit: Kit, drain: Drain? }
 
 // Why a kit is offered. It's `cheapest` if it's the recommended one, even if it was chosen too.
-pub type Grounds = cheapest | chosen(recommended: Alternative?)
+pub type Grounds = cheapest(Saver?) | chosen(recommended: Alternative?)
 
 pub data Offer { kit: Kit, grounds: Grounds, plan: Plan, drain: Drain?, upgrade: Alternative? }
 
@@ -130,7 +130,7 @@ pub spec fn Offer.is_true(
 ) -> Bool {
   kits = supplied.kits
   is_right_kit = match @grounds {
-    :cheapest => any index, kit in kits {
+    :cheapest(_) => any index, kit in kits {
       kit == @kit
         and trial.is_right_recommendation(:kit(index), kits, household, conditions)
         and (choice is :undecided or choice == :kit(index))
@@ -190,10 +190,24 @@ pub fn reach(
       needs = essentials(household)
       closest = kits.min_by(kit => (trial.hours_out(kit, needs, conditions), kit.price))
         else panic("a table has at least one row")
-      :refusal(Refusal { needs, closest })
+      :refusal(Refusal {
+        needs,
+        closest,
+        saver: saver_among(kits, needs, conditions, supplied.weather),
+      })
     }
-    (:kit(index), _) => :offer(offer_of(kits[index], :cheapest, supplied, household, conditions))
+    (:kit(index), _) => {
+      cheaper = kits.filter(kit => kit.price < kits[index].price)
+      saver = saver_among(cheaper, essentials(household), conditions, supplied.weather)
+      :offer(offer_of(kits[index], :cheapest(saver), supplied, household, conditions))
+    }
   }
+}
+
+// None of these kits carries the essentials as entered, so one can only do if something moves.
+fn saver_among(kits: [Kit], needs: [Appliance], conditions: Conditions, weather: [Day]) -> Saver? {
+  if not needs.any(item => item.could_move_to.count() > 0) { return none }
+  timetable.cheapest_in_full(kits, needs, conditions, weather)
 }
 
 // The verdict on a kit that the customer has chosen, and that isn't the recommended one.
