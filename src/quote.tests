@@ -1,5 +1,6 @@
 import random
 import ./appliances { essentials }
+import ./hours { Hours }
 import ./kits { Kit }
 import ./fixtures {
   all_weather, at, between, bright, dark, dull, essential, extra, kit, through, today, two_lamps,
@@ -148,7 +149,8 @@ test "the quote says which of its tables are samples" {
   expect text.contains("figures are samples") == supplied.has_sample_weather
 }
 
-// The rest of this file works out what a quote should say from the rules, using the proved trial.
+// The next part of this file works out what a quote should say from the rules, using the proved
+// trial.
 
 fn listed(items: [Appliance]) -> Text {
   items
@@ -181,16 +183,28 @@ fn expected_drain(kit: Kit, load: [Appliance], days: Conditions) -> Drain? {
   if trial.carries(kit, load, week) { none } else { :small_battery }
 }
 
-fn expected_offer(kit: Kit, by_price: [Kit], household: [Appliance], days: Conditions) -> Text {
+fn expected_heading(kit: Kit, grounds: Str) -> Text {
+  "{kit.name}: KSh {kit.price.with_commas()} {kit.panel_watts} W panel, "
+    + "{kit.battery_watt_hours} Wh battery, up to {kit.output_watts} W at once {grounds}"
+}
+
+const cheapest_words =
+  "This is the cheapest of our kits that keeps your essential appliances on through the test days."
+
+fn expected_offer(
+  kit: Kit,
+  by_price: [Kit],
+  household: [Appliance],
+  days: Conditions,
+  grounds: Str = cheapest_words,
+) -> Text {
   var runs = essentials(household), left_out = List<Appliance>()
   for item in household.filter(item => not item.is_essential) {
     if trial.carries(kit, runs + [item], days) { runs.push(item) } else { left_out.push(item) }
   }
 
   var parts: List<Text> = [
-    "{kit.name}: KSh {kit.price.with_commas()}",
-    "{kit.panel_watts} W panel, {kit.battery_watt_hours} Wh battery, up to {kit.output_watts} W at once",
-    "This is the cheapest of our kits that keeps your essential appliances on through the test days.",
+    expected_heading(kit, grounds),
     "WHAT IT CAN RUN, ALL TOGETHER, EVERY DAY {listed(runs)} {account.reserve(kit, runs, days)}",
   ]
   if expected_drain(kit, runs, days) is some(drain) {
@@ -210,14 +224,15 @@ fn expected_offer(kit: Kit, by_price: [Kit], household: [Appliance], days: Condi
     parts.push("{listed([item])} {account.of_trial(kit, runs + [item], days, all_weather)}")
   }
 
-  larger = by_price.first_where(other => trial.carries(other, household, days))
-    else return "{parts.join(" ")} None of our kits can run everything."
-  parts.push("To run everything, you would need {priced(larger)}")
-  if expected_drain(larger, household, days) is some(drain) {
-    parts.push(drain_warning(drain, "All your appliances", "that kit's"))
-  }
+  "{parts.join(" ")} {expected_upgrade(by_price, household, days)}"
+}
 
-  parts.join(" ")
+fn expected_upgrade(by_price: [Kit], household: [Appliance], days: Conditions) -> Text {
+  larger = by_price.first_where(other => trial.carries(other, household, days))
+    else return "None of our kits can run everything."
+  words = "To run everything, you would need {priced(larger)}"
+  drain = expected_drain(larger, household, days) else return words
+  "{words} {drain_warning(drain, "All your appliances", "that kit's")}"
 }
 
 const phrases: List<Text> = [
@@ -599,4 +614,169 @@ test "the way to pay less is the first listed of two that tie, and must really c
   expect (write(visit, supplied, today) else "").contains("You could buy Jua 20")
   supplied.kits[2].price = supplied.kits[6].price
   expect not (write(visit, supplied, today) else "PAY LESS").contains("PAY LESS")
+}
+
+// The rest of this file tries made-up homes in which a kit may be chosen, and hours could move.
+
+fn some_visit(seed: Int) -> (Visit, Supplied) {
+  var rng = random.new(seed)
+  kits = List.filled_by(4, index => Kit { ..fixtures.some_kit(edit rng), name: "Kit{index}" })
+  days = fixtures.some_conditions(edit rng)
+  visit = Visit {
+    appliances: fixtures.some_flexible_household(edit rng),
+    shade: days.shade,
+    test_days: days.days.map(day => day.name),
+    chosen_kit: if seed % 2 == 0 { none } else { "Kit{rng.below(4)}" },
+  }
+
+  (visit, Supplied { kits, weather: all_weather })
+}
+
+fn expected_row(given: Appliance, entered: Appliance) -> Text {
+  var row = listed([given])
+  if given != entered { row.add(" Instead of {entered.hours.in_words()}.") }
+  match entered.hours.count() - given.hours.count() {
+    0 => row
+    1 => "{row} 1 hour fewer."
+    lost => "{row} {lost} hours fewer."
+  }
+}
+
+fn expected_choice(kit: Kit, by_price: [Kit], household: [Appliance], days: Conditions) -> Text {
+  needs = essentials(household)
+  advice: Text = match by_price.first_where(other => trial.carries(other, needs, days)) {
+    none =>
+      "There's no recommended kit: none carries your essential appliances at your usual hours."
+    some(best) if expected_drain(best, needs, days) is none =>
+      "The recommended kit is {priced(best)}"
+    some(best) => "The recommended kit is {priced(best)} {fixtures.caution}"
+  }
+
+  grounds = "You chose this kit. {advice}"
+  if trial.carries(kit, needs, days) {
+    return expected_offer(kit, by_price, household, days, grounds)
+  }
+
+  ordered = household.sorted_by(item => not item.is_essential)
+  given = fixtures.plain_timetable(kit, ordered, days, all_weather)
+  if not essentials(given).any(item => item.is_used()) {
+    return "{kit.name} can't run any of your essential appliances. {listed(needs)} {advice}"
+  }
+
+  var parts: List<Text> = [expected_heading(kit, grounds), "ONLY IF YOU KEEP TO THIS TIMETABLE"]
+  var dropped = List<Appliance>()
+  for index, item in ordered {
+    if given[index].is_used() {
+      parts.push(expected_row(given[index], item))
+    } else {
+      dropped.push(item)
+    }
+  }
+
+  parts.push(account.reserve(kit, given, days))
+  if not dropped.is_empty() { parts.push("WHAT YOU WOULD GO WITHOUT {listed(dropped)}") }
+  "{parts.join(" ")} {expected_upgrade(by_price, household, days)}"
+}
+
+fn expected_saving(best: Kit?, by_price: [Kit], household: [Appliance], days: Conditions) -> Text {
+  for kit in by_price {
+    given = fixtures.plain_timetable(kit, household, days, all_weather)
+    pairs = List
+      .filled_by(household.size, index => (copy given[index], copy household[index]))
+      .filter(((_, entered)) => entered.is_essential)
+    if pairs.any(((now, entered)) => now.hours.count() < entered.hours.count()) { continue }
+
+    var text = " HOW TO PAY LESS You could buy {priced(kit)}"
+    if best is some(dearer) {
+      if kit.price >= dearer.price { return "" }
+      text.add(" That's a saving of KSh {(dearer.price - kit.price).with_commas()}.")
+    }
+
+    text.add(" None of your essential appliances would lose an hour, if you moved these:")
+    for (now, entered) in pairs {
+      if now != entered { text.add(" {expected_row(now, entered)}") }
+    }
+
+    if pairs.size < household.size { text.add(" That doesn't allow for your extras.") }
+    return text
+  }
+
+  ""
+}
+
+const choice_phrases: List<Text> = [
+  "You chose this kit.",
+  "no recommended kit",
+  "can't run any",
+  "Instead of",
+  "1 hour fewer",
+  "hours fewer",
+  "GO WITHOUT",
+  "PAY LESS",
+  "a saving of",
+  "your extras",
+]
+
+test "the page says what the rules give, whichever kit is chosen and whatever could move" {
+  var seen = Set<Text>()
+  for seed in 0..600 {
+    (visit, supplied) = some_visit(seed)
+    household = visit.appliances.filter(item => item.is_used())
+    days = visit.conditions(all_weather)
+    needs = essentials(household)
+    page = write(visit, supplied, today)
+    expect (page is none) == needs.is_empty()
+    text = unwrapped(page else continue)
+
+    by_price = supplied.kits.sorted_by(kit => kit.price)
+    best = by_price.first_where(kit => trial.carries(kit, needs, days))
+    chosen = by_price.first_where(kit => visit.chosen_kit is some(name) and name == kit.name)
+    expected = match (chosen, best) {
+      (some(kit), _) if chosen != best => expected_choice(kit, by_price, household, days)
+      (_, some(kit)) => expected_offer(kit, by_price, household, days)
+        + expected_saving(kit, by_price, household, days)
+      (_, none) =>
+        expected_refusal(by_price, needs, days) + expected_saving(none, by_price, household, days)
+    }
+
+    expect between(text, "2027-01-07 ", " HOW IT WAS TESTED") == expected
+    seen.extend(choice_phrases.filter(phrase => text.contains(phrase)))
+  }
+
+  expect seen == Set.of(choice_phrases)
+}
+
+// The hours that a customer would read for an appliance, if it's on this part of the page.
+fn hours_read(part: Str, item: Appliance) -> Hours? {
+  words = (try part.cut_text("- {item.name}, ").1).cut_text(" W, ").1 else panic("it has a rating")
+  ranges = words.cut_text(" (").0.cut_text(", running").0
+  at(if ranges == "all day and night" { "0-24" } else { ranges })
+}
+
+// This uses nothing but the page, and none of the timetable's rules.
+test "whoever keeps to the hours on the page has light, and was told of every change" {
+  (visit, supplied) = some_visit(each(0..600))
+  text = unwrapped(write(visit, supplied, today) else return).cut_text(" HOW IT WAS TESTED").0
+  saving = text.cut_text("You could buy ").1
+  rest = saving else text.cut_text("KEEP TO THIS TIMETABLE").1 else return
+  (timetabled, dropped) = rest.cut_text("GO WITHOUT")
+  name = if saving is none { between(text, "2027-01-07 ", ":") } else { rest.cut(',').0 }
+  kit = supplied.kits.first_where(kit => kit.name == name) else panic("it's a listed kit")
+
+  var kept = List<Appliance>()
+  for item in visit.appliances.filter(item => item.is_used()) {
+    if hours_read(timetabled, item) is some(given) {
+      row = between(timetabled, "- {item.name}, ", " - ")
+      expect row.contains("Instead of {item.hours.in_words()}.") == (given != item.hours)
+      expect row.contains(" fewer.") == (given.count() < item.hours.count())
+      kept.push(Appliance { ..item, hours: given })
+    } else if saving is none {
+      expect hours_read(dropped else "", item) == item.hours
+    } else if item.is_essential {
+      kept.push(item)
+    }
+  }
+
+  expect trial.hours_out(kit, kept, visit.conditions(all_weather)) == 0
+  expect fixtures.runs_for_good(kit, kept, all_weather, visit.shade)
 }
