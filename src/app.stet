@@ -67,6 +67,7 @@ pub fn App.choice(self) -> Choice { @visit.choice(@supplied.kits) }
 pub fn App.toggle_choice(edit self) {
   claim @visit == Visit { ..old @visit, chosen_kit: @visit.chosen_kit }
 
+  // allow(slow-guard): It checks one name, which the table has already passed.
   @visit.chosen_kit = if @choice() == :kit(@kit) { none } else { @supplied.kits[@kit].name }
 }
 

@@ -1,5 +1,5 @@
 // What a household runs, and what that asks of a kit in each hour.
-import ./hours { Hour, Hours }
+import ./hours { Hour, Hours, Span }
 import ./model
 
 // The upper limits are far above any home's needs. They keep the arithmetic from overflowing.
@@ -66,15 +66,32 @@ pub fn demand_at(appliances: [Appliance], hour: Hour) -> Demand {
   Demand { power, energy }
 }
 
-pub fn load_of(appliances: [Appliance]) -> Load {
-  claim every hour in 0..24 {
-    result[hour].power == model.power_drawn(appliances, hour)
-      and result[hour].energy == model.energy_used(appliances, hour)
+pub spec fn is_load_of(load: Load, appliances: [Appliance]) -> Bool {
+  every hour in 0..24 {
+    load[hour].power == model.power_drawn(appliances, hour)
+      and load[hour].energy == model.energy_used(appliances, hour)
   }
+}
+
+pub fn load_of(appliances: [Appliance]) -> Load {
+  claim is_load_of(result, appliances)
 
   var load = [Demand { power: 0, energy: 0 }; 24]
   for hour in 0..24 { load[hour] = demand_at(appliances, hour) }
   load
+}
+
+// Returns what a load that has this appliance in it would be, if it were on for the span as well.
+pub fn Appliance.widen_load(self, load: Load, span: Span) -> Load {
+  var wider = load
+  for hour in 0..24 {
+    if span.has(hour) and not @hours.has(hour) {
+      wider[hour].power += @power()
+      wider[hour].energy += @hourly_energy()
+    }
+  }
+
+  wider
 }
 
 pub fn essentials(appliances: [Appliance]) -> List<Appliance> {

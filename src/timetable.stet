@@ -1,18 +1,23 @@
 // Shares out what a kit can supply, an hour at a time, when it can't carry the hours as entered.
 //
 // A timetable is a copy of the household, in the same order, with the hours that each was given.
-import ./appliances { Appliance }
+import ./appliances { Appliance, Load, load_of }
 import ./hours { Hour, Hours, Span }
 import ./kits { Kit }
 import ./trial { Conditions }
-import ./verdict
 import ./weather { Day }
 
 const noon = 12
 
-// A timetable that's being drawn up. `untried` has what each appliance has yet to try, with the
-// next one last. It's empty once that appliance has stopped.
-type Sharing { given: List<Appliance>, untried: List<List<Span>> }
+// A kit that runs the essentials for all their hours, if they keep to its timetable.
+pub data Saver { kit: Kit, timetable: List<Appliance> }
+
+// What a timetable is drawn up for.
+data Setting { kit: read Kit, household: [Appliance], conditions: read Conditions, weather: [Day] }
+
+// A timetable that's being drawn up, and its load. `untried` has what each appliance has yet to
+// try, with the next one last. It's empty once that appliance has stopped.
+type Sharing { given: List<Appliance>, load: Load, untried: List<List<Span>> }
 
 pub fn draw_up(
   kit: Kit,
@@ -20,22 +25,12 @@ pub fn draw_up(
   conditions: Conditions,
   weather: [Day],
 ) -> List<Appliance> {
+  setting = Setting { kit, household, conditions, weather }
   var sharing = Sharing.new(household, conditions)
-  for is_essential in [true, false] {
-    while not sharing.have_stopped(household, is_essential) {
-      for index, item in household {
-        if item.is_essential == is_essential {
-          sharing.take_turn(index, kit, household, conditions, weather)
-        }
-      }
-    }
-  }
-
+  sharing.share_out(setting, is_essential: true, ends_at_loss: false)
+  sharing.share_out(setting, is_essential: false, ends_at_loss: false)
   sharing.given
 }
-
-// A kit that runs the essentials for all their hours, if they keep to its timetable.
-pub data Saver { kit: Kit, timetable: List<Appliance> }
 
 // Returns the cheapest kit whose timetable takes no hour from `needs`, which are the essentials.
 // The earlier one wins a tie.
@@ -45,11 +40,12 @@ pub fn cheapest_in_full(
   conditions: Conditions,
   weather: [Day],
 ) -> Saver? {
+  empty = Sharing.new(needs, conditions)
   for kit in kits.sorted_by(kit => kit.price) {
-    given = draw_up(kit, needs, conditions, weather)
-    if given.map(item => item.hours.count()) == needs.map(item => item.hours.count()) {
-      return Saver { kit, timetable: given }
-    }
+    var sharing = copy empty
+    setting = Setting { kit, household: needs, conditions, weather }
+    sharing.share_out(setting, is_essential: true, ends_at_loss: true)
+    if sharing.has_all_hours(needs) { return Saver { kit, timetable: sharing.given } }
   }
 
   none
@@ -57,8 +53,10 @@ pub fn cheapest_in_full(
 
 fn Sharing.new(household: [Appliance], conditions: Conditions) -> Sharing {
   sunlight = sunlight_by_hour(conditions)
+  given = household.map(item => Appliance { ..item, hours: Hours.new() })
   Sharing {
-    given: household.map(item => Appliance { ..item, hours: Hours.new() }),
+    load: load_of(given),
+    given,
     untried: household.map(item => hours_to_try(item, sunlight).reversed()),
   }
 }
@@ -92,6 +90,18 @@ fn rank(item: Appliance, hour: Hour, sunlight: [Int]) -> (Int, Bool, Int) {
   (-sun, not item.hours.has(hour), (hour + 24 - noon) % 24)
 }
 
+fn Sharing.is_short(self, index: Size, household: [Appliance]) -> Bool {
+  @given[index].hours.count() < household[index].hours.count()
+}
+
+fn Sharing.has_all_hours(self, household: [Appliance]) -> Bool {
+  for index in 0..household.size {
+    if @is_short(index, household) { return false }
+  }
+
+  true
+}
+
 fn Sharing.have_stopped(self, household: [Appliance], is_essential: Bool) -> Bool {
   for index, item in household {
     if item.is_essential == is_essential and not @untried[index].is_empty() { return false }
@@ -100,27 +110,65 @@ fn Sharing.have_stopped(self, household: [Appliance], is_essential: Bool) -> Boo
   true
 }
 
-// Gives the appliance its next hour that fits. One that doesn't fit now never will, since the load
-// only grows.
-fn Sharing.take_turn(
-  edit self,
-  index: Size,
-  kit: Kit,
-  household: [Appliance],
-  conditions: Conditions,
-  weather: [Day],
-) {
+// Lets the essentials, or else the extras, take turns until they've all stopped. With
+// `ends_at_loss`, it may give up once one of them has stopped short.
+fn Sharing.share_out(edit self, setting: Setting, is_essential: Bool, ends_at_loss: Bool) {
+  household = setting.household
+  while not @have_stopped(household, is_essential) {
+    // Trials are slow, so try a whole round with just one. If it all fits, each hour in it did.
+    hopeful = @after_hasty_round(setting, is_essential)
+    if setting.fits(hopeful.load, proof_only(hopeful.given)) {
+      self = hopeful
+      continue
+    }
+
+    for index, item in household {
+      if item.is_essential != is_essential { continue }
+      @take_turn(index, setting, is_hasty: false)
+      if ends_at_loss and @untried[index].is_empty() and @is_short(index, household) { return }
+    }
+  }
+}
+
+fn Sharing.after_hasty_round(self, setting: Setting, is_essential: Bool) -> Sharing {
+  var after = copy self
+  for index, item in setting.household {
+    if item.is_essential == is_essential { after.take_turn(index, setting, is_hasty: true) }
+  }
+
+  after
+}
+
+// Gives the appliance its next hour that fits, or with `is_hasty`, its next that isn't an overload.
+// One that doesn't fit now never will, since the load only grows.
+fn Sharing.take_turn(edit self, index: Size, setting: Setting, is_hasty: Bool) {
   while @untried[index].pop() is some(span) {
-    var wider = copy @given
-    wider[index].hours = wider[index].hours.plus(span)
-    if not fits(kit, wider, conditions, weather) { continue }
-    @given = wider
-    if @given[index].hours.count() == household[index].hours.count() { @untried[index].clear() }
+    load = @given[index].widen_load(@load, span)
+    if not trial.is_within_output(setting.kit, load) { continue }
+    if not is_hasty and not setting.fits(load, proof_only(widened(@given, index, span))) {
+      continue
+    }
+
+    @given[index].hours = @given[index].hours.plus(span)
+    @load = load
+    if not @is_short(index, setting.household) { @untried[index].clear() }
     return
   }
 }
 
+// The timetable as it would be if one appliance had the span as well.
+spec fn widened(given: [Appliance], index: Int, span: Span) -> [Appliance] {
+  item = given.get(index) else return given
+  given.with_item_at(index, Appliance { ..item, hours: item.hours.plus(span) })
+}
+
 // Whether the kit passes the test days, and wouldn't get the quote's warning.
-fn fits(kit: Kit, given: [Appliance], conditions: Conditions, weather: [Day]) -> Bool {
-  trial.carries(kit, given, conditions) and verdict.keeps_up(kit, given, weather, conditions.shade)
+fn Setting.fits(self, load: Load, given: ProofOnly<List<Appliance>>) -> Bool {
+  if not trial.carries_load(@kit, load, @conditions, given) { return false }
+  shade = @conditions.shade
+  used = load.sum(demand => demand.energy)
+  @weather.any(day => {
+    trial.daily_harvest(@kit, day, shade) >= used
+      and trial.carries_load(@kit, load, Conditions { days: [day, day], shade }, given)
+  })
 }

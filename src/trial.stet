@@ -2,7 +2,7 @@
 //
 // A trial starts at dawn with a full battery, and ends at dawn after the last night. `elapsed` is
 // the number of hours since it started. Energy is in milliwatt-hours.
-import ./appliances { Appliance, Demand, essentials, load_of }
+import ./appliances { Appliance, Demand, Load, essentials, is_load_of, load_of }
 import ./hours { Hour, Hours, hour_after_dawn }
 import ./kits { Kit }
 import ./model
@@ -125,7 +125,35 @@ pub fn first_outage(kit: Kit, appliances: [Appliance], conditions: Conditions) -
 pub fn carries(kit: Kit, appliances: [Appliance], conditions: Conditions) -> Bool {
   claim result == model.lasts(kit, appliances, conditions)
 
-  first_outage(kit, appliances, conditions) is none
+  carries_load(kit, load_of(appliances), conditions, proof_only(appliances))
+}
+
+pub fn is_within_output(kit: Kit, load: Load) -> Bool {
+  load.all(demand => demand.power <= kit.output_watts * 1000)
+}
+
+// This is for a load that's already been added up. It keeps no readings, since a timetable asks it
+// thousands of times.
+pub fn carries_load(
+  kit: Kit,
+  load: Load,
+  conditions: Conditions,
+  appliances: ProofOnly<List<Appliance>>,
+) -> Bool {
+  proved require is_load_of(load, appliances)
+  claim result == model.lasts(kit, appliances, conditions)
+
+  var charge: Int = capacity(kit)
+  for day in conditions.days {
+    for elapsed in 0..24 {
+      hour = hour_after_dawn(elapsed)
+      gain = harvest(kit, day, conditions.shade, hour) - load[hour].energy
+      charge = min(charge + gain, capacity(kit))
+      if charge < 0 or load[hour].power > kit.output_watts * 1000 { return false }
+    }
+  }
+
+  true
 }
 
 // Counts the hours in which the power is off, even for a part of the hour.
