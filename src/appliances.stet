@@ -83,6 +83,12 @@ pub fn load_of(appliances: [Appliance]) -> Load {
 
 // Returns what a load that has this appliance in it would be, if it were on for the span as well.
 pub fn Appliance.widen_load(self, load: Load, span: Span) -> Load {
+  claim every hour in 0..24 {
+    is_added = span.has(hour) and not @hours.has(hour)
+    result[hour].power == load[hour].power + (if is_added { @power() } else { 0 })
+      and result[hour].energy == load[hour].energy + (if is_added { @hourly_energy() } else { 0 })
+  }
+
   var wider = load
   for hour in 0..24 {
     if span.has(hour) and not @hours.has(hour) {

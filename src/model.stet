@@ -85,6 +85,16 @@ pub spec fn can_keep_up(kit: Kit, household: [Appliance], weather: [Day], shade:
   any day in weather { keeps_up(kit, household, day, shade) }
 }
 
+// The lights stay on through the test days, and for good in at least one kind of weather.
+pub spec fn holds_up(
+  kit: Kit,
+  household: [Appliance],
+  conditions: Conditions,
+  weather: [Day],
+) -> Bool {
+  lasts(kit, household, conditions) and can_keep_up(kit, household, weather, conditions.shade)
+}
+
 pub spec fn is_overloaded(kit: Kit, household: [Appliance], elapsed: Int) -> Bool {
   power_drawn(household, 6 + elapsed) > kit.output_watts * 1000
 }
@@ -145,6 +155,27 @@ pub proof fn less_use_lasts(
   claim lasts(kit, lighter, conditions)
 
   less_use_leaves_more(kit, lighter, heavier, conditions, conditions.days.size * 24)
+}
+
+// Nor does it bring on the warning.
+pub proof fn less_use_holds_up(
+  kit: Kit,
+  lighter: [Appliance],
+  heavier: [Appliance],
+  conditions: Conditions,
+  weather: [Day],
+) {
+  require asks_no_more(lighter, heavier), holds_up(kit, heavier, conditions, weather)
+  claim holds_up(kit, lighter, conditions, weather)
+
+  less_use_lasts(kit, lighter, heavier, conditions)
+  prove daily_use(lighter) <= daily_use(heavier)
+  shade = conditions.shade
+  prove every day in weather {
+    if keeps_up(kit, heavier, day, shade) { keeps_up(kit, lighter, day, shade) }
+  } by {
+    less_use_lasts(kit, lighter, heavier, Conditions { days: [day, day], shade })
+  }
 }
 
 proof fn less_use_leaves_more(

@@ -9,7 +9,7 @@ import ./model
 import ./supplied { Supplied }
 import ./timetable { Saver }
 import ./trial { Conditions }
-import ./verdict { Alternative, Drain, Offer, Rationing, Refusal }
+import ./verdict { Alternative, Drain, Offer, Rationing, Refusal, Verdict }
 import ./visit { Visit }
 import ./weather { Day }
 
@@ -29,9 +29,15 @@ pub fn write(visit: Visit, supplied: Supplied, today: time.Date) -> Text? {
       and rationing.is_true(supplied, visit.appliances, tested, visit.choice(supplied.kits))
   }
 
+  claim before Page.add_too_small(_, kit, recommended) {
+    tested = visit.conditions(supplied.weather)
+    Verdict.too_small(kit, recommended)
+      .is_true(supplied, visit.appliances, tested, visit.choice(supplied.kits))
+  }
+
   claim before Page.add_refusal(_, refusal, tested) {
     tested == visit.conditions(supplied.weather)
-      and refusal.is_true(supplied.kits, visit.appliances, tested)
+      and refusal.is_true(supplied, visit.appliances, tested)
   }
 
   claim (result is none)
@@ -148,6 +154,8 @@ fn Page.add_upgrade(edit self, found: Alternative?) {
 }
 
 fn Page.add_rationing(edit self, rationing: Rationing, conditions: Conditions) {
+  proved require model.lasts(rationing.kit, rationing.timetable, conditions)
+
   kit = rationing.kit
   @add_kit(kit)
   @add_choice(rationing.recommended)

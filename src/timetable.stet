@@ -1,9 +1,12 @@
 // Shares out what a kit can supply, an hour at a time, when it can't carry the hours as entered.
 //
 // A timetable is a copy of the household, in the same order, with the hours that each was given.
-import ./appliances { Appliance, Load, load_of }
+part timetable_rules
+
+import ./appliances { Appliance, Load, is_load_of, load_of }
 import ./hours { Hour, Hours, Span }
 import ./kits { Kit }
+import ./model
 import ./trial { Conditions }
 import ./weather { Day }
 
@@ -25,10 +28,14 @@ pub fn draw_up(
   conditions: Conditions,
   weather: [Day],
 ) -> List<Appliance> {
+  claim is_fair(result, kit, household, conditions, weather)
+
   setting = Setting { kit, household, conditions, weather }
   var sharing = Sharing.new(household, conditions)
   sharing.share_out(setting, is_essential: true, ends_at_loss: false)
+  spec essentials_only = sharing.given
   sharing.share_out(setting, is_essential: false, ends_at_loss: false)
+  prove without_extras(sharing.given) == essentials_only
   sharing.given
 }
 
@@ -40,6 +47,10 @@ pub fn cheapest_in_full(
   conditions: Conditions,
   weather: [Day],
 ) -> Saver? {
+  claim if result is some(saver) {
+    kits.has(saver.kit) and saver.is_true(needs, conditions, weather)
+  }
+
   empty = Sharing.new(needs, conditions)
   for kit in kits.sorted_by(kit => kit.price) {
     var sharing = copy empty
@@ -52,6 +63,13 @@ pub fn cheapest_in_full(
 }
 
 fn Sharing.new(household: [Appliance], conditions: Conditions) -> Sharing {
+  claim result.is_in_order(household)
+  claim every index, entered in household {
+    result.given[index].hours == Hours.new() and every span: Span {
+      if entered.hours.count() > 0 and may_take(entered, span) { result.untried[index].has(span) }
+    }
+  }
+
   sunlight = sunlight_by_hour(conditions)
   given = household.map(item => Appliance { ..item, hours: Hours.new() })
   Sharing {
@@ -70,6 +88,11 @@ fn sunlight_by_hour(conditions: Conditions) -> List<Int> {
 
 // Returns what the appliance tries, in order. Each is one hour, or else the whole day.
 fn hours_to_try(item: Appliance, sunlight: [Int]) -> List<Span> {
+  claim every span in result { item.hours.count() > 0 and may_take(item, span) }
+  claim every span: Span {
+    if item.hours.count() > 0 and may_take(item, span) { result.has(span) }
+  }
+
   if not item.is_used() { return [] }
   if item.hours.count() == 24 { return [Span { start: 0, length: 24 }] }
 
@@ -95,6 +118,8 @@ fn Sharing.is_short(self, index: Size, household: [Appliance]) -> Bool {
 }
 
 fn Sharing.has_all_hours(self, household: [Appliance]) -> Bool {
+  claim result == every index in 0..household.size { not @is_short(index, household) }
+
   for index in 0..household.size {
     if @is_short(index, household) { return false }
   }
@@ -113,8 +138,20 @@ fn Sharing.have_stopped(self, household: [Appliance], is_essential: Bool) -> Boo
 // Lets the essentials, or else the extras, take turns until they've all stopped. With
 // `ends_at_loss`, it may give up once one of them has stopped short.
 fn Sharing.share_out(edit self, setting: Setting, is_essential: Bool, ends_at_loss: Bool) {
+  proved require @has_reasons(setting)
+  claim @has_reasons(setting)
+  claim @given == old @given or setting.holds_up(@given)
+  claim @differs_only_in(old self, setting.household, is_essential)
+  claim ends_at_loss or every index, item in setting.household {
+    item.is_essential != is_essential or @untried[index].size == 0
+  }
+
   household = setting.household
   while not @have_stopped(household, is_essential) {
+    invariant @has_reasons(setting)
+    invariant @given == old @given or setting.holds_up(@given)
+    invariant @differs_only_in(old self, household, is_essential)
+
     // Trials are slow, so try a whole round with just one. If it all fits, each hour in it did.
     hopeful = @after_hasty_round(setting, is_essential)
     if setting.fits(hopeful.load, proof_only(hopeful.given)) {
@@ -123,6 +160,10 @@ fn Sharing.share_out(edit self, setting: Setting, is_essential: Bool, ends_at_lo
     }
 
     for index, item in household {
+      invariant @has_reasons(setting)
+      invariant @given == old @given or setting.holds_up(@given)
+      invariant @differs_only_in(old self, household, is_essential)
+
       if item.is_essential != is_essential { continue }
       @take_turn(index, setting, is_hasty: false)
       if ends_at_loss and @untried[index].is_empty() and @is_short(index, household) { return }
@@ -131,8 +172,15 @@ fn Sharing.share_out(edit self, setting: Setting, is_essential: Bool, ends_at_lo
 }
 
 fn Sharing.after_hasty_round(self, setting: Setting, is_essential: Bool) -> Sharing {
+  proved require @has_reasons(setting)
+  claim result.has_reasons(setting)
+  claim result.differs_only_in(self, setting.household, is_essential)
+
   var after = copy self
   for index, item in setting.household {
+    invariant after.has_reasons(setting)
+    invariant after.differs_only_in(self, setting.household, is_essential)
+
     if item.is_essential == is_essential { after.take_turn(index, setting, is_hasty: true) }
   }
 
@@ -142,13 +190,28 @@ fn Sharing.after_hasty_round(self, setting: Setting, is_essential: Bool) -> Shar
 // Gives the appliance its next hour that fits, or with `is_hasty`, its next that isn't an overload.
 // One that doesn't fit now never will, since the load only grows.
 fn Sharing.take_turn(edit self, index: Size, setting: Setting, is_hasty: Bool) {
+  proved require index < setting.household.size, @has_reasons(setting)
+  claim @has_reasons(setting)
+  claim is_hasty or @given == old @given or setting.holds_up(@given)
+  claim @differs_only_in(old self, setting.household, setting.household[index].is_essential)
+
   while @untried[index].pop() is some(span) {
+    invariant @has_reasons(setting)
+    invariant @given == old @given
+    invariant @differs_only_in(old self, setting.household, setting.household[index].is_essential)
+
     load = @given[index].widen_load(@load, span)
-    if not trial.is_within_output(setting.kit, load) { continue }
+    prove is_load_of(load, widened(@given, index, span))
+    if not trial.is_within_output(setting.kit, load) {
+      proof overload_never_fits(setting, widened(@given, index, span), load)
+      continue
+    }
+
     if not is_hasty and not setting.fits(load, proof_only(widened(@given, index, span))) {
       continue
     }
 
+    proof refusals_stand(setting, @given, index, span)
     @given[index].hours = @given[index].hours.plus(span)
     @load = load
     if not @is_short(index, setting.household) { @untried[index].clear() }
@@ -156,14 +219,11 @@ fn Sharing.take_turn(edit self, index: Size, setting: Setting, is_hasty: Bool) {
   }
 }
 
-// The timetable as it would be if one appliance had the span as well.
-spec fn widened(given: [Appliance], index: Int, span: Span) -> [Appliance] {
-  item = given.get(index) else return given
-  given.with_item_at(index, Appliance { ..item, hours: item.hours.plus(span) })
-}
-
 // Whether the kit passes the test days, and wouldn't get the quote's warning.
 fn Setting.fits(self, load: Load, given: ProofOnly<List<Appliance>>) -> Bool {
+  proved require is_load_of(load, given)
+  claim result == @holds_up(given)
+
   if not trial.carries_load(@kit, load, @conditions, given) { return false }
   shade = @conditions.shade
   used = load.sum(demand => demand.energy)

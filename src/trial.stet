@@ -144,11 +144,19 @@ pub fn carries_load(
   claim result == model.lasts(kit, appliances, conditions)
 
   var charge: Int = capacity(kit)
-  for day in conditions.days {
+  for index, day in conditions.days {
+    invariant charge == model.balance(kit, appliances, conditions, index * 24)
+    invariant model.stays_on_until(kit, appliances, conditions, index * 24)
+
     for elapsed in 0..24 {
+      invariant charge == model.balance(kit, appliances, conditions, index * 24 + elapsed)
+      invariant model.stays_on_until(kit, appliances, conditions, index * 24 + elapsed)
+
       hour = hour_after_dawn(elapsed)
       gain = harvest(kit, day, conditions.shade, hour) - load[hour].energy
       charge = min(charge + gain, capacity(kit))
+      prove model.stays_on(kit, appliances, conditions, index * 24 + elapsed)
+        == (charge >= 0 and load[hour].power <= kit.output_watts * 1000)
       if charge < 0 or load[hour].power > kit.output_watts * 1000 { return false }
     }
   }

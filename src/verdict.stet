@@ -52,12 +52,12 @@ pub spec fn Verdict.is_true(
     :nothing_essential =>
       trial.is_right_recommendation(:nothing_essential, supplied.kits, household, conditions)
     :unlisted_choice => choice is :unlisted(_)
-    :refusal(refusal) =>
-      choice is :undecided and refusal.is_true(supplied.kits, household, conditions)
+    :refusal(refusal) => choice is :undecided and refusal.is_true(supplied, household, conditions)
     :offer(offer) => offer.is_true(supplied, household, conditions, choice)
     :rationing(rationing) => rationing.is_true(supplied, household, conditions, choice)
-    :too_small(kit, recommended) =>
-      is_other_choice(kit, recommended, supplied, household, conditions, choice)
+    :too_small(kit, recommended) => is_other_choice(
+      kit, recommended, supplied, household, conditions, choice,
+    ) and timetable.fits_no_essential(kit, household, conditions, supplied.weather)
   }
 }
 
@@ -91,21 +91,36 @@ pub spec fn Rationing.is_true(
 ) -> Bool {
   is_other_choice(@kit, @recommended, supplied, household, conditions, choice)
     and not model.lasts(@kit, household.filter(item => item.is_essential), conditions)
+    and timetable.is_fair(@timetable, @kit, household, conditions, supplied.weather)
+    and (any item in @timetable { item.is_essential and item.hours.count() > 0 })
     and is_alternative(@upgrade, supplied, household, conditions)
+}
+
+spec fn is_saver(
+  saver: Saver?,
+  supplied: Supplied,
+  household: [Appliance],
+  conditions: Conditions,
+) -> Bool {
+  found = saver else return true
+  supplied.kits.has(found.kit)
+    and found.is_true(household.filter(item => item.is_essential), conditions, supplied.weather)
 }
 
 // No kit will do, the list is of the essentials alone, and no kit comes closer or as close for
 // less.
 pub spec fn Refusal.is_true(
   self,
-  kits: [Kit],
+  supplied: Supplied,
   household: [Appliance],
   conditions: Conditions,
 ) -> Bool {
+  kits = supplied.kits
   fewest = model.hours_out(@closest, @needs, conditions)
   trial.is_right_recommendation(:no_kit, kits, household, conditions)
     and @needs == household.filter(item => item.is_essential)
     and kits.has(@closest)
+    and is_saver(@saver, supplied, household, conditions)
     and every kit in kits {
       hours_out = model.hours_out(kit, @needs, conditions)
       fewest < hours_out or (fewest == hours_out and @closest.price <= kit.price)
@@ -130,8 +145,10 @@ pub spec fn Offer.is_true(
 ) -> Bool {
   kits = supplied.kits
   is_right_kit = match @grounds {
-    :cheapest(_) => any index, kit in kits {
+    :cheapest(saver) => any index, kit in kits {
       kit == @kit
+        and is_saver(saver, supplied, household, conditions)
+        and (if saver is some(found) { found.kit.price < kit.price })
         and trial.is_right_recommendation(:kit(index), kits, household, conditions)
         and (choice is :undecided or choice == :kit(index))
     }
@@ -185,7 +202,7 @@ pub fn reach(
     (_, :unlisted(_)) => :unlisted_choice
     (:nothing_essential, _) => :nothing_essential
     (recommendation, :kit(index)) if recommendation != :kit(index) =>
-      for_chosen(kits[index], supplied, household, conditions)
+      for_chosen(kits[index], supplied, household, conditions, proof_only(choice))
     (:no_kit, _) => {
       needs = essentials(household)
       closest = kits.min_by(kit => (trial.hours_out(kit, needs, conditions), kit.price))
@@ -216,7 +233,14 @@ fn for_chosen(
   supplied: Supplied,
   household: [Appliance],
   conditions: Conditions,
+  choice: ProofOnly<Choice>,
 ) -> Verdict {
+  proved require choice is :kit(index)
+    and supplied.kits.get(index) == kit
+    and not trial.is_right_recommendation(:nothing_essential, supplied.kits, household, conditions)
+    and not trial.is_right_recommendation(:kit(index), supplied.kits, household, conditions)
+  claim result.is_true(supplied, household, conditions, choice)
+
   needs = essentials(household)
   recommended = alternative_for(supplied, needs, conditions)
   if trial.carries(kit, needs, conditions) {
@@ -225,6 +249,7 @@ fn for_chosen(
 
   given = timetable.draw_up(kit, household, conditions, supplied.weather)
   if not given.any(item => item.is_essential and item.is_used()) {
+    proof timetable.none_given_means_none_fits(given, kit, household, conditions, supplied.weather)
     return :too_small(kit, recommended)
   }
 
@@ -301,6 +326,7 @@ fn drain_of(kit: Kit, load: [Appliance], weather: [Day], shade: Hours) -> Drain?
 
   used: Size = load_of(load).sum(demand => demand.energy)
   var drain = Drain.small_panel(used)
+  prove used == model.daily_use(load)
   for day in weather {
     if trial.daily_harvest(kit, day, shade) < used { continue }
     if trial.carries(kit, load, Conditions { days: [day, day], shade }) { return none }
