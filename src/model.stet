@@ -169,13 +169,6 @@ pub proof fn less_use_holds_up(
   claim holds_up(kit, lighter, conditions, weather)
 
   less_use_lasts(kit, lighter, heavier, conditions)
-  prove daily_use(lighter) <= daily_use(heavier)
-  shade = conditions.shade
-  prove every day in weather {
-    if keeps_up(kit, heavier, day, shade) { keeps_up(kit, lighter, day, shade) }
-  } by {
-    less_use_lasts(kit, lighter, heavier, Conditions { days: [day, day], shade })
-  }
 }
 
 proof fn less_use_leaves_more(

@@ -148,8 +148,6 @@ fn Sharing.share_out(edit self, setting: Setting, is_essential: Bool, ends_at_lo
 
   household = setting.household
   while not @have_stopped(household, is_essential) {
-    invariant @has_reasons(setting)
-    invariant @given == old @given or setting.holds_up(@given)
     invariant @differs_only_in(old self, household, is_essential)
 
     // Trials are slow, so try a whole round with just one. If it all fits, each hour in it did.
@@ -160,9 +158,7 @@ fn Sharing.share_out(edit self, setting: Setting, is_essential: Bool, ends_at_lo
     }
 
     for index, item in household {
-      invariant @has_reasons(setting)
       invariant @given == old @given or setting.holds_up(@given)
-      invariant @differs_only_in(old self, household, is_essential)
 
       if item.is_essential != is_essential { continue }
       @take_turn(index, setting, is_hasty: false)
@@ -178,9 +174,6 @@ fn Sharing.after_hasty_round(self, setting: Setting, is_essential: Bool) -> Shar
 
   var after = copy self
   for index, item in setting.household {
-    invariant after.has_reasons(setting)
-    invariant after.differs_only_in(self, setting.household, is_essential)
-
     if item.is_essential == is_essential { after.take_turn(index, setting, is_hasty: true) }
   }
 
@@ -197,8 +190,6 @@ fn Sharing.take_turn(edit self, index: Size, setting: Setting, is_hasty: Bool) {
 
   while @untried[index].pop() is some(span) {
     invariant @has_reasons(setting)
-    invariant @given == old @given
-    invariant @differs_only_in(old self, setting.household, setting.household[index].is_essential)
 
     load = @given[index].widen_load(@load, span)
     prove is_load_of(load, widened(@given, index, span))
