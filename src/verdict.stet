@@ -55,9 +55,12 @@ pub spec fn Verdict.is_true(
     :refusal(refusal) => choice is :undecided and refusal.is_true(supplied, household, conditions)
     :offer(offer) => offer.is_true(supplied, household, conditions, choice)
     :rationing(rationing) => rationing.is_true(supplied, household, conditions, choice)
-    :too_small(kit, recommended) => is_other_choice(
-      kit, recommended, supplied, household, conditions, choice,
-    ) and timetable.fits_no_essential(kit, household, conditions, supplied.weather)
+    :too_small(kit, recommended) => {
+      needs = household.filter(item => item.is_essential)
+      is_other_choice(kit, recommended, supplied, household, conditions, choice)
+        and not model.lasts(kit, needs, conditions)
+        and timetable.fits_no_essential(kit, household, conditions, supplied.weather)
+    }
   }
 }
 
