@@ -1,7 +1,7 @@
 # Notes
 
 ## Open questions
-None.
+- Should a timetable's quote name the kit to run everything even when nothing is gone without? The ticket says "as today". Today that's whenever the offered kit can't run everything, so a timetable's quote always names it, though it may be the recommended kit again.
 
 ## Rules that must always hold
 1. The recommended kit keeps my essential appliances on through every hour of the test days.
