@@ -1,0 +1,59 @@
+import ./appliances { Name }
+import ./fixtures { at, essential, extra, two_lamps, two_phones }
+
+const lamp = essential("Lamp", 3, "18-22")
+const television = extra("Television", 30, "19-23")
+const security_light = essential("Security light", 2, "19-6")
+const refrigerator = Appliance { ..essential("Refrigerator", 60, "0-24"), running_percent: 35 }
+const fixed_phones = Appliance { ..two_phones, could_move_to: at("") }
+
+fn visit_to(customer: Str, household: [Appliance], take chosen_kit: Name? = none) -> Visit {
+  Visit { customer, appliances: household, test_days: ["sunny", "cloudy", "cloudy"], chosen_kit }
+}
+
+fn sample_message(visit: Visit) -> Text { write(visit, Supplied.samples()) else "none" }
+
+test "a message is a sample while either table is" {
+  supplied = Supplied {
+    ..Supplied.samples(),
+    has_sample_kits: each(false, true),
+    has_sample_weather: each(false, true),
+  }
+
+  first_word = if supplied.has_sample_kits or supplied.has_sample_weather {
+    "SAMPLE"
+  } else {
+    "Solar"
+  }
+
+  expect write(visit_to("Amina", [two_lamps, fixed_phones]), supplied)
+    == "{first_word} quote for Amina: Nyumba 50, KSh 27,500. "
+      + "The lights stay on with Lamp x2 18-22; Phone x2 19-21."
+}
+
+test "it lists what the offered kit can run, in the full quote's order" {
+  household = [television, essential("Lamp", 3, "5-7, 18-22"), extra("Radio", 1, "")]
+  expect sample_message(visit_to("", household))
+    == "SAMPLE quote: Taa 10, KSh 6,500. The lights stay on with Lamp 18-22, 5-7."
+  expect sample_message(visit_to("", household, "Nyumba 100"))
+    == "SAMPLE quote: Nyumba 100, KSh 48,000. The lights stay on with Lamp 18-22, 5-7; Television 19-23."
+}
+
+test "hours may cross midnight, end at it or last all day" {
+  expect sample_message(visit_to("Otieno", [security_light, refrigerator]))
+    == "SAMPLE quote for Otieno: Familia 200, KSh 89,000. "
+      + "The lights stay on with Security light 19-6; Refrigerator all day."
+  expect sample_message(visit_to("", [essential("Lamp", 1, "22-0, 2-3")]))
+    .ends_with("with Lamp 22-24, 2-3.")
+}
+
+test "it names no kit if the full quote offers none" {
+  cooker = essential("Cooker", 2000, "18-19")
+  visit = each(visit_to("Amina", [cooker]), visit_to("Amina", [refrigerator], "Taa 10"))
+  expect sample_message(visit) == "SAMPLE quote for Amina: no kit to offer."
+}
+
+test "there's no message without a full quote" {
+  visit = each(visit_to("", []), visit_to("", [television]), visit_to("", [lamp], "Taa 15"))
+  expect sample_message(visit) == "none"
+}
