@@ -57,3 +57,30 @@ test "there's no message without a full quote" {
   visit = each(visit_to("", []), visit_to("", [television]), visit_to("", [lamp], "Taa 15"))
   expect sample_message(visit) == "none"
 }
+
+test "a kit that gets the full quote's warning gets a caution" {
+  visit = Visit { ..visit_to("", [lamp], each(none, "Taa 20")), shade: at("9-17") }
+  expect sample_message(visit).ends_with("The lights stay on with Lamp 18-22. {fixtures.caution}")
+}
+
+test "a warning about the kit to run everything isn't put on the one that's offered" {
+  visit = Visit { ..visit_to("", [essential("Lamp", 1, "18-20"), television]), shade: at("9-17") }
+  expect sample_message(visit).ends_with("The lights stay on with Lamp 18-20.")
+}
+
+test "a timetable's message has its hours, and says what happens to the essentials" {
+  expect sample_message(visit_to("Amina", [two_lamps, two_phones], "Taa 20"))
+    == "SAMPLE quote for Amina: Taa 20, KSh 12,900. The lights stay on with "
+      + "Lamp x2 18-22; Phone x2 11-13. Only on a timetable, with an essential moved."
+  expect sample_message(visit_to("", [two_lamps, fixed_phones], "Taa 20"))
+    .ends_with("Lamp x2 18-21; Phone x2 19-21. Only on a timetable, with an essential shortened.")
+  expect sample_message(visit_to("", [two_lamps, two_phones], "Taa 10")).ends_with(
+    "Lamp x2 18-20; Phone x2 12-13. Only on a timetable, with essentials moved and shortened."
+  )
+}
+
+test "an essential that a timetable drops isn't just left off the list" {
+  expect sample_message(visit_to("", [television, lamp, refrigerator], "Nyumba 50"))
+    == "SAMPLE quote: Nyumba 50, KSh 27,500. The lights stay on with "
+      + "Lamp 18-22; Television 19-21. Only on a timetable, with an essential dropped."
+}
