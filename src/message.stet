@@ -6,28 +6,71 @@ import ./supplied { Supplied }
 import ./verdict
 import ./visit { Visit }
 
+pub const max_length = 160
+
 // Returns none if there's no full quote.
 pub fn write(visit: Visit, supplied: Supplied) -> Text? {
   is_sample = supplied.has_sample_kits or supplied.has_sample_weather
   title = if is_sample { "SAMPLE quote" } else { "Solar quote" }
-  opening: Text = if visit.customer.is_empty() { title } else { "{title} for {visit.customer}" }
   conditions = visit.conditions(supplied.weather)
   match verdict.reach(supplied, visit.appliances, conditions, visit.choice(supplied.kits)) {
     :nothing_essential | :unlisted_choice => none
-    :refusal(_) | :too_small(_, _) => "{opening}: no kit to offer."
+    :refusal(_) | :too_small(_, _) =>
+      addressed(title, visit.customer, "no kit to offer.") else "{title}: no kit to offer."
     :offer(offer) => {
       ending = if offer.drain is none { "" } else { " {account.caution}" }
-      "{opening}: {offer_text(offer.kit, offer.plan.runs)}{ending}"
+      offer_text(title, visit.customer, offer.kit, offer.plan.runs, ending)
     }
     :rationing(rationing) => {
       ending = timetable_ending(rationing.timetable, visit.appliances)
-      "{opening}: {offer_text(rationing.kit, rationing.timetable)}{ending}"
+      offer_text(title, visit.customer, rationing.kit, rationing.timetable, ending)
     }
   }
 }
 
-fn offer_text(kit: Kit, load: [Appliance]) -> Text {
-  "{kit.name}, {kit.price_text()}. The lights stay on with {entries_for(load).join("; ")}."
+// Returns the message with the customer's name, if there's a name and there's room for it.
+fn addressed(title: Str, customer: Str, body: Str) -> Text? {
+  text = "{title} for {customer}: {body}"
+  if customer.is_empty() or text.char_count() > max_length { none } else { text }
+}
+
+// The customer's name gives way first, then the list, and then the kit's name. The price and the
+// ending never do.
+fn offer_text(title: Str, customer: Str, kit: Kit, load: [Appliance], ending: Str) -> Text {
+  entries = entries_for(load)
+  middle = ", {kit.price_text()}. The lights stay on with "
+  body = "{kit.name}{middle}{entries.join("; ")}.{ending}"
+  if addressed(title, customer, body) is some(whole) { return whole }
+
+  room = max_length - "{title}: {middle}.{ending}".char_count()
+  list = list_within(entries, room - kit.name.char_count())
+  "{title}: {name_within(kit.name, room - list.char_count())}{middle}{list}.{ending}"
+}
+
+// Keeps as many entries as fit. If none does, it gives their number, which may not fit either.
+fn list_within(entries: [Text], room: Int) -> Text {
+  whole = entries.join("; ")
+  if whole.char_count() <= room { return whole }
+
+  var list = entries.size.with_noun("appliance")
+  for kept in 1..entries.size {
+    longer = "{entries[..kept].join("; ")} and {entries.size - kept} more"
+    if longer.char_count() > room { break }
+    list = longer
+  }
+
+  list
+}
+
+// The screen's way of cutting a name won't do here, since it counts columns and not characters.
+fn name_within(name: Str, room: Int) -> Text {
+  chars = name.char_list()
+  if chars.size <= room { return name }
+
+  kept = room - "...".size
+  start = Text.from_chars(chars[..kept - kept / 2])
+  end = Text.from_chars(chars[chars.size - kept / 2..])
+  "{start}...{end}"
 }
 
 // As on the full quote, the essentials come first, and what has no hours is left out.

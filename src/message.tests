@@ -84,3 +84,71 @@ test "an essential that a timetable drops isn't just left off the list" {
     == "SAMPLE quote: Nyumba 50, KSh 27,500. The lights stay on with "
       + "Lamp 18-22; Television 19-21. Only on a timetable, with an essential dropped."
 }
+
+const four_essentials: List<Appliance> = [
+  essential("Kitchen lamp", 3, "18-21"),
+  essential("Bedroom lamp", 3, "20-22"),
+  security_light,
+  fixed_phones,
+]
+
+const four_listed = "Nyumba 50, KSh 27,500. The lights stay on with "
+  + "Kitchen lamp 18-21; Bedroom lamp 20-22; Security light 19-6; Phone x2 19-21"
+
+test "the customer's name is left out only if the message would pass 160 characters" {
+  name = each("Mary Wanjiku Kamau", "Mary Wanjikũ Kamau")
+  named = sample_message(visit_to(name, four_essentials))
+  expect named == "SAMPLE quote for {name}: {four_listed}." and named.char_count() == 160
+  unnamed = sample_message(visit_to("Grace Wanjiku Kamau", four_essentials))
+  expect unnamed == "SAMPLE quote: {four_listed}." and unnamed.char_count() == 137
+}
+
+test "a message that offers no kit can lose its name too" {
+  household = [essential("Cooker", 2000, "18-19")]
+  expect sample_message(visit_to("A".repeat(125), household)).char_count() == 160
+  expect sample_message(visit_to("A".repeat(126), household)) == "SAMPLE quote: no kit to offer."
+}
+
+test "appliances then come off the end of the list" {
+  extras = [
+    extra("Radio", 1, "12-14"),
+    extra("Reading lamp", 1, "19-21"),
+    extra("Torch", 1, "10-12"),
+  ]
+  text = sample_message(visit_to("Mary Wanjiku Kamau", four_essentials + extras))
+  expect text == "SAMPLE quote: {four_listed} and 3 more." and text.char_count() == 148
+}
+
+test "the name isn't put back once an appliance has come off, though there's then room" {
+  household = [lamp, extra("Radio".repeat(30), 1, "12-14")]
+  expect sample_message(visit_to("Amina", household))
+    == "SAMPLE quote: Taa 10, KSh 6,500. The lights stay on with Lamp 18-22 and 1 more."
+}
+
+test "if no appliance is left, they're counted" {
+  (count, words) = each((1, "1 appliance"), (4, "4 appliances"))
+  household = List.filled(count, essential("Lamp".repeat(30), 1, "18-19"))
+  expect sample_message(visit_to("Amina", household))
+    == "SAMPLE quote: Taa 10, KSh 6,500. The lights stay on with {words}."
+}
+
+fn message_for_kit(name: Str, household: [Appliance]) -> Text {
+  kits = [Kit { ..fixtures.kit(20, 75, 30, price: 1_000_000_000), name }]
+  write(visit_to("Amina", household, name), Supplied { ..Supplied.samples(), kits }) else "none"
+}
+
+test "the kit's name is cut last, and only as far as needed" {
+  letter = each("a", "光")
+  rest = ", KSh 1,000,000,000. The lights stay on with 1 appliance."
+  expect message_for_kit(letter.repeat(89), [security_light])
+    == "SAMPLE quote: {letter.repeat(89)}{rest}"
+  expect message_for_kit("Jua{letter.repeat(84)}500", [security_light])
+    == "SAMPLE quote: Jua{letter.repeat(40)}...{letter.repeat(40)}500{rest}"
+}
+
+test "the longest ending and the longest price are both kept whole" {
+  household = [Appliance { ..two_lamps, hours: at("18-24") }, two_phones, refrigerator]
+  expect message_for_kit("Jua Home System 500X with television", household)
+    == "SAMPLE quote: Jua Home ...elevision, KSh 1,000,000,000. The lights stay on with "
+      + "2 appliances. Only on a timetable, with essentials moved, shortened and dropped."
+}
