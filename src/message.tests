@@ -1,5 +1,8 @@
+import random
 import ./appliances { Name }
-import ./fixtures { at, essential, extra, two_lamps, two_phones }
+import ./fixtures { at, between, essential, extra, two_lamps, two_phones, unwrapped }
+import ./hours { Hours }
+import ./quote
 
 const lamp = essential("Lamp", 3, "18-22")
 const television = extra("Television", 30, "19-23")
@@ -151,4 +154,136 @@ test "the longest ending and the longest price are both kept whole" {
   expect message_for_kit("Jua Home System 500X with television", household)
     == "SAMPLE quote: Jua Home ...elevision, KSh 1,000,000,000. The lights stay on with "
       + "2 appliances. Only on a timetable, with essentials moved, shortened and dropped."
+}
+
+// The rest of this file shortens the full quote by hand, as the agent used to.
+
+fn some_letters(edit rng: random.Rng, most: Int) -> Text {
+  List.filled_by(rng.below(most + 1), _ => ["a", "b", "ũ", "光"][rng.below(4)]).join("")
+}
+
+fn some_visit(seed: Int) -> (Visit, Supplied) {
+  var rng = random.new(seed)
+  longest = [3, 20, 120][rng.below(3)]
+  kits = List.filled_by(4, index => Kit {
+    ..fixtures.some_kit(edit rng),
+    name: "Kit{some_letters(edit rng, longest)}{index}",
+    price: 1 + rng.below([100_000, 1_000_000_000][rng.below(2)]),
+  })
+
+  var household = fixtures.some_flexible_household(edit rng)
+  for edit item in household { item.name = "{item.name}{some_letters(edit rng, 12)}" }
+  days = fixtures.some_conditions(edit rng)
+  visit = Visit {
+    customer: some_letters(edit rng, 30),
+    appliances: household,
+    shade: days.shade,
+    test_days: days.days.map(day => day.name),
+    chosen_kit: if seed % 2 == 0 { none } else { kits[rng.below(4)].name },
+  }
+
+  (visit, Supplied { kits, weather: fixtures.all_weather })
+}
+
+// The appliances that the page says that the kit can run, with the hours that it gives them.
+fn list_on(page: Str, household: [Appliance]) -> List<Appliance> {
+  rows = page.cut_text("The lights stay on").0.split_text(" - ").list()
+  rows[1..].map(row => {
+    item = household.first_where(item => row.starts_with(item.name)) else panic("it was entered")
+    ranges = between(row, " W, ", " (").cut_text(", running").0
+    Appliance { ..item, hours: at(if ranges == "all day and night" { "0-24" } else { ranges }) }
+  })
+}
+
+fn ending_for(page: Str, listed: [Appliance], household: [Appliance]) -> Text {
+  if page.contains("WARNING: These") { return " {fixtures.caution}" }
+  if not page.contains("KEEP TO THIS TIMETABLE") { return "" }
+
+  var words = Set<Text>()
+  changed = household.filter(item => item.is_essential and item.is_used() and not listed.has(item))
+  for entered in changed {
+    given = listed.first_where(item => item.name == entered.name)?.hours else Hours.new()
+    if given.count() < entered.hours.count() {
+      words.add(if given.count() == 0 { "dropped" } else { "shortened" })
+    }
+
+    for hour in 0..24 {
+      if given.has(hour) and not entered.hours.has(hour) { words.add("moved") }
+    }
+  }
+
+  in_order = ["moved", "shortened", "dropped"].filter(word => words.has(word))
+  changes = in_order.join(" and ").replace("moved and shortened and", "moved, shortened and")
+  " Only on a timetable, with {if changed.size == 1 { "an essential" } else { "essentials" }} {changes}."
+}
+
+// Every form of the message, in the order that the rules try them.
+fn drafts_from(page: Str, visit: Visit) -> List<Text> {
+  named = if visit.customer.is_empty() { "" } else { " for {visit.customer}" }
+  if not page.contains(" W panel, ") {
+    return ["Solar quote{named}: no kit to offer.", "Solar quote: no kit to offer."]
+  }
+
+  name = "Kit{between(page, " Kit", ": KSh ")}"
+  listed = list_on(page, visit.appliances)
+  entries = listed.map(item => {
+    "{item.name} x{item.count} {item.hours}".replace(" x1 ", " ").replace(" 0-24", " all day")
+  })
+
+  middle = ", KSh {between(page, ": KSh ", " ")}. The lights stay on with "
+  end = ".{ending_for(page, listed, visit.appliances)}"
+  var drafts: List<Text> = ["Solar quote{named}: {name}{middle}{entries.join("; ")}{end}"]
+  var list = ""
+  for lost in 0..=entries.size {
+    list = entries[..entries.size - lost].join("; ")
+    if lost > 0 { list.add(" and {lost} more") }
+    if lost == entries.size {
+      list = if lost == 1 { "1 appliance" } else { "{lost} appliances" }
+    }
+
+    drafts.push("Solar quote: {name}{middle}{list}{end}")
+  }
+
+  var letters = name.char_list().map(char => "{char}")
+  while not letters.is_empty() {
+    _ = letters.remove(letters.size / 2)
+    half = letters.size.ceil_div(2)
+    cut = "{letters[..half].join("")}...{letters[half..].join("")}"
+    drafts.push("Solar quote: {cut}{middle}{list}{end}")
+  }
+
+  drafts
+}
+
+const phrases: List<Text> = [
+  "quote for",
+  "no kit",
+  " more.",
+  "1 appliance.",
+  " appliances.",
+  "...",
+  "not for good",
+  "an essential moved.",
+  "an essential shortened.",
+  "an essential dropped.",
+  "moved and shortened.",
+  "moved and dropped.",
+  "s shortened and dropped.",
+  "moved, shortened and dropped.",
+]
+
+test "the message is the full quote, shortened only as far as needed, for homes of every kind" {
+  var seen = Set<Text>()
+  for seed in 0..1500 {
+    (visit, supplied) = some_visit(seed)
+    page = quote.write(visit, supplied, fixtures.today)
+    found = write(visit, supplied)
+    expect (found is none) == (page is none)
+    text = found else continue
+    drafts = drafts_from(unwrapped(page else ""), visit)
+    expect text == drafts.first_where(draft => draft.char_count() <= 160)
+    seen.extend(phrases.filter(phrase => text.contains(phrase)))
+  }
+
+  expect seen == Set.of(phrases)
 }
