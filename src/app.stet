@@ -3,6 +3,7 @@ import time
 import unicode
 import ./draft { Draft, Mistake, Preset }
 import ./hours { Hour, Hours }
+import ./message
 import ./quote
 import ./supplied { Supplied }
 import ./trial { Conditions, Recommendation }
@@ -35,6 +36,8 @@ pub data App {
   shows_extras: Bool = true,
   // Written when the quote's screen opens, where the visit can't be changed. It's none elsewhere.
   quote: Text? = none,
+  // The quote as a text message, while that's shown in its place.
+  message: Text? = none,
   // It's none from a change of screen until the file has been read.
   quote_file: QuoteFile? = none,
   quote_notice: Text? = none,
@@ -81,9 +84,13 @@ pub fn App.go_to(edit self, screen: Screen) {
   }
 
   @screen = screen
-  (@quote_file, @quote_notice) = (none, none)
+  (@message, @quote_file, @quote_notice) = (none, none, none)
   if screen is :kits and @recommendation() is :kit(index) { @kit = index }
   @quote = if screen is :quote { quote.write(@visit, @supplied, @today) } else { none }
+}
+
+pub fn App.toggle_message(edit self) {
+  @message = if @message is none { message.write(@visit, @supplied) } else { none }
 }
 
 pub fn App.change_weather(edit self, step: Int) {

@@ -554,3 +554,31 @@ test "a choice is saved by name, and outlasts a table that lacks it" {
   cleared = screen_after("3\x1b[Ac4")
   expect cleared.contains("quote.txt is up to date") and not cleared.contains("Chosen")
 }
+
+const amina_keys = "cAmina\rl18-22\x1b[B\x152\rp19-21\x1b[B\x152\r"
+
+test "s shows the message and its length, which is a sample unless both tables are supplied" {
+  run_as_written()
+  io.save("kits.csv", kits.sample_table)
+  io.save("days.csv", weather.sample_table)
+  (options, first_word, length) =
+    each(("", "SAMPLE", 101), ("--kits kits.csv --weather days.csv", "Solar", 100))
+  Env.arguments = "amina {options}".words().map(word => copy word)
+  expect screen_after("{amina_keys}4s").contains(
+    "{first_word} quote for Amina: Nyumba 50, KSh 27,500. "
+      + "The lights stay on with Lamp x2 18-22; Phone x2 19-21. {length} of 160 characters"
+  )
+}
+
+test "w writes the full quote while the message shows" {
+  run_as_written()
+  screen = screen_after("{amina_keys}4sw")
+  expect screen.contains("101 of 160 characters") and screen.contains("quote.txt is up to date")
+  written = io.read_text("amina/quote.txt")
+  expect written.starts_with("SOLAR KIT QUOTE")
+
+  screen_again = screen_after("4sws")
+  expect screen_again.contains("SOLAR KIT QUOTE") and not screen_again.contains("160 characters")
+  expect screen_after("4w").contains("quote.txt is up to date")
+  expect io.read_text("amina/quote.txt") == written and file_names() == ["quote.txt", "visit.json"]
+}

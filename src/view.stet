@@ -10,6 +10,7 @@ import ./appliances { Appliance, essentials, in_whole_units }
 import ./draft { Draft, Preset }
 import ./hours { Hour, Hours, hour_after_dawn }
 import ./kits { Kit }
+import ./message
 import ./model
 import ./trial { Conditions }
 import ./verdict
@@ -32,7 +33,7 @@ pub fn show(edit app: App) {
     :home => home_screen(edit app)
     :days => days_screen(edit app)
     :kits => kits_screen(edit app)
-    :quote => quote_screen(app)
+    :quote => quote_screen(edit app)
   })
 
   ui.separator()
@@ -72,8 +73,10 @@ table samples_in_use(has_sample_kits: Bool, has_sample_weather: Bool) -> Str? {
   false | false => none
 }
 
-fn quote_screen(app: App) {
-  if app.quote is some(text) {
+fn quote_screen(edit app: App) {
+  if app.message is some(text) {
+    message_view(text)
+  } else if app.quote is some(text) {
     lines = text.lines()
     ui.scroll_list("quote", lines.size, index => ui.label(" {lines[index]}"))
   } else if app.choice() is :unlisted(_) {
@@ -81,6 +84,9 @@ fn quote_screen(app: App) {
   } else {
     ui.text("There's nothing to quote for yet. Press 1 to enter appliances.")
   }
+
+  help = if app.message is none { "text message" } else { "full quote" }
+  if app.quote is not none and ui.is_pressed(:char('s'), help: help) { app.toggle_message() }
 
   if app.quote_notice is some(notice) { ui.text(notice, style: Style { reverse: true }) }
   file = app.quote_file else return
@@ -90,6 +96,14 @@ fn quote_screen(app: App) {
     :out_of_date => ui.label("quote.txt is out of date", style: warning)
     :unreadable(reason) => ui.text("quote.txt can't be read: {reason}", style: warning)
   }
+}
+
+// The message has no margin or border, since they would be copied with it.
+fn message_view(text: Str) {
+  ui.text(text)
+  ui.label("")
+  ui.label("{text.char_count()} of {message.max_length} characters", style: muted)
+  ui.spacer()
 }
 
 fn recommendation_line(app: App) {

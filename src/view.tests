@@ -168,6 +168,9 @@ test "no keys or clicks break the form" (choices: List<u8>) {
     // What w would write is always for the visit as it is now.
     current = quote.write(form.app.visit, form.app.supplied, fixtures.today)
     expect form.app.quote == if form.app.screen is :quote { current } else { none }
+    if form.app.message is some(text) {
+      expect form.app.screen is :quote and text == message.write(form.app.visit, form.app.supplied)
+    }
   }
 }
 
@@ -178,7 +181,7 @@ test "every screen can be drawn at any size, with any appliance" (
 ) {
   var form = Form([lamp, item])
   form.session.resize((Int(columns), Int(rows)))
-  for keys in ["2", "3", "4", "1", "{down}{down}", "\r", escape, "d"] { _ = form.press(keys) }
+  for keys in ["2", "3", "4", "s", "1", "{down}{down}", "\r", escape, "d"] { _ = form.press(keys) }
 }
 
 test "an empty form says how to start" {
@@ -737,4 +740,49 @@ test "a long name doesn't push the chosen kit's price off the screen" {
   var form = jua_form()
   form.app.supplied.kits[2].name = bundle.repeat(2)
   expect line_with(form.press("3c"), "Chosen: Jua").ends_with("bundle, KSh 52,000")
+}
+
+test "s switches between the full quote and its message, and the screen opens on the full one" {
+  var form = Form([lamp])
+  full = form.press("4")
+  expect full.contains("SOLAR KIT QUOTE") and full.contains("s text message")
+  screen = form.press("s")
+  expect screen.contains("\nSAMPLE quote: Taa 10, KSh 6,500. The lights stay on with Lamp 18-22.")
+  expect screen.contains("68 of 160 characters") and screen.contains("s full quote")
+  expect not screen.contains("SOLAR KIT QUOTE")
+  expect form.press(each("s", "14", "24", "34", "4")) == full
+}
+
+test "s does nothing with nothing to quote, or on another screen" {
+  (household, choice, keys) = each(
+    (List<Appliance>(), "", "4"),
+    (List.filled(1, lamp), "Taa 15", "4"),
+    (List.filled(1, lamp), "", "4s{each(1..=3)}"),
+  )
+  var form = Form(household)
+  form.app.visit.chosen_kit = appliances.Name.of(choice)
+  before = form.press(keys)
+  expect form.press("s") == before and not before.contains("text message")
+}
+
+test "all of a message shows at 80 by 24, however wide its letters and crowded the screen" {
+  var form = Form([lamp])
+  name = each("a", "光", "光 ", "a-", "{"光".repeat(20)} ").repeat(each(4, 20, 87, 200)) + "X"
+  form.app.supplied.kits[0].name = name
+  _ = form.press("3c4")
+  form.app.quote_notice =
+    "The quote isn't saved: the disk is full.\nThe old one is kept as quote-1.txt."
+  form.app.quote_file = :out_of_date
+  form.app.save_failure = "The visit isn't saved. ".repeat(10)
+  screen = form.press("s")
+  text = form.app.message else panic("it's shown")
+  expect screen.words().list().join("").contains(text.replace(" ", ""))
+  expect screen.contains("\n{text.char_count()} of 160 characters")
+}
+
+test "a message wraps only at its spaces, so that a price or a range of hours is copied whole" {
+  var form = Form([two_lamps, two_phones])
+  form.app.visit.customer = "A".repeat(each(1..=60))
+  screen = form.press("4s")
+  expect unwrapped(screen).contains(form.app.message else "none")
 }

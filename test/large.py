@@ -43,6 +43,7 @@ try:
     press(b"2", b"Day 12, mist")
     press(b"3", b"The lights go out")
     press(b"4", b"SOLAR KIT QUOTE")
+    press(b"s", b"of 160 characters")
     press(b"w", b"The quote is in quote.txt")
     os.write(terminal, b"q")
     while form.poll() is None:

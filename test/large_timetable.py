@@ -55,10 +55,12 @@ try:
     quote = written_quote()
     assert "You could buy Kit 100," in quote
     assert quote.count("Instead of 13:00-12:00.\n") == 200
+    press(b"s", b"29 of 160 characters")
 
     # Kit 1's battery has 18 dark hours for each.
     press(b"3c", b"Chosen: Kit 1,")
     assert written_quote().count("Instead of 13:00-12:00. 1 hour fewer.\n") == 200
+    press(b"s", b"153 of 160 characters")
 finally:
     form.kill()
     form.wait()
