@@ -33,7 +33,11 @@ pub fn parse(text: Str) -> List<Kit> {
   kits
 }
 
-pub fn Kit.price_text(self) -> Text { "KSh {@price.with_commas()}" }
+pub fn Kit.price_text(self) -> Text {
+  claim result.size <= "KSh 1,000,000,000".size
+
+  "KSh {@price.with_commas()}"
+}
 
 pub fn Kit.ratings_text(self) -> Text {
   "{@panel_watts.with_commas()} W panel, {@battery_watt_hours.with_commas()} Wh battery, "

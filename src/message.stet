@@ -10,6 +10,8 @@ pub const max_length = 160
 
 // Returns none if there's no full quote.
 pub fn write(visit: Visit, supplied: Supplied) -> Text? {
+  claim if result is some(text) { text.char_count() <= 160 }
+
   is_sample = supplied.has_sample_kits or supplied.has_sample_weather
   title = if is_sample { "SAMPLE quote" } else { "Solar quote" }
   conditions = visit.conditions(supplied.weather)
@@ -37,23 +39,32 @@ fn addressed(title: Str, customer: Str, body: Str) -> Text? {
 // The customer's name gives way first, then the list, and then the kit's name. The price and the
 // ending never do.
 fn offer_text(title: Str, customer: Str, kit: Kit, load: [Appliance], ending: Str) -> Text {
+  proved require title.size <= 12, ending.size <= 67
+  claim result.char_count() <= 160
+
   entries = entries_for(load)
   middle = ", {kit.price_text()}. The lights stay on with "
   body = "{kit.name}{middle}{entries.join("; ")}.{ending}"
   if addressed(title, customer, body) is some(whole) { return whole }
 
   room = max_length - "{title}: {middle}.{ending}".char_count()
+  prove room >= 33  // That's enough for any number of appliances, and a name's three dots.
   list = list_within(entries, room - kit.name.char_count())
   "{title}: {name_within(kit.name, room - list.char_count())}{middle}{list}.{ending}"
 }
 
 // Keeps as many entries as fit. If none does, it gives their number, which may not fit either.
 fn list_within(entries: [Text], room: Int) -> Text {
+  claim result.char_count() <= max(room, 30)
+
   whole = entries.join("; ")
   if whole.char_count() <= room { return whole }
 
-  var list = entries.size.with_noun("appliance")
+  var list: Text = if entries.size == 1 { "1 appliance" } else { "{entries.size} appliances" }
+  prove list.size <= 30 by { number_reads_back(entries.size, 0) }
   for kept in 1..entries.size {
+    invariant list.char_count() <= max(room, 30)
+
     longer = "{entries[..kept].join("; ")} and {entries.size - kept} more"
     if longer.char_count() > room { break }
     list = longer
@@ -64,6 +75,9 @@ fn list_within(entries: [Text], room: Int) -> Text {
 
 // The screen's way of cutting a name won't do here, since it counts columns and not characters.
 fn name_within(name: Str, room: Int) -> Text {
+  proved require room >= min(name.char_count(), "...".size)
+  claim result.char_count() <= room
+
   chars = name.char_list()
   if chars.size <= room { return name }
 
@@ -87,6 +101,8 @@ fn entry(item: Appliance) -> Text {
 
 // Says what a timetable does to the essentials. It names none, so that there's always room for it.
 fn timetable_ending(timetable: [Appliance], household: [Appliance]) -> Text {
+  claim result.size <= 67
+
   var changed = 0, is_moved = false, is_shortened = false, is_dropped = false
   for index, entered in household {
     given = timetable[index].hours

@@ -149,6 +149,13 @@ test "the kit's name is cut last, and only as far as needed" {
     == "SAMPLE quote: Jua{letter.repeat(40)}...{letter.repeat(40)}500{rest}"
 }
 
+test "a kit's name that's shorter than the dots stays whole in a full message" {
+  name = "Lamp".repeat(23) + "s"
+  text = message_for_kit("K", [essential(name, 1, "18-19")])
+  expect text == "SAMPLE quote: K, KSh 1,000,000,000. The lights stay on with {name} 18-19."
+  expect text.char_count() == 160
+}
+
 test "the longest ending and the longest price are both kept whole" {
   household = [Appliance { ..two_lamps, hours: at("18-24") }, two_phones, refrigerator]
   expect message_for_kit("Jua Home System 500X with television", household)
