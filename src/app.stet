@@ -75,7 +75,7 @@ pub fn App.toggle_choice(edit self) {
 }
 
 pub fn App.go_to(edit self, screen: Screen) {
-  claim @visit == old @visit
+  claim @visit == old @visit and @message is none
   claim before quote.write(visit, supplied, _) { visit == old @visit and supplied == old @supplied }
   claim if screen is :quote {
     last quote.write returned text and @quote == text
@@ -90,6 +90,9 @@ pub fn App.go_to(edit self, screen: Screen) {
 }
 
 pub fn App.toggle_message(edit self) {
+  claim @visit == old @visit and @quote == old @quote
+  claim before message.write(visit, supplied) { visit == old @visit and supplied == old @supplied }
+
   @message = if @message is none { message.write(@visit, @supplied) } else { none }
 }
 

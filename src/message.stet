@@ -2,6 +2,7 @@
 import ./account
 import ./appliances { Appliance, essentials }
 import ./kits { Kit }
+import ./model
 import ./supplied { Supplied }
 import ./verdict
 import ./visit { Visit }
@@ -11,6 +12,32 @@ pub const max_length = 160
 // Returns none if there's no full quote.
 pub fn write(visit: Visit, supplied: Supplied) -> Text? {
   claim if result is some(text) { text.char_count() <= 160 }
+
+  // It's written from the same verdict as the full quote, and gives that kit's whole price.
+  spec tested = visit.conditions(supplied.weather)
+  spec reached = verdict.reach(supplied, visit.appliances, tested, visit.choice(supplied.kits))
+  claim (result is none) == (reached is :nothing_essential | :unlisted_choice)
+  claim if result is some(text) {
+    match reached.offered() {
+      some(kit) => any offer_text(_, _, named, _, _) returned written {
+        named == kit and written == text
+      }
+      none => text.ends_with(": no kit to offer.")
+    }
+  }
+
+  // The lights stay on as it says, and for good unless it ends with the caution.
+  claim before offer_text(_, _, kit, load, ending) {
+    model.lasts(kit, load, tested)
+      and (model.can_keep_up(kit, load, supplied.weather, tested.shade)
+        or ending.ends_with(account.caution))
+  }
+
+  // It has every essential as it was entered, unless it ends by saying that it's a timetable.
+  claim before offer_text(_, _, _, load, ending) {
+    load.filter(item => item.is_essential) == visit.appliances.filter(item => item.is_essential)
+      or ending.starts_with(" Only on a timetable, with ")
+  }
 
   is_sample = supplied.has_sample_kits or supplied.has_sample_weather
   title = if is_sample { "SAMPLE quote" } else { "Solar quote" }
@@ -41,6 +68,7 @@ fn addressed(title: Str, customer: Str, body: Str) -> Text? {
 fn offer_text(title: Str, customer: Str, kit: Kit, load: [Appliance], ending: Str) -> Text {
   proved require title.size <= 12, ending.size <= 67
   claim result.char_count() <= 160
+  claim result.contains(", {kit.price_text()}. ") and result.ends_with(ending)
 
   entries = entries_for(load)
   middle = ", {kit.price_text()}. The lights stay on with "

@@ -40,6 +40,12 @@ pub fn write(visit: Visit, supplied: Supplied, today: time.Date) -> Text? {
       and refusal.is_true(supplied, visit.appliances, tested)
   }
 
+  // The kit that heads the page is the one that message.write names.
+  claim before Page.add_kit(_, kit) {
+    tested = visit.conditions(supplied.weather)
+    verdict.reach(supplied, visit.appliances, tested, visit.choice(supplied.kits)).offered() == kit
+  }
+
   claim (result is none)
     == (visit.choice(supplied.kits) is :unlisted(_)
       or every item in visit.appliances { not item.is_essential or item.hours.count() == 0 })

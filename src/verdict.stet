@@ -64,6 +64,14 @@ pub spec fn Verdict.is_true(
   }
 }
 
+pub spec fn Verdict.offered(self) -> Kit? {
+  match self {
+    :offer(offer) => offer.kit
+    :rationing(rationing) => rationing.kit
+    :nothing_essential | :unlisted_choice | :refusal(_) | :too_small(_, _) => none
+  }
+}
+
 // The customer has chosen this kit, and it's `recommended` that's recommended instead.
 spec fn is_other_choice(
   kit: Kit,
