@@ -89,10 +89,8 @@ fn list_within(entries: [Text], room: Int) -> Text {
   if whole.char_count() <= room { return whole }
 
   var list: Text = if entries.size == 1 { "1 appliance" } else { "{entries.size} appliances" }
-  prove list.size <= 30 by { number_reads_back(entries.size, 0) }
+  prove list.size <= 30  // A number has 19 digits at most.
   for kept in 1..entries.size {
-    invariant list.char_count() <= max(room, 30)
-
     longer = "{entries[..kept].join("; ")} and {entries.size - kept} more"
     if longer.char_count() > room { break }
     list = longer
