@@ -41,3 +41,31 @@ All of it was through the built program, in a terminal.
 - Keys typed ahead, pasting, clicking behind a box, editing earlier rows, and growing the terminal from 1 by 1.
 - A second window through a link, one visit inside another, a linked quote.txt, a damaged visit.json, four signals, and closing the terminal straight after an edit.
 - 300 appliances with 30 test days, 1,000 with three, and the largest watts and counts. No screen took more than a second.
+
+## 2027-01-07, a second look, at a737e32
+
+No new bug was found. The code hasn't changed since the review above, so its bug and its seven cases are still open. Cases are set up as they are there.
+
+### For the owner to decide
+
+Neither the tickets nor NOTES.md rule these out, but each could hurt a customer or the agent. The worst is first.
+
+1. **The quote can advise giving up an essential for an extra.** A 3 W Lamp is on 18-22, a 60 W Refrigerator runs 35% all day, and an extra 30 W Television is on 6-8 and 18-23. Under the Television, the quote says "The habit that makes the difference is the always-on Refrigerator. Go without it and the lights stay on." It doesn't say that going without the Television would do. With just the Lamp, and an extra 3 W Radio on 6-9, 12-14 and 19-22, it says to go without the home's only lamp, "and the lights stay on". That's by the rule that advice changes one stretch of use. Should it drop an extra whole before it touches an essential?
+2. **A weather table on the 12-hour clock puts the sun in the night.** Take the sample's columns 07 to 17, and head them `7,8,9,10,11,12,1,2,3,4,5`. The table is accepted with no warning, and the afternoon's sun falls from 01:00 to 06:00. A 4 W Security light on 19-6 is then recommended Taa 20. With the headings `7` to `17`, it needs Nyumba 50. Should sunlight at night be refused?
+3. **The last night's use stops being tested at 06:00.** A 2 W Security light is on 21-7. Taa 10 is recommended and quoted with no warning, and its battery "never falls below 0%". It goes flat in that night's last hour, even if the morning is sunny: add a sunny fourth day, and the Kits table reads "flat day 4, 06:00". NOTES.md counts that hour on the first morning, when the battery is full. Should the test run on until the last night's use has ended?
+4. **An essential with no hours isn't in the message at all.** A 3 W Lamp is on 18-22, and an essential Refrigerator has no hours, which the form allows. The quote offers Taa 10, as the cheapest kit "that keeps your essential appliances on". The Refrigerator is only a "Not tested" line under HOW IT WAS TESTED, and the message doesn't mention it. On all day, it needs Familia 200. Should an essential with no hours get a warning?
+5. **"HOW TO PAY LESS" can ask for a move that isn't needed.** Lamp, 2 × 3 W, is on 18-22, and could move to 16-23. Phone, 2 × 5 W, is on 19-21, and could move to 9-17. The quote says to move both for Taa 20, which puts the lamps on in daylight, and off at 20:00. That kit's timetable does the same. Empty the Lamp's "Could move to", and Taa 20 keeps it on 18-22. Should an appliance keep its own hours when they fit?
+6. **A visit can't be moved to another weather table.** Start one without `--weather`, add a lamp and quit. Reopen it with a table whose rows are "Sunny" and "Cloudy". The program exits with "the visit has a test day called sunny, but the weather table doesn't". The days can only be changed from inside the form, so the agent has to edit a file, enter the visit again or stay on the samples. Should it open, as it does when the chosen kit is missing?
+7. **A price that's changed while the form is open isn't noticed.** Open a visit that's recommended Taa 10 with `--kits`, and then raise that price in the file to 7,500. The form still quotes KSh 6,500, and after `w` it says "quote.txt is up to date".
+8. **A copied message may be longer than its count.** Each row is drawn with spaces to the edge of the screen. For case 5 of the ticket, "160 of 160 characters", that's 8 more spaces inside the message. tmux's copy drops them and gives 160, with two line breaks. A terminal that keeps them would give 168, though none was at hand to try.
+9. **A pasted name can be refused for no visible reason.** Paste "Amina Otieno" into Customer between the invisible direction marks U+202A and U+202C. The box shows the name, and Enter says "Give it a name." So does a pasted name with a tab in it.
+
+### What else was tried, with no bug found
+
+All of it was through the built program, in a terminal.
+- 400 runs of 90 random actions on all four screens, against a separate model of the keys. They included cancelled and refused boxes, and reopening the visit. Every saved visit agreed, whether the keys came singly or in bursts.
+- The Kits screen for 150 made-up homes, with shade and one to four test days, against a separate simulation. Every result and every hour of the chart agreed.
+- 150 kills by SIGKILL among edits and writes of the quote. The visit always reopened, and all 1,666 quotes were whole. The kills left a few hidden temporary files, which did no harm.
+- Ctrl-Z straight after an edit, and then `fg`, `kill`, leaving the shell or closing the terminal. The edit was never lost.
+- A pipe as quote.txt, a folder or a broken link as quote-N.txt, and a file whose name isn't UTF-8. Redirected input and output, a table from a pipe, the wrong table, and a file as the visit's folder.
+- 500 kits, 3,650 kinds of weather, 365 test days and 40 appliances, with and without a chosen kit. No screen took more than a quarter of a second.
