@@ -301,6 +301,10 @@ fn screen_after_fault(keys: Str, set_fault: fn()) -> Text {
     },
   )
 
+  screen_of(output)
+}
+
+fn screen_of(output: [u8]) -> Text {
   var pane = tui.Pane.new(80, 24, 0)
   _ = pane.push(output)
   unwrapped(pane.frame(0).text())
@@ -581,4 +585,79 @@ test "w writes the full quote while the message shows" {
   expect screen_again.contains("SOLAR KIT QUOTE") and not screen_again.contains("160 characters")
   expect screen_after("4w").contains("quote.txt is up to date")
   expect io.read_text("amina/quote.txt") == written and file_names() == ["quote.txt", "visit.json"]
+}
+
+const lamp_and_phone_keys = "cAmina\rl18-22\rp19-21\r"
+const not_saved = "The visit isn't saved"
+
+// What may happen to a visit's file behind the form's back.
+type Mishap = replaced | cut_short | folder_deleted | deleted | renamed
+
+fn Mishap.happen(self) {
+  path: Path = "amina/visit.json"
+  match self {
+    :replaced => io.save(path, other_visit)
+    :cut_short => io.open_to_write(path).resize(40)
+    :folder_deleted => io.remove_tree("amina")
+    :deleted => io.remove(path)
+    :renamed => io.rename(path, "amina/other.json")
+  }
+}
+
+fn visit_file() -> List<u8>? { copy Fs.files.get("amina/visit.json") }
+
+fn screen_in_two_seconds() -> Text {
+  _ = tasks.sleep(2s)
+  screen_of(copy Stdout.out)
+}
+
+test "a visit that's replaced or damaged after the last edit is reported, and printed at the end" {
+  run_as_written()
+  mishap = each(Mishap.replaced, Mishap.cut_short, Mishap.folder_deleted)
+  quits_at_once = each(false, true)
+  Stdin.after(500ms, lamp_and_phone_keys)
+  Stdin.after(if quits_at_once { 1501ms } else { 4s }, "q")
+  (code, (entered, left)) = tasks.all(
+    () => main(),
+    () => {
+      _ = tasks.sleep(1500ms)
+      before = io.read_text("amina/visit.json")
+      mishap.happen()
+      after = visit_file()
+      expect quits_at_once or screen_in_two_seconds().contains(not_saved)
+      (before, after)
+    },
+  )
+
+  expect code == 1 and entered.contains("19-21") and Stdout.out.contains(entered)
+  expect visit_file() == left
+}
+
+test "a visit.json that goes missing after the last edit is saved again" {
+  run_as_written()
+  is_replaced_first = each(false, true)
+  Stdin.after(500ms, lamp_and_phone_keys)
+  Stdin.after(6s, "q")
+  code = run_while(() => {
+    entered = visit_file()
+    if is_replaced_first {
+      Mishap.replaced.happen()
+      _ = tasks.sleep(2s)
+      Mishap.renamed.happen()
+    } else {
+      Mishap.deleted.happen()
+    }
+
+    expect not screen_in_two_seconds().contains(not_saved)
+    expect visit_file() == entered
+  })
+
+  expect code == 0 and saved_names() == ["Lamp", "Phone"]
+}
+
+// Saving it would tie the folder to the weather table that it happened to be opened with.
+test "a new visit isn't saved until something has been entered" {
+  run_as_written()
+  Stdin.after(5s, "234q")
+  expect main() == 0 and file_names().is_empty()
 }
