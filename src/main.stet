@@ -126,6 +126,14 @@ fn run_on_screen(folder: io.Folder, edit state: State) -> ui.Ending {
 }
 
 fn save_or_print(folder: io.Folder, edit state: State) {
+  // What the form remembers saving isn't enough. It has just written the visit or read it back,
+  // unless that's a new one in which nothing was entered.
+  claim if succeeds {
+    (any records.save_visit(_, visit, _) returned _ { visit == old state.app.visit })
+      or (any records.read_visit(_) returned found { found == old state.app.visit })
+      or (old state.own.is_empty() and old state.saved == old state.app.visit)
+  }
+
   claim if succeeds { state.saved == old state.app.visit }
   claim if fails {
     any Console.print(text) returned _ { text == (old state.app.visit).to_json() }

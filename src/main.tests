@@ -1,5 +1,6 @@
 // These tests run the real main on a fake terminal. Time is simulated, so waiting takes no time.
 import file_details
+import json
 import random
 import sockets { FakeSignals }
 import system { FakeDisk, FakeEnv, FakeLog, FakeStdin, FakeStdout }
@@ -616,7 +617,6 @@ test "a visit that's replaced or damaged after the last edit is reported, and pr
   mishap = each(Mishap.replaced, Mishap.cut_short, Mishap.folder_deleted)
   quits_at_once = each(false, true)
   Stdin.after(500ms, lamp_and_phone_keys)
-  Stdin.after(if quits_at_once { 1501ms } else { 4s }, "q")
   (code, (entered, left)) = tasks.all(
     () => main(),
     () => {
@@ -625,6 +625,7 @@ test "a visit that's replaced or damaged after the last edit is reported, and pr
       mishap.happen()
       after = visit_file()
       expect quits_at_once or screen_in_two_seconds().contains(not_saved)
+      Stdin.after(0s, "q")
       (before, after)
     },
   )
@@ -660,4 +661,58 @@ test "a new visit isn't saved until something has been entered" {
   run_as_written()
   Stdin.after(5s, "234q")
   expect main() == 0 and file_names().is_empty()
+}
+
+// Types and meddles at random in a visit that's open, and then ends the form. Returns the visit as
+// it was entered, and what was put in visit.json behind the form's back if that's still there.
+fn some_session(edit rng: random.Rng, take opened: Visit) -> (Visit, List<u8>?) {
+  var visit = opened, foreign: List<u8>? = none
+  for step in 0..=rng.below(6) {
+    _ = tasks.sleep(Duration.from_ms(1 + rng.below(1500)))
+    if rng.below(3) == 0 {
+      visit.customer = "Amina{"a".repeat(step)}"
+      Stdin.after(0s, "1c\x15{visit.customer}\r")
+    }
+
+    (keys, keys_back) =
+      [("1", ""), ("2", ""), ("3", ""), ("4", ""), ("4s", ""), ("1c", "\r")][rng.below(6)]
+    Stdin.after(1ms, keys)
+    _ = tasks.sleep(Duration.from_ms(2 + rng.below(500)))
+    if visit_file() is not none {
+      Mishap.all[rng.below(Mishap.all.size)].happen()
+      foreign = visit_file()
+    }
+
+    if rng.below(2) == 0 {
+      is_warned = screen_in_two_seconds().contains(not_saved)
+      expect is_warned == (foreign is not none or not io.exists("amina"))
+      expect is_warned or io.read_text("amina/visit.json") == visit.to_json()
+    }
+
+    if not keys_back.is_empty() { Stdin.after(0s, keys_back) }
+  }
+
+  Stdin.after(1ms, ["q", "\x03"][rng.below(2)])
+  (visit, foreign)
+}
+
+test "whatever happens to its file, and whenever, a visit ends up in its folder or printed" {
+  run_as_written()
+  visit_with([])
+  seed = each(0..150)
+  opened = json.decode_saved<Visit>(io.read("amina/visit.json"))
+  (code, (visit, foreign)) = tasks.all(
+    () => main(),
+    () => {
+      var rng = random.new(seed)
+      some_session(edit rng, opened)
+    },
+  )
+
+  if foreign is none and io.exists("amina") {
+    expect code != 1 and io.read_text("amina/visit.json") == visit.to_json()
+  } else {
+    expect code == 1 and Stdout.out.contains(visit.to_json()) and visit_file() == foreign
+    expect Log.lines.any(line => line.contains("it's printed above"))
+  }
 }
