@@ -11,7 +11,7 @@
 4. Use that crosses midnight is counted once, in full.
 5. What the quote says that the kit can run, it can run, all together.
 6. If I'm told that changing a habit keeps the lights on, it does, through the test days.
-7. A visit that I've entered isn't lost or overwritten without my being told.
+7. A visit that I've entered isn't lost or overwritten without my being told. When I quit, it's in its folder, or it's printed and I'm told.
 8. Whenever I'm told with no warning that the lights stay on, they would for good in at least one kind of weather in the table.
 9. A quote that's been written is never lost by writing another, even if the disk fills or the power fails partway.
 10. If I keep to a timetable, the lights stay on through the test days, and for good in at least one kind of weather.
@@ -58,7 +58,8 @@
 - A change is saved within about a quarter of a second, and at exit. What's typed in a box counts only after Enter. If the last save fails, the visit is printed and the exit code is 1.
 - A visit isn't opened if its file is damaged, if it names weather that isn't in the table, or if another window has it open. Its folder may be a link, but the files in it may not.
 - If a visit's folder is renamed, or moved on the same disk, while its form is open, the visit and its quote go with it.
-- If something else changes visit.json while the form is open, the form leaves that file alone, and says that its own visit isn't saved. It saves again once that file has been renamed or removed.
+- The form reads visit.json every second, on every screen, and again at exit. If it holds another visit, is damaged or can't be read, it's left alone. Then, or if the folder is gone, the form says that its visit isn't saved, and at exit it prints the visit and the code is 1. If only the file is missing, the visit is saved again.
+- A new visit has no visit.json until something is entered, so until then a missing file or folder brings no save and no warning.
 - quote.txt changes only at `w`, so it stays as it was given to the customer. Its date is the day in Kenya when the form was opened.
 - If quote.txt holds any other text, even just another date, `w` first copies it to quote-N.txt, where N is one more than the highest in the folder, and the screen names that file. If it can't be read or copied, it isn't replaced, and the screen says why.
 - The Quote screen says "Not written yet", "quote.txt is up to date" or "quote.txt is out of date", by what the file holds, which it reads every second. A different date alone doesn't make it out of date, but having nothing to quote does. If the file can't be read, it says that instead, and why.

@@ -40,17 +40,28 @@ const time_to_stop = 5s
 
 const save_interval = 250ms
 
-// How often quote.txt is read while its status is shown, since it may be edited by hand.
+// How often visit.json is read, and quote.txt while its status is shown, since others may change
+// them.
 const check_interval = 1s
 
 // Kenya is three hours ahead of UTC all year.
 const kenya_offset = 3h
 
 // `saved` is the visit that the next run would start with. It's none after a save has failed, since
-// the file may then hold either version. `own` has those that a save may replace.
+// the file may then hold either version. `own` has those that a save may replace, and is empty
+// until a new visit is first saved.
 type State { app: App, saved: Visit?, own: List<Visit> }
 
-fn save_changes(folder: io.Folder, edit state: State) {
+// Whether the folder is as the form left it, with nothing entered since.
+fn is_still_saved(folder: io.Folder, state: State) -> Bool {
+  if state.app.visit != state.saved { return false }
+
+  // If the file can't be read, the save that follows will say why.
+  found = records.read_visit(folder) catch _ { return false }
+  found == state.app.visit or (found is none and state.own.is_empty())
+}
+
+fn keep_saved(folder: io.Folder, edit state: State) {
   // A visit counts as saved only once its save has succeeded.
   claim if succeeds {
     state.saved == state.app.visit
@@ -61,7 +72,7 @@ fn save_changes(folder: io.Folder, edit state: State) {
   claim if fails { state.saved is none }
   claim state.app.visit == old state.app.visit
 
-  if state.app.visit == state.saved { return }
+  if is_still_saved(folder, state) { return }
 
   state.saved = none
   records.save_visit(folder, state.app.visit, edit state.own)
@@ -70,9 +81,15 @@ fn save_changes(folder: io.Folder, edit state: State) {
 
 // The agent can carry on while saves fail, and each is tried again.
 fn handle_saving(folder: io.Folder, edit state: State) {
-  if state.app.visit != state.saved and ui.every("save", save_interval) {
+  is_due = if state.app.visit == state.saved {
+    ui.every("check visit", check_interval)
+  } else {
+    ui.every("save", save_interval)
+  }
+
+  if is_due {
     state.app.save_failure = none
-    save_changes(folder, edit state) catch e {
+    keep_saved(folder, edit state) catch e {
       state.app.save_failure = "The visit isn't saved: {e.message}"
     }
   }
@@ -84,7 +101,7 @@ fn handle_quote(folder: io.Folder, edit app: App) {
     app.quote_file = none
   }
 
-  if app.screen is :quote and (ui.every("check", check_interval) or app.quote_file is none) {
+  if app.screen is :quote and (ui.every("check quote", check_interval) or app.quote_file is none) {
     app.quote_file = check_quote(folder, app.quote)
   }
 }
@@ -139,7 +156,7 @@ fn save_or_print(folder: io.Folder, edit state: State) {
     any Console.print(text) returned _ { text == (old state.app.visit).to_json() }
   }
 
-  save_changes(folder, edit state) catch e {
+  keep_saved(folder, edit state) catch e {
     Console.print(state.app.visit.to_json())
     fail Problem { message: "can't save the visit, so it's printed above: {e.message}" }
   }
@@ -157,9 +174,11 @@ fn run(options: Options) -> ui.Ending {
 
   supplied = Supplied.load(options.kits?.path(), options.weather?.path())
   (folder, _lock) = records.claim_folder(options.folder.path())
-  saved = records.load_visit(folder, supplied.weather)
+  found = records.load_visit(folder, supplied.weather)
+  saved = found else Visit.new(supplied.weather)
+  own: List<Visit> = if found is none { [] } else { [saved] }
   today = time.date(Clock.now() + kenya_offset)
-  var state = State { app: App.new(supplied, saved, today), saved, own: [saved] }
+  var state = State { app: App.new(supplied, saved, today), saved, own }
   ending = run_on_screen(folder, edit state) catch problem {
     save_or_print(folder, edit state)
     fail problem

@@ -1,6 +1,5 @@
 // These tests run the real main on a fake terminal. Time is simulated, so waiting takes no time.
 import file_details
-import json
 import random
 import sockets { FakeSignals }
 import system { FakeDisk, FakeEnv, FakeLog, FakeStdin, FakeStdout }
@@ -19,10 +18,12 @@ with Env = FakeEnv { vars: Map(), arguments: ["amina"] },
   Stdout, Console = FakeStdout.new(),
   Terminal = FakeTerminal.new()
 
-fn saved_names() -> List<Text> {
-  folder = io.Folder.open_to_read("amina")
-  records.load_visit(folder, Supplied.samples().weather).appliances.map(item => item.name)
+fn saved_visit() -> Visit {
+  records.load_visit(io.Folder.open_to_read("amina"), Supplied.samples().weather)
+    else panic("it's been saved")
 }
+
+fn saved_names() -> List<Text> { saved_visit().appliances.map(item => item.name) }
 
 test "q quits, and the terminal is put back" {
   // If the q were lost, the program would rightly keep running.
@@ -479,7 +480,7 @@ test "quote.txt is called up to date exactly if it's this visit's quote, from an
     if Fs.files.get("amina/quote.txt") != before { written_on = time.date(Clock.now() + 3h) }
 
     supplied = Supplied.samples()
-    visit = records.load_visit(io.Folder.open_to_read("amina"), supplied.weather)
+    visit = saved_visit()
     expected = match Fs.files.get("amina/quote.txt") {
       none => statuses[0]
       some(file) if quote.write(visit, supplied, written_on) is some(page) and file == page =>
@@ -700,7 +701,7 @@ test "whatever happens to its file, and whenever, a visit ends up in its folder 
   run_as_written()
   visit_with([])
   seed = each(0..150)
-  opened = json.decode_saved<Visit>(io.read("amina/visit.json"))
+  opened = saved_visit()
   (code, (visit, foreign)) = tasks.all(
     () => main(),
     () => {

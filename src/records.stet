@@ -25,7 +25,7 @@ pub fn claim_folder(path: Path) -> (io.Folder, io.Lock) {
 }
 
 // Returns none only if the file is missing.
-fn read_visit(folder: io.Folder) -> Visit? {
+pub fn read_visit(folder: io.Folder) -> Visit? {
   claim if succeeds {
     if result is some(visit) {
       any json.decode_saved<Visit> returned decoded { decoded == visit }
@@ -44,15 +44,15 @@ fn read_visit(folder: io.Folder) -> Visit? {
   }
 }
 
-// Returns a new visit only if none has been saved, so a file that can't be read is never replaced.
-pub fn load_visit(folder: io.Folder, table: [Day]) -> Visit {
+// Returns none only if no visit has been saved, so a file that can't be read is never replaced.
+pub fn load_visit(folder: io.Folder, table: [Day]) -> Visit? {
   claim if succeeds {
-    any read_visit(_) returned found { found is none or found == result }
+    any read_visit(_) returned found { found == result }
   }
 
-  claim if succeeds { result.unknown_day(table) is none }
+  claim if succeeds and result is some(visit) { visit.unknown_day(table) is none }
 
-  visit = read_visit(folder) else return Visit.new(table)
+  visit = try read_visit(folder)
   if visit.unknown_day(table) is some(name) {
     fail Problem {
       message: "the visit has a test day called {name}, but the weather table doesn't",

@@ -29,6 +29,8 @@ pub fn Visit.to_json(self) -> Text { "{json.pretty(json.encode(self))}\n" }
 
 // A new visit is tested on a good day, and then on two bad ones.
 pub fn Visit.new(table: [Day]) -> Visit {
+  claim result.unknown_day(table) is none
+
   dullest = weather.dullest(table).name
   Visit { test_days: [weather.sunniest(table).name, dullest, dullest] }
 }
