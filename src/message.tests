@@ -163,6 +163,36 @@ test "the longest ending and the longest price are both kept whole" {
       + "2 appliances. Only on a timetable, with essentials moved, shortened and dropped."
 }
 
+const with_changes = "It works only with these changes:"
+
+test "a timetable's message lists what changes, and sends the customer to the quote for the rest" {
+  household = four_essentials[..3] + [two_phones]
+  expect sample_message(visit_to("", household, "Taa 20"))
+    == "SAMPLE quote: Taa 20, KSh 12,900. {with_changes} Security light 19-1; Phone x2 11-13."
+
+  start = "SAMPLE quote: Taa 10, KSh 6,500. {with_changes} "
+    + "Kitchen lamp 18-20; Bedroom lamp 20-21; Security light 19-20"
+  whole = sample_message(visit_to("", household + [television], "Taa 10"))
+  expect whole == "{start}; Phone x2 12-13; no Television." and whole.char_count() == 159
+  cut = sample_message(visit_to("", household + [television, extra("Radio", 5, "18-22")], "Taa 10"))
+  expect cut == "{start} and 3 more (see full quote)." and cut.char_count() == 156
+}
+
+test "a timetable's message says that the home loses its lamps" {
+  household = [
+    Appliance { ..fixed_phones, count: 3 },
+    Appliance { ..two_lamps, hours: at("19-21") },
+  ]
+  expect sample_message(visit_to("Amina", household, "Taa 10"))
+    == "SAMPLE quote for Amina: Taa 10, KSh 6,500. {with_changes} Phone x3 19-20; no Lamp x2."
+}
+
+test "a change says which of two rows with one name it's for, whatever their capitals" {
+  household = [essential(each("Lamp", "LAMP"), 3, "18-22"), essential("Lamp", 2, "19-6")]
+  expect sample_message(visit_to("", household, "Taa 10"))
+    == "SAMPLE quote: Taa 10, KSh 6,500. {with_changes} Lamp 19-22 (2 W, was 19-6)."
+}
+
 // The rest of this file shortens the full quote by hand, as the agent used to.
 
 fn some_letters(edit rng: random.Rng, most: Int) -> Text {
