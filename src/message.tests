@@ -193,7 +193,7 @@ test "a change says which of two rows with one name it's for, whatever their cap
     == "SAMPLE quote: Taa 10, KSh 6,500. {with_changes} Lamp 19-22 (2 W, was 19-6)."
 }
 
-// The rest of this file shortens the full quote by hand, as the agent used to.
+// The next part of this file shortens the full quote by hand, as the agent used to.
 
 fn some_letters(edit rng: random.Rng, most: Int) -> Text {
   List.filled_by(rng.below(most + 1), _ => ["a", "b", "ũ", "光"][rng.below(4)]).join("")
@@ -323,4 +323,46 @@ test "the message is the full quote, shortened only as far as needed, for homes 
   }
 
   expect seen == Set.of(phrases)
+}
+
+// The hours that a customer would give this appliance on reading the entry, if it could mean it.
+fn hours_told(words: Str, item: Appliance) -> Hours? {
+  (change, aside) = words.cut_text(" (")
+  was = if item.hours == at("0-24") { "all day" } else { "{item.hours}" }
+  if aside is some(text) and text != "{F64(item.watts.units) / 10.0} W, was {was})" { return none }
+
+  name = "{item.name} x{item.count}".trim_suffix(" x1")
+  if change == "no {name}" { Hours.new() } else { Hours.read(try change.strip_prefix("{name} ")) }
+}
+
+// This uses none of the rules for ordering or shortening the list.
+test "whoever makes a message's changes has the timetable, or is sent to the quote for the rest" {
+  var seen = Set<Bool>()
+  for seed in 0..1500 {
+    (drawn, supplied) = some_visit(seed)
+    var visit = drawn, rng = random.new(seed)
+    for edit item in visit.appliances {
+      item.name = ["Lamp", "lamp", "Security light", item.name][rng.below(4)]
+    }
+
+    days = visit.conditions(supplied.weather)
+    :rationing(rationing) =
+      verdict.reach(supplied, visit.appliances, days, visit.choice(supplied.kits)) else continue
+    text = write(visit, supplied) else "none"
+    list = (text.cut_last(':').1 else "").trim().trim_suffix(".")
+
+    var kept = copy visit.appliances
+    for words in list.cut_text(" and ").0.split_text("; ") {
+      for index, entered in visit.appliances {
+        if hours_told(words, entered) is some(told) { kept[index].hours = told }
+      }
+    }
+
+    untold = rationing.timetable.count(given => not kept.has(given))
+    pointers = ["{untold} more", untold.with_noun("appliance", "appliances")]
+    expect (untold > 0) == pointers.any(words => text.ends_with(" {words} (see full quote)."))
+    seen.add(untold > 0)
+  }
+
+  expect seen.size == 2
 }
