@@ -1,8 +1,7 @@
 # Notes
 
 ## Open questions
-- Are the text message's further words right? The ticket gives none, but the message is a quote that says that the lights stay on, so rules 8 and 12 need some. They're under "Other rules". A timetable's words don't name the essentials that change, since names of any length couldn't always fit.
-- Should a message be held to fewer characters if a name has a letter such as "ũ"? It's counted as one character here, but a phone may then send the message in parts of about 70.
+None.
 
 ## Rules that must always hold
 1. The recommended kit keeps my essential appliances on through every hour of the test days.
@@ -20,6 +19,7 @@
 13. The hours that I entered are never changed by a choice, a timetable or a quote.
 14. A text message is never longer than 160 characters.
 15. A text message's kit and price are always those of the full quote, and the price is never cut.
+16. A timetable's message names every change, or sends me to the full quote for the rest.
 
 ## Other rules
 - Only the essentials' demand rejects a kit. The quote names each extra that would overload it.
@@ -65,12 +65,14 @@
 - The Quote screen says "Not written yet", "quote.txt is up to date" or "quote.txt is out of date", by what the file holds, which it reads every second. A different date alone doesn't make it out of date, but having nothing to quote does. If the file can't be read, it says that instead, and why.
 - `s` on the Quote screen switches between the full quote and its text message, which has its length below it. The screen always opens on the full quote, and `w` always writes that. With nothing to quote, `s` does nothing.
 - A message reads "Solar quote for Amina: Nyumba 50, KSh 27,500. The lights stay on with Lamp x2 18-22; Phone x2 19-21."
-  - It lists what the full quote says that the kit can run, in the same order, and with a timetable's hours if there is one. A count of one is left out, and 24 hours are "all day".
+  - It lists what the full quote says that the kit can run, in the same order. A count of one is left out, and 24 hours are "all day".
   - With no customer's name, it begins "Solar quote:". "SAMPLE" replaces "Solar" while either sample table is in use.
   - If the full quote offers no kit, all that follows the colon is "no kit to offer."
   - If the full quote has the WARNING for the kit that it offers, the message ends "That lasts through the test days, but not for good."
-  - With a timetable, it ends "Only on a timetable, with essentials moved, shortened and dropped.", with just the words that apply, and "an essential" if only one changes. An essential is moved if it gets an hour that wasn't its own, shortened if it gets fewer, and dropped if it gets none.
-- A message that's too long is shortened in this order, and only as far as needed. Those endings count towards its length, and are never cut. A character is a Unicode code point.
+- After the price, a timetable's message says only "It works only with these changes:", and lists every appliance whose hours differ from those entered. Essentials come first, and otherwise they're in the order entered.
+  - An entry has the new hours, as in "Phone x2 11-13", or reads "no Lamp x2".
+  - If any other row has the same name, whatever the capitals, the entry adds its watts each and its entered hours: "(2 W, was 19-6)", or "(60 W, was all day)".
+- A message that's too long is shortened in this order, and only as far as needed. The caution and "(see full quote)" count towards its length, and are never cut. A character is a Unicode code point.
   1. The customer's name is left out.
-  2. Appliances come off the end of the list, which then ends "and 2 more", or reads "4 appliances" or "1 appliance" if none is left.
+  2. Appliances come off the end of the list, which then ends "and 2 more", or reads "4 appliances" or "1 appliance" if none is left. A timetable's list then adds "(see full quote)".
   3. The kit's name is cut in the middle, with "...".

@@ -43,9 +43,12 @@ pub fn Appliance.title(self) -> Text {
   if @count == 1 { @name } else { "{@name} ({@count})" }
 }
 
+pub fn Appliance.watts_text(self) -> Text {
+  "{@watts.text().without_trailing_zeros().with_commas()} W"
+}
+
 pub fn Appliance.rating_text(self) -> Text {
-  watts = "{@watts.text().without_trailing_zeros().with_commas()} W"
-  if @count == 1 { watts } else { "{@count} × {watts}" }
+  if @count == 1 { @watts_text() } else { "{@count} × {@watts_text()}" }
 }
 
 pub fn Appliance.running_text(self) -> Text { "running {@running_percent}% of the time" }

@@ -1,6 +1,8 @@
 // The quote as one text message, which for most customers is the only one that they keep.
+import unicode
 import ./account
 import ./appliances { Appliance, essentials }
+import ./hours { Hours }
 import ./kits { Kit }
 import ./model
 import ./supplied { Supplied }
@@ -8,6 +10,9 @@ import ./verdict
 import ./visit { Visit }
 
 pub const max_length = 160
+
+// What follows the price. `if_shortened` comes after a list that has lost entries.
+type Listing { opening: Text, entries: List<Text>, if_shortened: Text = "", ending: Text = "" }
 
 // Returns none if there's no full quote.
 pub fn write(visit: Visit, supplied: Supplied) -> Text? {
@@ -19,24 +24,32 @@ pub fn write(visit: Visit, supplied: Supplied) -> Text? {
   claim (result is none) == (reached is :nothing_essential | :unlisted_choice)
   claim if result is some(text) {
     match reached.offered() {
-      some(kit) => any offer_text(_, _, named, _, _) returned written {
+      some(kit) => any offer_text(_, _, named, _) returned written {
         named == kit and written == text
       }
       none => text.ends_with(": no kit to offer.")
     }
   }
 
-  // The lights stay on as it says, and for good unless it ends with the caution.
-  claim before offer_text(_, _, kit, load, ending) {
-    model.lasts(kit, load, tested)
+  // A list of what runs has every essential as it was entered. The lights stay on with it, and for
+  // good unless it ends with the caution.
+  claim before what_runs(load, ending) {
+    reached.offered() is some(kit)
+      and load.filter(item => item.is_essential)
+        == visit.appliances.filter(item => item.is_essential)
+      and model.lasts(kit, load, tested)
       and (model.can_keep_up(kit, load, supplied.weather, tested.shade)
         or ending.ends_with(account.caution))
   }
 
-  // It has every essential as it was entered, unless it ends by saying that it's a timetable.
-  claim before offer_text(_, _, _, load, ending) {
-    load.filter(item => item.is_essential) == visit.appliances.filter(item => item.is_essential)
-      or ending.starts_with(" Only on a timetable, with ")
+  // A timetable works, and its message has all of its changes or sends the customer to the quote.
+  claim if reached is :rationing(rationing) and result is some(text) {
+    model.holds_up(rationing.kit, rationing.timetable, tested, supplied.weather)
+      and any what_changes(given, entered) returned listing {
+        given == rationing.timetable
+          and entered == visit.appliances
+          and (text.ends_with("{listing.whole()}.") or text.ends_with(" (see full quote)."))
+      }
   }
 
   is_sample = supplied.has_sample_kits or supplied.has_sample_weather
@@ -48,11 +61,11 @@ pub fn write(visit: Visit, supplied: Supplied) -> Text? {
       addressed(title, visit.customer, "no kit to offer.") else "{title}: no kit to offer."
     :offer(offer) => {
       ending = if offer.drain is none { "" } else { " {account.caution}" }
-      offer_text(title, visit.customer, offer.kit, offer.plan.runs, ending)
+      offer_text(title, visit.customer, offer.kit, what_runs(offer.plan.runs, ending))
     }
     :rationing(rationing) => {
-      ending = timetable_ending(rationing.timetable, visit.appliances)
-      offer_text(title, visit.customer, rationing.kit, rationing.timetable, ending)
+      changes = what_changes(rationing.timetable, visit.appliances)
+      offer_text(title, visit.customer, rationing.kit, changes)
     }
   }
 }
@@ -65,33 +78,42 @@ fn addressed(title: Str, customer: Str, body: Str) -> Text? {
 
 // The customer's name gives way first, then the list, and then the kit's name. The price and the
 // ending never do.
-fn offer_text(title: Str, customer: Str, kit: Kit, load: [Appliance], ending: Str) -> Text {
-  proved require title.size <= 12, ending.size <= 67
+fn offer_text(title: Str, customer: Str, kit: Kit, listing: Listing) -> Text {
+  proved require title.size <= 12
+  proved require listing.opening.size + listing.if_shortened.size + listing.ending.size <= 90
   claim result.char_count() <= 160
-  claim result.contains(", {kit.price_text()}. ") and result.ends_with(ending)
+  claim result.contains(", {kit.price_text()}. ") and result.ends_with(listing.ending)
+  claim result.ends_with("{listing.whole()}.{listing.ending}")
+    or result.ends_with("{listing.if_shortened}.{listing.ending}")
 
-  entries = entries_for(load)
-  middle = ", {kit.price_text()}. The lights stay on with "
-  body = "{kit.name}{middle}{entries.join("; ")}.{ending}"
+  ending = listing.ending
+  middle = ", {kit.price_text()}. {listing.opening} "
+  body = "{kit.name}{middle}{listing.whole()}.{ending}"
   if addressed(title, customer, body) is some(whole) { return whole }
 
   room = max_length - "{title}: {middle}.{ending}".char_count()
-  prove room >= 33  // That's enough for any number of appliances, and a name's three dots.
-  list = list_within(entries, room - kit.name.char_count())
+
+  // That's enough for any number of appliances, and a name's three dots.
+  prove room >= 33 + listing.if_shortened.size
+  list = listing.within(room - kit.name.char_count())
   "{title}: {name_within(kit.name, room - list.char_count())}{middle}{list}.{ending}"
 }
 
-// Keeps as many entries as fit. If none does, it gives their number, which may not fit either.
-fn list_within(entries: [Text], room: Int) -> Text {
-  claim result.char_count() <= max(room, 30)
+fn Listing.whole(self) -> Text { @entries.join("; ") }
 
-  whole = entries.join("; ")
+// Keeps as many entries as fit. If none does, it gives their number, which may not fit either.
+fn Listing.within(self, room: Int) -> Text {
+  claim result.char_count() <= max(room, 30 + @if_shortened.size)
+  claim result == @whole() or result.ends_with(@if_shortened)
+
+  whole = @whole()
   if whole.char_count() <= room { return whole }
 
-  var list: Text = if entries.size == 1 { "1 appliance" } else { "{entries.size} appliances" }
-  prove list.size <= 30  // A number has 19 digits at most.
-  for kept in 1..entries.size {
-    longer = "{entries[..kept].join("; ")} and {entries.size - kept} more"
+  number: Text = if @entries.size == 1 { "1 appliance" } else { "{@entries.size} appliances" }
+  prove number.size <= 30  // A number has 19 digits at most.
+  var list = "{number}{@if_shortened}"
+  for kept in 1..@entries.size {
+    longer = "{@entries[..kept].join("; ")} and {@entries.size - kept} more{@if_shortened}"
     if longer.char_count() > room { break }
     list = longer
   }
@@ -114,43 +136,46 @@ fn name_within(name: Str, room: Int) -> Text {
 }
 
 // As on the full quote, the essentials come first, and what has no hours is left out.
-fn entries_for(load: [Appliance]) -> List<Text> {
+fn what_runs(load: [Appliance], ending: Str) -> Listing {
   in_order = essentials(load) + load.filter(item => not item.is_essential)
-  in_order.filter(item => item.is_used()).map(entry)
+  entries = in_order.filter(item => item.is_used()).map(entry)
+  Listing { opening: "The lights stay on with", entries, ending }
+}
+
+fn what_changes(timetable: [Appliance], household: [Appliance]) -> Listing {
+  proved require timetable.size == household.size
+  claim every index, given in timetable {
+    if given.hours != household[index].hours {
+      any words in result.entries { words.starts_with(entry(given)) }
+    }
+  }
+
+  var rows_named = Map<Text, Int>()
+  for item in household { rows_named.increment(unicode.name_key(item.name)) }
+
+  var of_essentials = List<Text>(), of_extras = List<Text>()
+  for index, entered in household {
+    if timetable[index].hours == entered.hours { continue }
+    var words = entry(timetable[index])
+    if rows_named[unicode.name_key(entered.name)] > 1 {
+      words.add(" ({entered.watts_text()}, was {hours_text(entered.hours)})")
+    }
+
+    if entered.is_essential { of_essentials.push(words) } else { of_extras.push(words) }
+  }
+
+  Listing {
+    opening: "It works only with these changes:",
+    entries: of_essentials + of_extras,
+    if_shortened: " (see full quote)",
+  }
 }
 
 fn entry(item: Appliance) -> Text {
-  count = if item.count == 1 { "" } else { " x{item.count}" }
-  hours = if item.hours.count() == 24 { "all day" } else { "{item.hours}" }
-  "{item.name}{count} {hours}"
+  name: Text = if item.count == 1 { item.name } else { "{item.name} x{item.count}" }
+  if item.is_used() { "{name} {hours_text(item.hours)}" } else { "no {name}" }
 }
 
-// Says what a timetable does to the essentials. It names none, so that there's always room for it.
-fn timetable_ending(timetable: [Appliance], household: [Appliance]) -> Text {
-  claim result.size <= 67
-
-  var changed = 0, is_moved = false, is_shortened = false, is_dropped = false
-  for index, entered in household {
-    given = timetable[index].hours
-    if not entered.is_essential or given == entered.hours { continue }
-    changed += 1
-    if not given.is_within(entered.hours) { is_moved = true }
-    if 0 < given.count() < entered.hours.count() { is_shortened = true }
-    if given.count() == 0 { is_dropped = true }
-  }
-
-  subject = if changed == 1 { "an essential" } else { "essentials" }
-  " Only on a timetable, with {subject} {changes_in_words(is_moved, is_shortened, is_dropped)}."
-}
-
-// A kit only gets a timetable if it can't carry the essentials as entered, so one of these is true.
-table changes_in_words(is_moved: Bool, is_shortened: Bool, is_dropped: Bool) -> Str {
-  true  | true  | true  => "moved, shortened and dropped"
-  true  | true  | false => "moved and shortened"
-  true  | false | true  => "moved and dropped"
-  false | true  | true  => "shortened and dropped"
-  true  | false | false => "moved"
-  false | true  | false => "shortened"
-  false | false | true  => "dropped"
-  false | false | false => panic("a timetable changes some essential's hours")
+fn hours_text(in_use: Hours) -> Text {
+  if in_use.count() == 24 { "all day" } else { "{in_use}" }
 }

@@ -71,21 +71,20 @@ test "a warning about the kit to run everything isn't put on the one that's offe
   expect sample_message(visit).ends_with("The lights stay on with Lamp 18-20.")
 }
 
-test "a timetable's message has its hours, and says what happens to the essentials" {
+const with_changes = "It works only with these changes:"
+
+test "a timetable's message has the new hours of what's moved or shortened" {
   expect sample_message(visit_to("Amina", [two_lamps, two_phones], "Taa 20"))
-    == "SAMPLE quote for Amina: Taa 20, KSh 12,900. The lights stay on with "
-      + "Lamp x2 18-22; Phone x2 11-13. Only on a timetable, with an essential moved."
+    == "SAMPLE quote for Amina: Taa 20, KSh 12,900. {with_changes} Phone x2 11-13."
   expect sample_message(visit_to("", [two_lamps, fixed_phones], "Taa 20"))
-    .ends_with("Lamp x2 18-21; Phone x2 19-21. Only on a timetable, with an essential shortened.")
-  expect sample_message(visit_to("", [two_lamps, two_phones], "Taa 10")).ends_with(
-    "Lamp x2 18-20; Phone x2 12-13. Only on a timetable, with essentials moved and shortened."
-  )
+    .ends_with("{with_changes} Lamp x2 18-21.")
+  expect sample_message(visit_to("", [two_lamps, two_phones], "Taa 10"))
+    .ends_with("{with_changes} Lamp x2 18-20; Phone x2 12-13.")
 }
 
 test "an essential that a timetable drops isn't just left off the list" {
   expect sample_message(visit_to("", [television, lamp, refrigerator], "Nyumba 50"))
-    == "SAMPLE quote: Nyumba 50, KSh 27,500. The lights stay on with "
-      + "Lamp 18-22; Television 19-21. Only on a timetable, with an essential dropped."
+    == "SAMPLE quote: Nyumba 50, KSh 27,500. {with_changes} no Refrigerator; Television 19-21."
 }
 
 const four_essentials: List<Appliance> = [
@@ -156,14 +155,13 @@ test "a kit's name that's shorter than the dots stays whole in a full message" {
   expect text.char_count() == 160
 }
 
-test "the longest ending and the longest price are both kept whole" {
+test "the longest wording and the longest price are both kept whole" {
   household = [Appliance { ..two_lamps, hours: at("18-24") }, two_phones, refrigerator]
-  expect message_for_kit("Jua Home System 500X with television", household)
-    == "SAMPLE quote: Jua Home ...elevision, KSh 1,000,000,000. The lights stay on with "
-      + "2 appliances. Only on a timetable, with essentials moved, shortened and dropped."
+  name = "Jua Home System 500X with 24 inch television and radio bundle"
+  expect message_for_kit("{name} B", household)
+    == "SAMPLE quote: Jua Home System 500X with 24 ...television and radio bundle B, "
+      + "KSh 1,000,000,000. {with_changes} 3 appliances (see full quote)."
 }
-
-const with_changes = "It works only with these changes:"
 
 test "a timetable's message lists what changes, and sends the customer to the quote for the rest" {
   household = four_essentials[..3] + [two_phones]
@@ -191,6 +189,12 @@ test "a change says which of two rows with one name it's for, whatever their cap
   household = [essential(each("Lamp", "LAMP"), 3, "18-22"), essential("Lamp", 2, "19-6")]
   expect sample_message(visit_to("", household, "Taa 10"))
     == "SAMPLE quote: Taa 10, KSh 6,500. {with_changes} Lamp 19-22 (2 W, was 19-6)."
+}
+
+test "a namesake that's dropped has its watts each and its entered hours too" {
+  household = [lamp, Appliance { ..essential("Lamp", 2.5, "0-24"), count: 2 }]
+  expect sample_message(visit_to("", household, "Taa 10"))
+    .ends_with("{with_changes} no Lamp x2 (2.5 W, was all day).")
 }
 
 // The next part of this file shortens the full quote by hand, as the agent used to.
@@ -232,26 +236,18 @@ fn list_on(page: Str, household: [Appliance]) -> List<Appliance> {
   })
 }
 
-fn ending_for(page: Str, listed: [Appliance], household: [Appliance]) -> Text {
-  if page.contains("WARNING: These") { return " {fixtures.caution}" }
-  if not page.contains("KEEP TO THIS TIMETABLE") { return "" }
+fn plain_entry(item: Appliance) -> Text {
+  "{item.name} x{item.count} {item.hours}".replace(" x1 ", " ").replace(" 0-24", " all day")
+}
 
-  var words = Set<Text>()
-  changed = household.filter(item => item.is_essential and item.is_used() and not listed.has(item))
-  for entered in changed {
-    given = listed.first_where(item => item.name == entered.name)?.hours else Hours.new()
-    if given.count() < entered.hours.count() {
-      words.add(if given.count() == 0 { "dropped" } else { "shortened" })
+fn plain_changes(listed: [Appliance], household: [Appliance]) -> List<Text> {
+  changed = household.filter(item => item.is_used() and not listed.has(item))
+  changed.sorted_by(item => not item.is_essential).map(entered => {
+    match listed.first_where(item => item.name == entered.name) {
+      some(given) => plain_entry(given)
+      none => copy "no {entered.name} x{entered.count}".trim_suffix(" x1")
     }
-
-    for hour in 0..24 {
-      if given.has(hour) and not entered.hours.has(hour) { words.add("moved") }
-    }
-  }
-
-  in_order = ["moved", "shortened", "dropped"].filter(word => words.has(word))
-  changes = in_order.join(" and ").replace("moved and shortened and", "moved, shortened and")
-  " Only on a timetable, with {if changed.size == 1 { "an essential" } else { "essentials" }} {changes}."
+  })
 }
 
 // Every form of the message, in the order that the rules try them.
@@ -263,12 +259,16 @@ fn drafts_from(page: Str, visit: Visit) -> List<Text> {
 
   name = "Kit{between(page, " Kit", ": KSh ")}"
   listed = list_on(page, visit.appliances)
-  entries = listed.map(item => {
-    "{item.name} x{item.count} {item.hours}".replace(" x1 ", " ").replace(" 0-24", " all day")
-  })
+  is_timetable = page.contains("KEEP TO THIS TIMETABLE")
+  entries = if is_timetable {
+    plain_changes(listed, visit.appliances)
+  } else {
+    listed.map(plain_entry)
+  }
 
-  middle = ", KSh {between(page, ": KSh ", " ")}. The lights stay on with "
-  end = ".{ending_for(page, listed, visit.appliances)}"
+  opening = if is_timetable { with_changes } else { "The lights stay on with" }
+  middle = ", KSh {between(page, ": KSh ", " ")}. {opening} "
+  end = if page.contains("WARNING: These") { ". {fixtures.caution}" } else { "." }
   var drafts: List<Text> = ["Solar quote{named}: {name}{middle}{entries.join("; ")}{end}"]
   var list = ""
   for lost in 0..=entries.size {
@@ -278,6 +278,7 @@ fn drafts_from(page: Str, visit: Visit) -> List<Text> {
       list = if lost == 1 { "1 appliance" } else { "{lost} appliances" }
     }
 
+    if lost > 0 and is_timetable { list.add(" (see full quote)") }
     drafts.push("Solar quote: {name}{middle}{list}{end}")
   }
 
@@ -300,13 +301,12 @@ const phrases: List<Text> = [
   " appliances.",
   "...",
   "not for good",
-  "an essential moved.",
-  "an essential shortened.",
-  "an essential dropped.",
-  "moved and shortened.",
-  "moved and dropped.",
-  "s shortened and dropped.",
-  "moved, shortened and dropped.",
+  "changes: Thing",
+  "changes: no Thing",
+  "; no Thing",
+  " more (see full quote).",
+  "1 appliance (see full quote).",
+  " appliances (see full quote).",
 ]
 
 test "the message is the full quote, shortened only as far as needed, for homes of every kind" {

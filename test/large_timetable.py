@@ -60,7 +60,7 @@ try:
     # Kit 1's battery has 18 dark hours for each.
     press(b"3c", b"Chosen: Kit 1,")
     assert written_quote().count("Instead of 13:00-12:00. 1 hour fewer.\n") == 200
-    press(b"s", b"153 of 160 characters")
+    press(b"s", b"150 of 160 characters")
 finally:
     form.kill()
     form.wait()
