@@ -786,3 +786,22 @@ test "a message wraps only at its spaces, so that a price or a range of hours is
   screen = form.press("4s")
   expect unwrapped(screen).contains(form.app.message else "none")
 }
+
+const refrigerator = Appliance { ..essential("Refrigerator", 60, "0-24"), running_percent: 35 }
+
+test "the quote gives up an extra television, and not the essential refrigerator" {
+  var form = Form([lamp, refrigerator, extra("Television", 30, "6-8, 18-23")])
+  page = form.read_quote()
+  expect page.contains("Familia 200: KSh 89,000")
+  expect between(page, "when the battery runs flat. ", " To run everything")
+    == "Go without the Television altogether and the lights stay on."
+}
+
+test "the quote and the Kits screen give up an extra, or all of them, and not the only lamp" {
+  var form = Form([lamp, extra("Radio", 3, "6-9, 12-14, 19-22")])
+  advice = "Go without the Radio altogether and the lights stay on."
+  expect form.read_quote().contains("Taa 10: KSh 6,500") and form.read_quote().contains(advice)
+  expect unwrapped(form.press("3")).contains(advice)
+  expect unwrapped(form.press("1t19-23\r3"))
+    .contains("Go without the extras and the lights stay on.")
+}
