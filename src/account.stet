@@ -32,6 +32,13 @@ pub fn of_trial(
 
   claim before change(cut) { cut.is_cure(kit, household, conditions) }
 
+  // No essential's habit is ever blamed when giving up extras would do.
+  claim before habit(cut, load, _) {
+    if model.lasts(kit, household.filter(item => item.is_essential), conditions) {
+      load.get(cut.appliance) is some(item) and not item.is_essential
+    }
+  }
+
   // An account that ends in a promise has the caution, unless the promise holds for good.
   spec unshaded = Conditions { ..conditions, shade: Hours.new() }
   claim if model.lasts(kit, household, conditions) {
