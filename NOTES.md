@@ -9,7 +9,7 @@ None.
 3. I'm never recommended a kit whose output is less than my essential appliances draw at once.
 4. Use that crosses midnight is counted once, in full.
 5. What the quote says that the kit can run, it can run, all together.
-6. If I'm told that changing a habit keeps the lights on, it does, through the test days.
+6. If I'm told that changing a habit or going without extras keeps the lights on, it does, through the test days.
 7. A visit that I've entered isn't lost or overwritten without my being told. When I quit, it's in its folder, or it's printed and I'm told.
 8. Whenever I'm told with no warning that the lights stay on, they would for good in at least one kind of weather in the table.
 9. A quote that's been written is never lost by writing another, even if the disk fills or the power fails partway.
@@ -20,6 +20,7 @@ None.
 14. A text message is never longer than 160 characters.
 15. A text message's kit and price are always those of the full quote, and the price is never cut.
 16. A timetable's message names every change, or sends me to the full quote for the rest.
+17. I'm never advised to cut an essential when giving up extras would do.
 
 ## Other rules
 - Only the essentials' demand rejects a kit. The quote names each extra that would overload it.
@@ -48,8 +49,13 @@ None.
 - Every other promise is judged by that rule too, with the appliances, hours and shade that it speaks of. Where the rule would warn, a cell of the Kits table reads "test days only" and isn't green. A sentence that says that the lights stay on, or that moving out of the shade would be enough, is followed by "That lasts through the test days, but not for good.", unless the quote's WARNING follows it.
 - Wherever the quote lists an appliance, it gives its rating, its hours and any running percentage below 100. One with no hours is listed as not tested.
 - When any appliance that has hours runs less than 100% of the time, the quote says that a motor's extra power to start wasn't tested.
-- A habit is one unbroken stretch of one appliance's use. The advice stops it earlier, starts it later or drops it. Extras give way first, then the change of the fewest hours, and then the one that saves the most energy. What's on all day is only ever dropped whole.
+- A habit is one unbroken stretch of one appliance's use. A change stops it earlier, starts it later or drops it. The change of the fewest hours is advised, and then the one that saves the most energy. What's on all day is only ever dropped whole.
+- If the kit carries the essentials alone through the test days, or there are none, the advice is the first of these that's enough. Only otherwise does it name an essential's habit.
+  1. A change to one habit of an extra.
+  2. "Go without the Television altogether". It's the extra with the fewest hours, then the most energy saved, and then the first entered.
+  3. "Go without the extras".
 - If two appliances share a name and a habit's hours but draw differently, the advice gives the rating of the one that it means.
+- An extra that's to go altogether is told apart from every row with its name, whatever the capitals: by its rating and running percentage, as in "Radio (6 W)", by its hours if a namesake draws the same, and by "extra" if an essential has the same hours too.
 - Overlapping ranges merge. A range such as `6-6` is refused as unclear.
 - A new visit is tested on the table's sunniest day, and then its dullest twice. There's always at least one test day.
 - The tables are optional, and a visit doesn't remember them. Every screen shows "SAMPLE KITS", "SAMPLE WEATHER" or "SAMPLE KITS AND WEATHER" while the built-in ones are in use.

@@ -1,7 +1,7 @@
 // Says in plain words how a trial went, for the agent's screen and the customer's quote alike.
 import unicode
 import ./appliances { Appliance, demand_at, in_whole_units }
-import ./habits { Cut }
+import ./habits { Cut, Remedy }
 import ./hours { Hour, Hours, Span, clock, hour_after_dawn }
 import ./kits { Kit }
 import ./model
@@ -31,6 +31,9 @@ pub fn of_trial(
   }
 
   claim before change(cut) { cut.is_cure(kit, household, conditions) }
+  claim before instruction(remedy, load, _) {
+    load == household and remedy.works(kit, household, conditions)
+  }
 
   // No essential's habit is ever blamed when giving up extras would do.
   claim before habit(cut, load, _) {
@@ -113,14 +116,14 @@ fn advice(
   weather: [Day],
   home: [Appliance],
 ) -> Text {
-  claim every change(cut) returned _ {
-    model.can_keep_up(kit, cut.followed_by(household), weather, conditions.shade)
+  claim every instruction(remedy, _, _) returned _ {
+    model.can_keep_up(kit, remedy.followed_by(household), weather, conditions.shade)
       or result.ends_with(caution)
   }
 
-  if habits.smallest_cure(kit, household, conditions) is some(cut) {
-    words = "The habit that makes the difference is {habit(cut, household, home)}. {change(cut)} and the lights stay on."
-    return promise(words, kit, cut.applied_to(household), weather, conditions.shade)
+  if habits.gentlest_remedy(kit, household, conditions) is some(remedy) {
+    words = "{instruction(remedy, household, home)} and the lights stay on."
+    return promise(words, kit, remedy.applied_to(household), weather, conditions.shade)
   }
 
   cut = habits.greatest_help(kit, household, conditions)
@@ -131,27 +134,56 @@ fn advice(
     + "the hours with a power cut fall from {before} to {after}."
 }
 
+fn instruction(remedy: Remedy, household: [Appliance], home: [Appliance]) -> Text {
+  proved require if remedy is :one_habit(cut) { cut.is_well_formed() }
+
+  match remedy {
+    :one_habit(cut) =>
+      "The habit that makes the difference is {habit(cut, household, home)}. {change(cut)}"
+    :one_extra(index) =>
+      "Go without the {extra_title(household[index], household + home)} altogether"
+    :all_extras => "Go without the extras"
+  }
+}
+
 fn habit(cut: Cut, household: [Appliance], home: [Appliance]) -> Text {
-  title = distinct_title(household[cut.appliance], cut.habit, household + home)
+  item = household[cut.appliance]
+  rivals = namesakes(item, household + home).filter(other => other.hours.spans().has(cut.habit))
+  title = title_with(item, distinct_draw(item, rivals))
   if cut.habit.length == 24 { return "the always-on {title}" }
   "the {title} from {clock(cut.habit.start)} to {clock(cut.habit.end())}"
 }
 
-// Two rows may have the same name and hours, as every lamp starts out as "Lamp". The advice
-// wouldn't work on the wrong one, so they're told apart by what they draw.
-fn distinct_title(item: Appliance, stretch: Span, others: [Appliance]) -> Text {
-  key = unicode.name_key(item.name)
-  namesakes = others.filter(other => {
-    other.hours.spans().has(stretch) and unicode.name_key(other.name) == key
-  })
+// No habit is named with this, so a namesake that draws the same has to be ruled out too.
+fn extra_title(item: Appliance, others: [Appliance]) -> Text {
+  rivals = namesakes(item, others)
+  var details = distinct_draw(item, rivals)
+  alike = rivals.filter(other => distinct_draw(item, [other]).is_empty())
+  if alike.any(other => other.hours != item.hours) { details.push(item.hours.in_words()) }
+  if alike.any(other => other.hours == item.hours and other.is_essential) { details.push("extra") }
+  title_with(item, details)
+}
 
-  if namesakes.any(other => other.running_percent != item.running_percent) {
-    "{item.name} ({item.rating_text()}, {item.running_text()})"
-  } else if namesakes.any(other => other.rating_text() != item.rating_text()) {
-    "{item.name} ({item.rating_text()})"
+// Rows may have the same name, as every lamp starts out as "Lamp", and the advice wouldn't work on
+// the wrong one.
+fn namesakes(item: Appliance, others: [Appliance]) -> List<Appliance> {
+  key = unicode.name_key(item.name)
+  others.filter(other => unicode.name_key(other.name) == key)
+}
+
+// Says as much of what the appliance draws as sets it apart from its rivals.
+fn distinct_draw(item: Appliance, rivals: [Appliance]) -> List<Text> {
+  if rivals.any(other => other.running_percent != item.running_percent) {
+    [item.rating_text(), item.running_text()]
+  } else if rivals.any(other => other.rating_text() != item.rating_text()) {
+    [item.rating_text()]
   } else {
-    item.title()
+    []
   }
+}
+
+fn title_with(item: Appliance, details: [Text]) -> Text {
+  if details.is_empty() { item.title() } else { "{item.name} ({details.join(", ")})" }
 }
 
 // Whoever follows these words to the letter gives up exactly the hours that were tested.

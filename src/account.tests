@@ -101,8 +101,7 @@ test "a customer who follows the words gets what they promise" {
       == (not lasts and trial.carries(small, household, through(days.days)))
 
     if text.contains(" and the lights stay on.") {
-      habit = between(text, "makes the difference is ", ".")
-      expect trial.carries(small, obeying(household, habit, text), days)
+      expect trial.carries(small, fixtures.taking_advice(household, text), days)
     } else if text.contains("helps most") {
       changed = obeying(household, between(text, "Going without ", " helps most"), text)
       expect between(text, "fall from ", ".")
@@ -118,7 +117,8 @@ test "a customer who follows the words gets what they promise" {
 }
 
 const phrases: List<Text> = [
-  "never falls", "Wait until", "Switch it off", "Go without", "always-on", "helps most", "shade",
+  "never falls", "Wait until", "Switch it off", "Go without it", "altogether", "the extras",
+  "always-on", "helps most", "shade",
 ]
 
 test "an outage is put on the right day, at the turn of the day and of the night" {
@@ -142,4 +142,71 @@ test "of two rows with one name and the same hours, the advice says which, whate
   bulbs = Appliance { ..essential("Lamp", 0.5, "18-22"), count: 2 }
   expect in_words(kit(1, 35, 50), [bulbs, lamp], through([dark]))
     .contains("is the Lamp (10 W) from 18:00 to 22:00. Switch it off at 21:00")
+}
+
+// What's advised for one dark day, on a battery of this size.
+fn given_up(battery: kits.Rating, household: [Appliance]) -> Text {
+  text = in_words(kit(1, battery, 50), household, through([dark]))
+  between(text, "Go without ", " and the lights stay on. {caution}")
+}
+
+test "of the extras that would do, it's the fewest hours, the most energy, and then the first" {
+  radio = extra("Radio", 6, "7-8, 9-10")
+  fan = extra("Fan", 6, "11-12, 13-14")
+  expect given_up(60, [lamp, extra("Pump", 6, "6-7, 8-9, 10-11"), radio]) == "the Radio altogether"
+  expect given_up(56, [lamp, radio, Appliance { ..fan, watts: 7 }]) == "the Fan altogether"
+  expect given_up(54, [lamp, radio, fan]) == "the Radio altogether"
+  expect given_up(54, [fan, lamp, radio]) == "the Fan altogether"
+  expect given_up(51, [lamp, radio, fan]) == "the extras"
+}
+
+test "an extra that's to go altogether is told apart from its namesakes" {
+  radio = extra("Radio", 6, "7-8, 9-10")
+  (other, title) = each(
+    (essential("RADIO", 3, "18-22"), "Radio (6 W)"),
+    (
+      Appliance { ..essential("Radio", 6, "18-22"), running_percent: 50 },
+      "Radio (6 W, running 100% of the time)",
+    ),
+    (essential("Radio", 6, "18-20"), "Radio (07:00-08:00, 09:00-10:00)"),
+    (essential("Radio", 6, "7-8, 9-10"), "Radio (extra)"),
+  )
+  expect given_up(12, [other, radio]) == "the {title} altogether"
+}
+
+test "where the kit carries the essentials, the advice takes the least that it can from the extras" {
+  var seen = Set<Text>()
+  for seed in 0..1500 {
+    var rng = random.new(seed)
+    household = fixtures.some_household(edit rng)
+    small = fixtures.some_kit(edit rng)
+    days = fixtures.some_conditions(edit rng)
+    needs = appliances.essentials(household)
+    if trial.carries(small, household, days) or not trial.carries(small, needs, days) { continue }
+
+    text = in_words(small, household, days)
+    changed = fixtures.taking_advice(household, text)
+    expect appliances.essentials(changed) == needs and trial.carries(small, changed, days)
+
+    extras = household.filter(item => not item.is_essential)
+    is_a_habit_enough = extras.any(item => item.hours.spans().any(span => {
+      shortened = Appliance { ..item, hours: item.hours.minus(span) }
+      trial.carries(small, household.filter(other => other != item) + [shortened], days)
+    }))
+
+    enough = extras
+      .sorted_by(item => -item.hourly_energy())
+      .sorted_by(item => item.hours.count())
+      .filter(item => trial.carries(small, household.filter(other => other != item), days))
+    expected: Text = match (is_a_habit_enough, enough.first()) {
+      (true, _) => "The habit that makes the difference"
+      (false, some(item)) => "Go without the {item.title()} altogether"
+      (false, none) => "Go without the extras"
+    }
+
+    expect text.contains(expected)
+    seen.add(expected.words().last() else "")
+  }
+
+  expect seen.size == 3
 }

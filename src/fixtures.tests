@@ -187,6 +187,17 @@ pub fn obeying(household: [Appliance], named_habit: Str, text: Str) -> List<Appl
   changed
 }
 
+// The household of a customer who does what the text says will keep the lights on.
+pub fn taking_advice(household: [Appliance], text: Str) -> List<Appliance> {
+  if text.contains("Go without the extras") { return household.filter(item => item.is_essential) }
+  if text.contains(" altogether") {
+    title = between(text, "Go without the ", " altogether")
+    return household.filter(item => item.title() != title)
+  }
+
+  obeying(household, between(text, "makes the difference is ", "."), text)
+}
+
 // Returns the fullest notice of sample tables that's on a screen, or "" if there's none.
 pub fn sample_notice(screen: Str) -> Text {
   notices: List<Text> = ["SAMPLE KITS AND WEATHER", "SAMPLE KITS", "SAMPLE WEATHER", "SAMPLE"]

@@ -1,8 +1,8 @@
-// Finds the habit that makes the difference when the lights go out.
+// Finds the habit, or the extras, that make the difference when the lights go out.
 //
 // A habit is one unbroken stretch of one appliance's use, such as the television from 19:00 to
 // 23:00.
-import ./appliances { Appliance }
+import ./appliances { Appliance, essentials }
 import ./hours { Hour, Span }
 import ./kits { Kit }
 import ./model
@@ -148,6 +148,89 @@ pub fn smallest_cure(kit: Kit, household: [Appliance], conditions: Conditions) -
   none
 }
 
+// What a household can give up to keep the power on. `one_extra` has a position in the household.
+pub type Remedy = one_habit(Cut) | one_extra(Size) | all_extras
+
+// The household as it would be after the remedy.
+pub spec fn Remedy.followed_by(self, household: [Appliance]) -> [Appliance] {
+  match self {
+    :one_habit(cut) => cut.followed_by(household)
+    :one_extra(index) if index < household.size => household[..index] + household[index + 1..]
+    :one_extra(_) => household
+    :all_extras => household.filter(item => item.is_essential)
+  }
+}
+
+pub spec fn Remedy.works(self, kit: Kit, household: [Appliance], conditions: Conditions) -> Bool {
+  model.lasts(kit, @followed_by(household), conditions) and match self {
+    :one_habit(cut) => cut.is_possible(household)
+    :one_extra(index) => index < household.size and not household[index].is_essential
+    :all_extras => true
+  }
+}
+
+pub fn Remedy.applied_to(self, household: [Appliance]) -> List<Appliance> {
+  claim result == @followed_by(household)
+
+  match self {
+    :one_habit(cut) => cut.applied_to(household)
+    :one_extra(index) => household[..index] + household[index + 1..]
+    :all_extras => essentials(household)
+  }
+}
+
+// Returns the extra that it would be enough to go without. The fewest hours win, then the most
+// energy saved, and then the first.
+fn least_missed_extra(kit: Kit, household: [Appliance], conditions: Conditions) -> Size? {
+  claim if result is some(index) { Remedy.one_extra(index).works(kit, household, conditions) }
+  claim every other: Size {
+    if Remedy.one_extra(other).works(kit, household, conditions) { result is not none }
+  }
+
+  var enough = List<Size>()
+  for index, item in household {
+    invariant every other in 0..index {
+      if Remedy.one_extra(other).works(kit, household, conditions) { enough.size > 0 }
+    }
+
+    if item.is_essential { continue }
+    rest = Remedy.one_extra(index).applied_to(household)
+    if trial.carries(kit, rest, conditions) { enough.push(index) }
+  }
+
+  enough.min_by(index => (household[index].hours.count(), -household[index].daily_energy(), index))
+}
+
+pub fn gentlest_remedy(kit: Kit, household: [Appliance], conditions: Conditions) -> Remedy? {
+  claim if result is some(remedy) { remedy.works(kit, household, conditions) }
+  claim every other: Remedy {
+    if other.works(kit, household, conditions) { result is not none }
+  } by {
+    if other is :one_extra(index) { all_extras_are_enough(index, kit, household, conditions) }
+  }
+
+  // An essential is cut only if giving up the extras wouldn't do.
+  claim if result is some(:one_habit(cut)) and household[cut.appliance].is_essential {
+    not Remedy.all_extras.works(kit, household, conditions)
+  }
+
+  // An extra goes only if no change to an extra's habit would do, and all go only if no one would.
+  claim every cut: Cut {
+    if cut.is_cure(kit, household, conditions) and not household[cut.appliance].is_essential {
+      result is some(:one_habit(_))
+    }
+  }
+
+  claim every index: Size {
+    if Remedy.one_extra(index).works(kit, household, conditions) { result is not some(:all_extras) }
+  }
+
+  cure = smallest_cure(kit, household, conditions)
+  if not trial.carries(kit, essentials(household), conditions) { return :one_habit(try cure) }
+  if cure is some(cut) and not household[cut.appliance].is_essential { return :one_habit(cut) }
+  :one_extra(least_missed_extra(kit, household, conditions) else return :all_extras)
+}
+
 // Returns the habit whose loss leaves the fewest hours without power, unless none of them helps.
 pub fn greatest_help(kit: Kit, household: [Appliance], conditions: Conditions) -> Cut? {
   spec hours_out = model.hours_out(kit, household, conditions)
@@ -184,4 +267,19 @@ proof fn giving_up_is_enough(cut: Cut, kit: Kit, household: [Appliance], conditi
 
   prove model.asks_no_more(whole.followed_by(household), cut.followed_by(household))
   model.less_use_lasts(kit, whole.followed_by(household), cut.followed_by(household), conditions)
+}
+
+proof fn all_extras_are_enough(
+  index: Size,
+  kit: Kit,
+  household: [Appliance],
+  conditions: Conditions,
+) {
+  require Remedy.one_extra(index).works(kit, household, conditions)
+  claim Remedy.all_extras.works(kit, household, conditions)
+
+  rest = Remedy.one_extra(index).followed_by(household)
+  needs = rest.filter(item => item.is_essential)
+  prove needs == household.filter(item => item.is_essential)
+  model.less_use_lasts(kit, needs, rest, conditions)
 }

@@ -324,6 +324,30 @@ test "whichever appliance the advice could mean, it draws the same" {
   }
 }
 
+test "an extra that's to go altogether can't be taken for a row that's any different" {
+  var told = 0
+  for seed in 0..1000 {
+    var rng = random.new(seed)
+    household = home_of_namesakes(edit rng)
+    text = unwrapped(quote_for(household))
+    for rest in text.split_text("Go without the ").list()[1..] {
+      (name, details) = rest.cut_text(" altogether").0.trim_suffix(")").cut_text(" (")
+      meant = household.filter(item => {
+        row = listed([item]).trim_suffix(")").replace(" (", ", ")
+        facts = "{item.count}, {row}, {item.running_text()}"
+        item.name == name
+          and (details else "{item.count}").split_text(", ")
+            .all(it => facts.split_text(", ").has(it))
+      })
+
+      expect not meant.is_empty() and meant.all(item => item == meant[0] and not item.is_essential)
+      told += 1
+    }
+  }
+
+  expect told >= 100
+}
+
 test "a running time or a lack of hours is put on the appliance that has it" {
   household = [
     lamp,

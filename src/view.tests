@@ -516,7 +516,7 @@ fn check_promises(
   for ending in ["%.", "and the lights stay on.", "enough by itself."] {
     rest = text.cut_text(ending).1 else continue
     load = if ending == "and the lights stay on." {
-      fixtures.obeying(household, between(text, "makes the difference is ", "."), text)
+      fixtures.taking_advice(household, text)
     } else {
       copy household
     }
