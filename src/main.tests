@@ -717,3 +717,25 @@ test "whatever happens to its file, and whenever, a visit ends up in its folder 
     expect Log.lines.any(line => line.contains("it's printed above"))
   }
 }
+
+const no_hours = "Refrigerator is essential, but has no hours."
+
+test "nothing is recommended or quoted while an essential has no hours, even with a kit chosen" {
+  run_as_written()
+  _ = screen_after("l18-22\rr\x15\re{each("", "3c")}")
+  for keys in ["1", "2", "3", "4", "4s", "4w"] {
+    screen = screen_after(keys)
+    expect screen.contains(no_hours) and not screen.contains("►")
+    expect not screen.contains("QUOTE") and not screen.contains("160 characters")
+  }
+
+  expect file_names() == ["visit.json"]
+}
+
+test "an essential with no hours stops holding up the quote once it has some, or is an extra" {
+  run_as_written()
+  (keys, offered) = each(("\r0-24\r", "Familia 200: KSh 89,000"), ("e", "Taa 10: KSh 6,500"))
+  expect not screen_after("l18-22\rr\x15\re{keys}4w").contains(no_hours)
+  page = io.read_text("amina/quote.txt")
+  expect page.contains(offered) and page.contains("Not tested: Refrigerator") == (keys == "e")
+}
