@@ -17,6 +17,7 @@ type Listing { opening: Text, entries: List<Text>, if_shortened: Text = "", endi
 // Returns none if there's no full quote.
 pub fn write(visit: Visit, supplied: Supplied) -> Text? {
   claim if result is some(text) { text.char_count() <= 160 }
+  claim result is none or model.tests_every_essential(visit.appliances)
 
   // It's written from the same verdict as the full quote, and gives that kit's whole price.
   spec tested = visit.conditions(supplied.weather)

@@ -75,6 +75,11 @@ pub spec fn lasts(kit: Kit, household: [Appliance], conditions: Conditions) -> B
   stays_on_until(kit, household, conditions, conditions.days.size * 24)
 }
 
+// Any kit would keep on an essential that has no hours, so a trial says nothing about one.
+pub spec fn tests_every_essential(household: [Appliance]) -> Bool {
+  every item in household { not item.is_essential or item.hours.count() > 0 }
+}
+
 // The panel replaces a day's use, and the battery lasts from one such day into the next.
 pub spec fn keeps_up(kit: Kit, household: [Appliance], day: Day, shade: Hours) -> Bool {
   daily_yield(kit, day, shade) >= daily_use(household)

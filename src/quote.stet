@@ -46,6 +46,9 @@ pub fn write(visit: Visit, supplied: Supplied, today: time.Date) -> Text? {
     verdict.reach(supplied, visit.appliances, tested, visit.choice(supplied.kits)).offered() == kit
   }
 
+  // No quote leaves an essential out of its test.
+  claim result is none or model.tests_every_essential(visit.appliances)
+
   claim (result is none)
     == (visit.choice(supplied.kits) is :unlisted(_)
       or every item in visit.appliances { not item.is_essential or item.hours.count() == 0 })

@@ -220,6 +220,7 @@ pub spec fn is_right_recommendation(
 
 pub fn recommend(kits: [Kit], household: [Appliance], conditions: Conditions) -> Recommendation {
   claim is_right_recommendation(result, kits, household, conditions)
+  claim if result is :kit(_) { model.tests_every_essential(household) }
 
   needed = essentials(household)
   if not needed.any(item => item.is_used()) { return :nothing_essential }
