@@ -31,7 +31,8 @@ None.
 - Appliances that share an hour are taken to be on at the same moment, at their full watts. The running percentage lowers only the energy.
 - In an hour of overload the kit supplies nothing, and goes on charging.
 - Of two kits at one price, the one listed first is recommended.
-- Nothing is recommended or quoted until an essential appliance has some hours, even if a kit is chosen. If no kit will do and none is chosen, the quote offers none, and names the one with the fewest hours of outage, or the cheaper of two that tie.
+- Nothing is recommended or quoted until something is essential and every essential has hours, even if a kit is chosen. In place of the recommendation, every screen names the first that has none: "Refrigerator is essential, but has no hours." The Kits screen still shows its trials of the hours that there are.
+- If no kit will do and none is chosen, the quote offers none, and names the one with the fewest hours of outage, or the cheaper of two that tie.
 - Lamps and phones start as essential, and other appliances as extras. The quote tries the extras in the order entered, each on top of those that fitted.
 - `c` on the Kits screen chooses a kit, or clears the choice. It's saved by name, and every screen shows it. While the table lacks that name, the choice is kept, the screens say so, and there's nothing to quote. Choosing another kit replaces it.
 - The quote offers the chosen kit. Unless that's the recommended one, it says "You chose this kit.", and names the recommended kit and its price, or says that there's none. If the recommended kit would get the WARNING with the essentials alone, the caution below follows its name.
@@ -47,7 +48,7 @@ None.
 - With no kit or the recommended one chosen, the quote adds "HOW TO PAY LESS" for the cheapest kit whose timetable takes no hour from any essential, or the first listed of two that tie, if that's cheaper than the recommended kit or none is recommended. It speaks of the essentials alone, and says so if there are extras.
 - The quote warns about the kit that it offers, and about the kit to run everything, if no one kind of day in the weather table would keep it going day after day. It says whether the panel or the battery is too small.
 - Every other promise is judged by that rule too, with the appliances, hours and shade that it speaks of. Where the rule would warn, a cell of the Kits table reads "test days only" and isn't green. A sentence that says that the lights stay on, or that moving out of the shade would be enough, is followed by "That lasts through the test days, but not for good.", unless the quote's WARNING follows it.
-- Wherever the quote lists an appliance, it gives its rating, its hours and any running percentage below 100. One with no hours is listed as not tested.
+- Wherever the quote lists an appliance, it gives its rating, its hours and any running percentage below 100. An extra with no hours is listed as not tested.
 - When any appliance that has hours runs less than 100% of the time, the quote says that a motor's extra power to start wasn't tested.
 - A habit is one unbroken stretch of one appliance's use. A change stops it earlier, starts it later or drops it. The change of the fewest hours is advised, and then the one that saves the most energy. What's on all day is only ever dropped whole.
 - If the kit carries the essentials alone through the test days, or there are none, the advice is the first of these that's enough. Only otherwise does it name an essential's habit.

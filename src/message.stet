@@ -22,7 +22,7 @@ pub fn write(visit: Visit, supplied: Supplied) -> Text? {
   // It's written from the same verdict as the full quote, and gives that kit's whole price.
   spec tested = visit.conditions(supplied.weather)
   spec reached = verdict.reach(supplied, visit.appliances, tested, visit.choice(supplied.kits))
-  claim (result is none) == (reached is :nothing_essential | :unlisted_choice)
+  claim (result is none) == (reached is :incomplete | :unlisted_choice)
   claim if result is some(text) {
     match reached.offered() {
       some(kit) => any offer_text(_, _, named, _) returned written {
@@ -57,7 +57,7 @@ pub fn write(visit: Visit, supplied: Supplied) -> Text? {
   title = if is_sample { "SAMPLE quote" } else { "Solar quote" }
   conditions = visit.conditions(supplied.weather)
   match verdict.reach(supplied, visit.appliances, conditions, visit.choice(supplied.kits)) {
-    :nothing_essential | :unlisted_choice => none
+    :incomplete | :unlisted_choice => none
     :refusal(_) | :too_small(_, _) =>
       addressed(title, visit.customer, "no kit to offer.") else "{title}: no kit to offer."
     :offer(offer) => {

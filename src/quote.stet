@@ -16,7 +16,7 @@ import ./weather { Day }
 const page_width = 76
 const page_title = "SOLAR KIT QUOTE, "
 
-// Returns none if nothing essential has been entered, or the chosen kit isn't in the table.
+// Returns none if nothing is essential, an essential has no hours, or the chosen kit isn't listed.
 pub fn write(visit: Visit, supplied: Supplied, today: time.Date) -> Text? {
   // All that the page is told is true of the visit as it was entered.
   claim before Page.add_offer(_, offer, tested) {
@@ -50,8 +50,7 @@ pub fn write(visit: Visit, supplied: Supplied, today: time.Date) -> Text? {
   claim result is none or model.tests_every_essential(visit.appliances)
 
   claim (result is none)
-    == (visit.choice(supplied.kits) is :unlisted(_)
-      or every item in visit.appliances { not item.is_essential or item.hours.count() == 0 })
+    == (visit.choice(supplied.kits) is :unlisted(_) or not trial.is_ready_to_test(visit.appliances))
 
   conditions = visit.conditions(supplied.weather)
   var page = Page {
@@ -62,7 +61,7 @@ pub fn write(visit: Visit, supplied: Supplied, today: time.Date) -> Text? {
 
   if not visit.customer.is_empty() { page.add("For {visit.customer}") }
   match verdict.reach(supplied, visit.appliances, conditions, visit.choice(supplied.kits)) {
-    :nothing_essential | :unlisted_choice => return none
+    :incomplete | :unlisted_choice => return none
     :refusal(refusal) => page.add_refusal(refusal, conditions)
     :offer(offer) => page.add_offer(offer, conditions)
     :rationing(rationing) => page.add_rationing(rationing, conditions)
@@ -217,7 +216,7 @@ fn Page.add_timetabled(edit self, given: Appliance, entered: Appliance) {
 
 fn Page.add_too_small(edit self, kit: Kit, recommended: Alternative?) {
   @add_heading("{kit.name} can't run any of your essential appliances.")
-  for item in essentials(@home).filter(item => item.is_used()) { @add(describe(item), "- ") }
+  for item in essentials(@home) { @add(describe(item), "- ") }
 
   @add_heading(recommendation_text(recommended))
 }
@@ -242,7 +241,7 @@ fn drain_warning(drain: Drain, subject: Str, whose: Str) -> Text {
 fn Page.add_refusal(edit self, refusal: Refusal, conditions: Conditions) {
   Refusal { needs, closest, .. } = refusal
   @add_heading("None of our kits keeps your essential appliances on through the test days:")
-  for item in needs.filter(item => item.is_used()) { @add(describe(item), "- ") }
+  for item in needs { @add(describe(item), "- ") }
 
   @add_heading("The closest is {closest.name}, at {closest.price_text()}.")
   @add(account.of_trial(closest, needs, conditions, @weather, @home))

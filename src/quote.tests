@@ -90,6 +90,11 @@ test "there's no quote without something essential" {
 test "every appliance is accounted for" (household: [Appliance; 3]) {
   named = [0, 1, 2].map(index => Appliance { ..household[index], name: "Thing{index}" })
   text = quote_for(named + [lamp])
+  if named.any(item => item.is_essential and item.hours == at("")) {
+    expect text == "none"
+    return
+  }
+
   for item in named {
     expect text.contains(item.name)
       or (text.contains("None of our kits keeps") and not item.is_essential)
@@ -117,7 +122,7 @@ test "the warning counts the extras that the kit is said to run, and no others" 
 }
 
 test "a refusal lists the essentials alone, and names the cheaper of two kits that come as close" {
-  household = [extra("TV", 30, "19-21"), essential("Iron", 1000, "7-8"), essential("Fan", 9, "")]
+  household = [extra("TV", 30, "19-21"), essential("Iron", 1000, "7-8"), extra("Fan", 9, "")]
   expect between(unwrapped(quote_for(household)), "the test days: ", " The lights")
     == "- Iron, 1,000 W, 07:00-08:00 (essential) The closest is Kit 12000, at KSh 12,000."
 }
@@ -351,14 +356,14 @@ test "an extra that's to go altogether can't be taken for a row that's any diffe
 test "a running time or a lack of hours is put on the appliance that has it" {
   household = [
     lamp,
-    essential("Lamp", 10, ""),
+    extra("Lamp", 10, ""),
     Appliance { ..extra("Fan", 2, "12-14"), running_percent: 10 },
     extra("Fan", 2, "19-21"),
   ]
   text = unwrapped(quote_for(household))
   expect text.contains("- Fan, 2 W, 12:00-14:00, running 10% of the time (extra)")
   expect text.contains("- Fan, 2 W, 19:00-21:00 (extra)")
-  expect text.contains("- Not tested: Lamp, 10 W, no hours (essential)")
+  expect text.contains("- Not tested: Lamp, 10 W, no hours (extra)")
 }
 
 test "each line that begins with an appliance gives all that was entered for it" {
@@ -366,6 +371,11 @@ test "each line that begins with an appliance gives all that was entered for it"
   var household = home_of_namesakes(edit rng)
   if rng.below(2) == 0 { household[1].hours = at("") }
   text = unwrapped(quote_for(household))
+  if household[1].is_essential and not household[1].is_used() {
+    expect text == "none"
+    return
+  }
+
   is_refusal = text.contains("None of our kits keeps")
   expected = household
     .filter(item => item.is_essential or not is_refusal or not item.is_used())
@@ -749,7 +759,7 @@ test "the page says what the rules give, whichever kit is chosen and whatever co
     days = visit.conditions(all_weather)
     needs = essentials(household)
     page = write(visit, supplied, today)
-    expect (page is none) == needs.is_empty()
+    expect (page is none) == (needs.is_empty() or needs != essentials(visit.appliances))
     text = unwrapped(page else continue)
 
     by_price = supplied.kits.sorted_by(kit => kit.price)

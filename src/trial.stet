@@ -200,8 +200,13 @@ pub fn cheapest(kits: [Kit], appliances: [Appliance], conditions: Conditions) ->
   best
 }
 
-// With no essential use, every kit would pass, so none is recommended.
-pub type Recommendation = nothing_essential | no_kit | kit(Size)
+// Every kit would pass with nothing essential, and too small a one might if an essential has no
+// hours. `missing_hours` has the position in the household of the first such.
+pub type Recommendation = nothing_essential | missing_hours(Size) | no_kit | kit(Size)
+
+pub spec fn is_ready_to_test(household: [Appliance]) -> Bool {
+  model.tests_every_essential(household) and any item in household { item.is_essential }
+}
 
 pub spec fn is_right_recommendation(
   recommendation: Recommendation,
@@ -210,11 +215,14 @@ pub spec fn is_right_recommendation(
   conditions: Conditions,
 ) -> Bool {
   needs = household.filter(item => item.is_essential)
-  has_use = any item in needs { item.hours.count() > 0 }
   match recommendation {
-    :nothing_essential => not has_use
-    :no_kit => has_use and is_cheapest(none, kits, needs, conditions)
-    :kit(index) => has_use and is_cheapest(index, kits, needs, conditions)
+    :nothing_essential => every item in household { not item.is_essential }
+    :missing_hours(index) => index < household.size
+      and household[index].is_essential
+      and household[index].hours.count() == 0
+      and model.tests_every_essential(household[..index])
+    :no_kit => is_ready_to_test(household) and is_cheapest(none, kits, needs, conditions)
+    :kit(index) => is_ready_to_test(household) and is_cheapest(index, kits, needs, conditions)
   }
 }
 
@@ -222,7 +230,11 @@ pub fn recommend(kits: [Kit], household: [Appliance], conditions: Conditions) ->
   claim is_right_recommendation(result, kits, household, conditions)
   claim if result is :kit(_) { model.tests_every_essential(household) }
 
+  if household.find_where(item => item.is_essential and not item.is_used()) is some(index) {
+    return :missing_hours(index)
+  }
+
   needed = essentials(household)
-  if not needed.any(item => item.is_used()) { return :nothing_essential }
+  if needed.is_empty() { return :nothing_essential }
   :kit(cheapest(kits, needed, conditions) else return :no_kit)
 }

@@ -66,7 +66,9 @@ test "the cheapest kit that carries the essentials is recommended, wherever it's
   expect recommend(kits, [lamp, essential("Iron", 1000, "7-8")], days) is :no_kit
 }
 
-test "nothing is recommended until something essential is used" {
-  household = [extra("TV", 30, "19-22"), essential("Lamp", 3, "")]
-  expect recommend([kit(50, 100, 50)], household, through([bright])) is :nothing_essential
+test "nothing is recommended until something is essential, and every essential has hours" {
+  household = [extra("TV", 30, "19-22"), essential("Lamp", 3, ""), lamp, essential("Fan", 3, "")]
+  kits = [kit(50, 100, 50)]
+  expect recommend(kits, household[..1], through([bright])) is :nothing_essential
+  expect recommend(kits, household[..each(2..=4)], through([bright])) == :missing_hours(1)
 }

@@ -10,7 +10,7 @@ import ./visit { Choice }
 import ./weather { Day }
 
 pub type Verdict =
-  | nothing_essential
+  | incomplete  // Nothing is essential, or an essential has no hours.
   | unlisted_choice
   | refusal(Refusal)
   | offer(Offer)
@@ -49,8 +49,7 @@ pub spec fn Verdict.is_true(
   choice: Choice,
 ) -> Bool {
   match self {
-    :nothing_essential =>
-      trial.is_right_recommendation(:nothing_essential, supplied.kits, household, conditions)
+    :incomplete => not trial.is_ready_to_test(household)
     :unlisted_choice => choice is :unlisted(_)
     :refusal(refusal) => choice is :undecided and refusal.is_true(supplied, household, conditions)
     :offer(offer) => offer.is_true(supplied, household, conditions, choice)
@@ -68,7 +67,7 @@ pub spec fn Verdict.offered(self) -> Kit? {
   match self {
     :offer(offer) => offer.kit
     :rationing(rationing) => rationing.kit
-    :nothing_essential | :unlisted_choice | :refusal(_) | :too_small(_, _) => none
+    :incomplete | :unlisted_choice | :refusal(_) | :too_small(_, _) => none
   }
 }
 
@@ -83,7 +82,7 @@ spec fn is_other_choice(
 ) -> Bool {
   :kit(index) = choice else return false
   supplied.kits.get(index) == kit
-    and not trial.is_right_recommendation(:nothing_essential, supplied.kits, household, conditions)
+    and trial.is_ready_to_test(household)
     and not trial.is_right_recommendation(:kit(index), supplied.kits, household, conditions)
     and is_alternative(
       recommended,
@@ -211,7 +210,7 @@ pub fn reach(
   kits = supplied.kits
   match (trial.recommend(kits, household, conditions), choice) {
     (_, :unlisted(_)) => :unlisted_choice
-    (:nothing_essential, _) => :nothing_essential
+    (:nothing_essential | :missing_hours(_), _) => :incomplete
     (recommendation, :kit(index)) if recommendation != :kit(index) =>
       for_chosen(kits[index], supplied, household, conditions, proof_only(choice))
     (:no_kit, _) => {
@@ -248,7 +247,7 @@ fn for_chosen(
 ) -> Verdict {
   proved require choice is :kit(index)
     and supplied.kits.get(index) == kit
-    and not trial.is_right_recommendation(:nothing_essential, supplied.kits, household, conditions)
+    and trial.is_ready_to_test(household)
     and not trial.is_right_recommendation(:kit(index), supplied.kits, household, conditions)
   claim result.is_true(supplied, household, conditions, choice)
 

@@ -81,6 +81,8 @@ fn quote_screen(edit app: App) {
     ui.scroll_list("quote", lines.size, index => ui.label(" {lines[index]}"))
   } else if app.choice() is :unlisted(_) {
     ui.text("There's nothing to quote without the chosen kit. Press 3 to choose another.")
+  } else if app.recommendation() is :missing_hours(_) {
+    ui.text("There's nothing to quote until every essential has hours. Press 1 to add them.")
   } else {
     ui.text("There's nothing to quote for yet. Press 1 to enter appliances.")
   }
@@ -110,6 +112,8 @@ fn recommendation_line(app: App) {
   match app.recommendation() {
     :nothing_essential =>
       ui.label("Add an essential appliance and its hours to get a recommendation.")
+    :missing_hours(index) =>
+      name_label("", app.visit.appliances[index].name, " is essential, but has no hours.", warning)
     :no_kit =>
       ui.label("No listed kit carries the essentials through the test days.", style: warning)
     :kit(index) => {

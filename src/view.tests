@@ -562,7 +562,7 @@ test "a promise on the quote has a caution or a warning exactly if it wouldn't b
     page = unwrapped(quote.write(app.visit, app.supplied, app.today) else continue)
     text = page.cut_text("HOW IT WAS TESTED").0.cut_text("To run everything").0
     match verdict.reach(app.supplied, app.visit.appliances, app.conditions()) {
-      :nothing_essential => panic("there's a quote")
+      :incomplete => panic("there's a quote")
       :unlisted_choice | :rationing(_) | :too_small(_, _) => panic("no kit is chosen")
       :refusal(refusal) => check_promises(text, refusal.closest, refusal.needs, app, edit seen)
       :offer(offer) => {
@@ -804,4 +804,10 @@ test "the quote and the Kits screen give up an extra, or all of them, and not th
   expect unwrapped(form.press("3")).contains(advice)
   expect unwrapped(form.press("1t19-23\r3"))
     .contains("Go without the extras and the lights stay on.")
+}
+
+test "the first essential with no hours is named, and a long name doesn't hide the reason" {
+  var form = Form([extra("Fan", 9, ""), essential(bundle, 3, ""), essential("Phone", 5, "")])
+  line = line_with(form.press("{each(1..=4)}"), "is essential")
+  expect line.starts_with("Jua Home") and line.ends_with("bundle is essential, but has no hours.")
 }
