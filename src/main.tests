@@ -739,3 +739,43 @@ test "an essential with no hours stops holding up the quote once it has some, or
   page = io.read_text("amina/quote.txt")
   expect page.contains(offered) and page.contains("Not tested: Refrigerator") == (keys == "e")
 }
+
+// Supplies the sample weather's columns 07 to 17 under these headings, between other cells.
+fn supply_weather(headings: Str, before: Str = "", after: Str = "") {
+  rows = weather.sample_table.lines()[1..].map(line => {
+    cells = line.split(',').list()
+    "{cells[0]},{before}{cells[2..13].join(",")}{after}\n"
+  })
+
+  io.save("days.csv", "name,{headings}\n{rows.join("")}")
+  Env.arguments = ["amina", "--weather", "days.csv"]
+}
+
+const security_light_keys = "oSecurity light\t19-6\t\t4\re"
+
+test "a weather table that's headed on the 12-hour clock is refused" {
+  run_as_written()
+  supply_weather("7,8,9,10,11,12,1,2,3,4,5")
+  Stdin.after(1s, "{security_light_keys}q")
+  expect main() == 1
+  expect Log.lines.any(
+    line => line.ends_with(
+      "days.csv: line 2: column 1 has sunlight at night; hours are Kenyan time, on the 24-hour clock"
+    )
+  )
+}
+
+test "a weather table on the 24-hour clock opens, even with columns for the night" {
+  run_as_written()
+  if each(false, true) {
+    supply_weather(
+      List.filled_by(24, hour => "{hour}").join(","),
+      "0,0,0,0,0,10,0,",
+      ",0,10,0,0,0,0",
+    )
+  } else {
+    supply_weather("7,8,9,10,11,12,13,14,15,16,17")
+  }
+
+  expect screen_after(security_light_keys).contains("Recommended: Nyumba 50")
+}
