@@ -16,6 +16,13 @@ pub const sample_table: Str = embed "../tables/weather.csv"
 
 // Besides `name`, the table has a column for each hour that has any light.
 pub fn parse(text: Str) -> List<Day> {
+  // No kit is ever tested on sunlight between 20:00 and 05:00.
+  claim if succeeds {
+    every day in result {
+      every hour in 0..24 { day.sunlight[hour] == 0 or 5 <= hour <= 19 }
+    }
+  }
+
   var days = List<Day>()
   tables.each_row(text, (name, row) => days.push(Day { name, sunlight: read_sunlight(row) }))
   days
