@@ -37,6 +37,6 @@ fn cell(row: csv.Reader, column: Str) -> Text fails BadTable {
   unicode.trim(row.get(column) else fail BadTable { message: "there's no column called {column}" })
 }
 
-fn bad_row(row: csv.Reader, problem: Str) -> BadTable {
+pub fn bad_row(row: csv.Reader, problem: Str) -> BadTable {
   BadTable { message: "line {row.line}: {problem}" }
 }

@@ -37,11 +37,19 @@ fn read_sunlight(row: csv.Reader) -> [Sunlight; 24] {
     if seen.has(hour) { fail BadTable { message: "hour {hour} has two columns" } }
     seen.add(hour)
     sunlight[hour] = tables.number(row, column, 0, max_sunlight)
+    if sunlight[hour] > 0 and is_night(hour) {
+      fail tables.bad_row(
+        row,
+        "column {column} has sunlight at night; hours are Kenyan time, on the 24-hour clock",
+      )
+    }
   }
 
   if seen.is_empty() { fail BadTable { message: "there are no columns for hours" } }
   sunlight
 }
+
+fn is_night(hour: Hour) -> Bool { hour is 20..=23 | 0..=4 }
 
 fn read_hour(column: Str) -> Hour? {
   Hour.of(try column.trim().trim_suffix(":00").parse_digits(10))

@@ -22,7 +22,25 @@ test "a mistake in the table is reported" {
   expect problem("name,12\nx,1501\n") == "line 2: column 12 must be a whole number from 0 to 1,500"
 }
 
-test "each hour of each day is read into its place" (table: [[Sunlight; 24]; 3]) {
+const night = [20, 21, 22, 23, 0, 1, 2, 3, 4]
+
+test "the least sunlight at night is refused, on any row, with its line and column" {
+  hour = each(0..24)
+  column = hours.clock(hour)
+  expect problem("name,{column}\ndark,0\nfaint,1\n")
+    == if night.has(hour) {
+      "line 3: column {column} has sunlight at night; hours are Kenyan time, on the 24-hour clock"
+    } else {
+      "none"
+    }
+}
+
+test "each hour of each day is read into its place" (drawn: [[Sunlight; 24]; 3]) {
+  var table = drawn
+  for edit sunlight in table {
+    for hour in night { sunlight[hour] = 0 }
+  }
+
   var text = "name"
   for hour in reverse 0..24 { text.add(",{hour}") }
   for row, sunlight in table {
