@@ -34,13 +34,15 @@ pub fn write(visit: Visit, supplied: Supplied) -> Text? {
 
   // A list of what runs has every essential as it was entered. The lights stay on with it, and for
   // good unless it ends with the caution.
-  claim before what_runs(load, ending) {
-    reached.offered() is some(kit)
-      and load.filter(item => item.is_essential)
-        == visit.appliances.filter(item => item.is_essential)
-      and model.lasts(kit, load, tested)
-      and (model.can_keep_up(kit, load, supplied.weather, tested.shade)
-        or ending.ends_with(account.caution))
+  claim if reached is :offer(offer) and result is some(text) {
+    any what_runs(load, _) returned listing {
+      (any offer_text(_, _, _, listed) returned written { listed == listing and written == text })
+        and load.filter(item => item.is_essential)
+          == visit.appliances.filter(item => item.is_essential)
+        and model.lasts(offer.kit, load, tested)
+        and (model.can_keep_up(offer.kit, load, supplied.weather, tested.shade)
+          or text.ends_with(account.caution))
+    }
   }
 
   // A timetable works, and its message has all of its changes or sends the customer to the quote.
