@@ -1,7 +1,8 @@
 # Notes
 
 ## Open questions
-None.
+- Should the Kits table still read "stays on" while an essential has no hours? It does, for the hours that there are, with no kit marked and the warning below it.
+- Is "Radio (6 W)" the right way to tell an extra from its namesake in advice? The ticket gives no words, so they follow the advice on habits. They're under "Other rules".
 
 ## Rules that must always hold
 1. The recommended kit keeps my essential appliances on through every hour of the test days.
