@@ -1,56 +1,45 @@
 # Notes
 
-## Open questions
-- Should the Kits table still read "stays on" while an essential has no hours? It does, for the hours that there are, with no kit marked and the warning below it.
-- Is "Radio (6 W)" the right way to tell an extra from its namesake in advice? The ticket gives no words, so they follow the advice on habits. They're under "Other rules".
-
 ## Rules that must always hold
-1. The recommended kit keeps my essential appliances on through every hour of the test days.
+1. The recommended kit keeps my essential appliances on through every hour of the test days, and they never draw more at once than its output.
 2. I'm never recommended a kit when a cheaper listed one would do, nor told that none will do when one would.
-3. I'm never recommended a kit whose output is less than my essential appliances draw at once.
-4. Use that crosses midnight is counted once, in full.
-5. What the quote says that the kit can run, it can run, all together.
-6. If I'm told that changing a habit or going without extras keeps the lights on, it does, through the test days.
-7. A visit that I've entered isn't lost or overwritten without my being told. When I quit, it's in its folder, or it's printed and I'm told.
-8. Whenever I'm told with no warning that the lights stay on, they would for good in at least one kind of weather in the table.
-9. A quote that's been written is never lost by writing another, even if the disk fills or the power fails partway.
-10. If I keep to a timetable, the lights stay on through the test days, and for good in at least one kind of weather.
-11. A timetable never takes away an hour that would fit. An hour that's moved isn't taken away, and what's on all day fits whole or not at all.
-12. A quote never moves, shortens or drops an essential without saying so.
-13. The hours that I entered are never changed by a choice, a timetable or a quote.
-14. A text message is never longer than 160 characters.
-15. A text message's kit and price are always those of the full quote, and the price is never cut.
-16. A timetable's message names every change, or sends me to the full quote for the rest.
-17. I'm never advised to cut an essential when giving up extras would do.
+3. Use that crosses midnight is counted once, in full.
+4. If I'm told that the lights stay on, they do, through the test days. That goes for all that the quote says that the kit can run together, for a change of habit, for going without extras and for a timetable.
+5. Unless I'm warned, they would also stay on for good in at least one kind of weather in the table. With a timetable, they always would.
+6. I'm never advised to cut an essential when giving up extras would do.
+7. A timetable never takes away an hour that would fit. An hour that's moved isn't taken away, and what's on all day fits whole or not at all.
+8. A quote never moves, shortens or drops an essential without saying so. Its text message names every change, or sends me to the full quote for the rest.
+9. The hours that I entered are never changed by a choice, a timetable or a quote.
+10. A text message has the full quote's kit and its whole price, and is never longer than 160 characters.
+11. A visit that I've entered isn't lost or overwritten without my being told. When I quit, it's in its folder, or it's printed and I'm told.
+12. A quote that's been written is never lost by writing another, even if the disk fills or the power fails partway.
 
 ## Other rules
-- Only the essentials' demand rejects a kit. The quote names each extra that would overload it.
-- The battery starts full, and a kit that passes the test days can be recommended, even if it can't keep that up.
+
+### Entering a visit
+- Lamps and phones start as essential, and other appliances as extras.
+- Overlapping ranges merge. A range such as `6-6` is refused as unclear.
+- An appliance is 0.1 to 100,000 W, with up to 1,000 on a row. A kit's ratings go up to 1,000,000, its price to KSh 1,000,000,000, and sunlight to 1,500 W/m².
+- A new visit is tested on the table's sunniest day, and then its dullest twice. There's always at least one test day.
+
+### Testing a kit
 - A test day runs from 06:00 to 06:00, so a use that goes on past 06:00 has its morning hours at the start of the day. All 24 hours take their sunlight from that day's row.
-- A panel gives 75% of its rating at 1,000 W/m², and in proportion at other levels. It gives nothing in a shaded hour. The 75% stands for all losses.
+- A panel gives 75% of its rating at 1,000 W/m², and in proportion at other levels. The 75% stands for all losses. Each hour's energy is rounded down to 0.001 Wh, and a shaded hour gives none.
 - Within an hour, sunlight and use are netted against each other. A battery that's exactly used up, or demand exactly at the output, passes.
 - Appliances that share an hour are taken to be on at the same moment, at their full watts. The running percentage lowers only the energy.
 - In an hour of overload the kit supplies nothing, and goes on charging.
-- Of two kits at one price, the one listed first is recommended.
-- Nothing is recommended or quoted until something is essential and every essential has hours, even if a kit is chosen. In place of the recommendation, every screen names the first that has none: "Refrigerator is essential, but has no hours." The Kits screen still shows its trials of the hours that there are.
-- If no kit will do and none is chosen, the quote offers none, and names the one with the fewest hours of outage, or the cheaper of two that tie.
-- Lamps and phones start as essential, and other appliances as extras. The quote tries the extras in the order entered, each on top of those that fitted.
-- `c` on the Kits screen chooses a kit, or clears the choice. It's saved by name, and every screen shows it. While the table lacks that name, the choice is kept, the screens say so, and there's nothing to quote. Choosing another kit replaces it.
-- The quote offers the chosen kit. Unless that's the recommended one, it says "You chose this kit.", and names the recommended kit and its price, or says that there's none. If the recommended kit would get the WARNING with the essentials alone, the caution below follows its name.
-- "Could move to" changes no trial or recommendation. Only a timetable uses it.
-- A chosen kit that doesn't carry the essentials as entered gets a timetable, which starts empty and hands out hours:
-  - An hour fits if, with all that's been handed out, the kit passes the test days and wouldn't get the WARNING.
-  - The essentials take turns, in the order entered. At its turn, each takes its next hour that fits. It stops at as many hours as it has now, or when none is left to try. Once they've all stopped, the extras do the same.
-  - An appliance tries its own hours, in order from 12:00 round the clock.
-  - One that could move tries those hours and its own together, sunniest first, so it may move even if its own hours would fit. That's by the hour's sunlight summed over the test days, with none in shade. Ties go to its own hours, and then in order from 12:00.
-  - What's on all day gets all 24 hours at its first turn, or none.
-- A timetable's quote lists what got hours, with "Instead of" the entered hours where they differ and how many fewer it has, and then what got none. Both lists have the essentials first. It always names the kit to run everything, since the chosen kit can't run everything as entered.
-- If a timetable gives no essential an hour, the quote offers nothing. It lists the essentials, and names the recommended kit or says that there's none.
-- With no kit or the recommended one chosen, the quote adds "HOW TO PAY LESS" for the cheapest kit whose timetable takes no hour from any essential, or the first listed of two that tie, if that's cheaper than the recommended kit or none is recommended. It speaks of the essentials alone, and says so if there are extras.
+
+### The recommendation and the choice
+- Only the essentials' demand rejects a kit. Of two kits at one price, the one listed first is recommended.
+- While an essential has no hours, a chosen kit isn't quoted either. In place of the recommendation, every screen names the first that has none: "Refrigerator is essential, but has no hours." The Kits table shows its trials of the hours that there are, so it can read "stays on", but marks no kit.
+- The chosen kit is saved by name, and every screen shows it. While the table lacks that name, the choice is kept, the screens say so, and there's nothing to quote. Choosing another kit replaces it.
+- In the Kits table and the "Recommended" and "Chosen" lines, a kit's name has all the width that's left, and is cut in the middle if it needs more. A price or a result is never cut.
+
+### Warnings
 - The quote warns about the kit that it offers, and about the kit to run everything, if no one kind of day in the weather table would keep it going day after day. It says whether the panel or the battery is too small.
 - Every other promise is judged by that rule too, with the appliances, hours and shade that it speaks of. Where the rule would warn, a cell of the Kits table reads "test days only" and isn't green. A sentence that says that the lights stay on, or that moving out of the shade would be enough, is followed by "That lasts through the test days, but not for good.", unless the quote's WARNING follows it.
-- Wherever the quote lists an appliance, it gives its rating, its hours and any running percentage below 100. An extra with no hours is listed as not tested.
-- When any appliance that has hours runs less than 100% of the time, the quote says that a motor's extra power to start wasn't tested.
+
+### Advice
 - A habit is one unbroken stretch of one appliance's use. A change stops it earlier, starts it later or drops it. The change of the fewest hours is advised, and then the one that saves the most energy. What's on all day is only ever dropped whole.
 - If the kit carries the essentials alone through the test days, or there are none, the advice is the first of these that's enough. Only otherwise does it name an essential's habit.
   1. A change to one habit of an extra.
@@ -58,20 +47,28 @@
   3. "Go without the extras".
 - If two appliances share a name and a habit's hours but draw differently, the advice gives the rating of the one that it means.
 - An extra that's to go altogether is told apart from every row with its name, whatever the capitals: by its rating and running percentage, as in "Radio (6 W)", by its hours if a namesake draws the same, and by "extra" if an essential has the same hours too.
-- Overlapping ranges merge. A range such as `6-6` is refused as unclear.
-- A new visit is tested on the table's sunniest day, and then its dullest twice. There's always at least one test day.
-- The tables are optional, and a visit doesn't remember them. Every screen shows "SAMPLE KITS", "SAMPLE WEATHER" or "SAMPLE KITS AND WEATHER" while the built-in ones are in use.
-- In the Kits table and the "Recommended" and "Chosen" lines, a kit's name has all the width that's left, and is cut in the middle if it needs more. A price or a result is never cut.
-- An appliance is 0.1 to 100,000 W, with up to 1,000 on a row. A kit's ratings go up to 1,000,000, its price to KSh 1,000,000,000, and sunlight to 1,500 W/m².
-- A change is saved within about a quarter of a second, and at exit. What's typed in a box counts only after Enter. If the last save fails, the visit is printed and the exit code is 1.
-- A visit isn't opened if its file is damaged, if it names weather that isn't in the table, or if another window has it open. Its folder may be a link, but the files in it may not.
-- If a visit's folder is renamed, or moved on the same disk, while its form is open, the visit and its quote go with it.
-- The form reads visit.json every second, on every screen, and again at exit. If it holds another visit, is damaged or can't be read, it's left alone. Then, or if the folder is gone, the form says that its visit isn't saved, and at exit it prints the visit and the code is 1. If only the file is missing, the visit is saved again.
-- A new visit has no visit.json until something is entered, so until then a missing file or folder brings no save and no warning.
-- quote.txt changes only at `w`, so it stays as it was given to the customer. Its date is the day in Kenya when the form was opened.
-- If quote.txt holds any other text, even just another date, `w` first copies it to quote-N.txt, where N is one more than the highest in the folder, and the screen names that file. If it can't be read or copied, it isn't replaced, and the screen says why.
-- The Quote screen says "Not written yet", "quote.txt is up to date" or "quote.txt is out of date", by what the file holds, which it reads every second. A different date alone doesn't make it out of date, but having nothing to quote does. If the file can't be read, it says that instead, and why.
-- `s` on the Quote screen switches between the full quote and its text message, which has its length below it. The screen always opens on the full quote, and `w` always writes that. With nothing to quote, `s` does nothing.
+
+### The quote
+- Its date is the day in Kenya when the form was opened.
+- It tries the extras in the order entered, each on top of those that fitted, and names each that doesn't fit or would overload the kit.
+- Wherever the quote lists an appliance, it gives its rating, its hours and any running percentage below 100. An extra with no hours is listed as not tested.
+- When any appliance that has hours runs less than 100% of the time, the quote says that a motor's extra power to start wasn't tested.
+- If the chosen kit isn't the recommended one, the quote says "You chose this kit.", and names the recommended kit and its price, or says that there's none. If the recommended kit would get the WARNING with the essentials alone, the caution follows its name.
+- If no kit will do and none is chosen, the quote offers none, and names the one with the fewest hours of outage, or the cheaper of two that tie.
+- With no kit or the recommended one chosen, the quote adds "HOW TO PAY LESS" for the cheapest kit whose timetable takes no hour from any essential, or the first listed of two that tie, if that's cheaper than the recommended kit or none is recommended. It speaks of the essentials alone, and says so if there are extras.
+
+### The timetable
+- A timetable starts empty and hands out hours:
+  - An hour fits if, with all that's been handed out, the kit passes the test days and wouldn't get the WARNING.
+  - The essentials take turns, in the order entered. At its turn, each takes its next hour that fits. It stops at as many hours as it has now, or when none is left to try. Once they've all stopped, the extras do the same.
+  - An appliance tries its own hours, in order from 12:00 round the clock.
+  - One that could move tries those hours and its own together, sunniest first, so it may move even if its own hours would fit. That's by the hour's sunlight summed over the test days, with none in shade. Ties go to its own hours, and then in order from 12:00.
+  - What's on all day gets all 24 hours at its first turn, or none.
+- A timetable's quote lists what got hours, with "Instead of" the entered hours where they differ and how many fewer it has, and then what got none. Both lists have the essentials first. It always names the kit to run everything, since the chosen kit can't run everything as entered.
+- If a timetable gives no essential an hour, the quote offers nothing. It lists the essentials, and names the recommended kit or says that there's none.
+
+### The text message
+- The Quote screen always opens on the full quote. The message has its length below it, and with nothing to quote, `s` does nothing.
 - A message reads "Solar quote for Amina: Nyumba 50, KSh 27,500. The lights stay on with Lamp x2 18-22; Phone x2 19-21."
   - It lists what the full quote says that the kit can run, in the same order. A count of one is left out, and 24 hours are "all day".
   - With no customer's name, it begins "Solar quote:". "SAMPLE" replaces "Solar" while either sample table is in use.
@@ -84,3 +81,13 @@
   1. The customer's name is left out.
   2. Appliances come off the end of the list, which then ends "and 2 more", or reads "4 appliances" or "1 appliance" if none is left. A timetable's list then adds "(see full quote)".
   3. The kit's name is cut in the middle, with "...".
+
+### Saving
+- A change is saved within about a quarter of a second, and at exit. What's typed in a box counts only after Enter.
+- A new visit has no visit.json until something is entered, so until then a missing file or folder brings no save and no warning.
+- The form reads visit.json every second, on every screen, and again at exit. If it's missing, the visit is saved again. If it holds another visit, is damaged or can't be read, it's left alone.
+- While the visit can't be saved, for those reasons or because the folder is gone or the disk fails, the form says so. If it still can't at exit, the visit is printed and the exit code is 1.
+- A visit isn't opened if its file is damaged, if it names weather that isn't in the table, or if another window has it open. Its folder may be a link, but the files in it may not.
+- If a visit's folder is renamed, or moved on the same disk, while its form is open, the visit and its quote go with it.
+- quote.txt changes only at `w`. If it holds any other text, even just another date, `w` first copies it to quote-N.txt, where N is one more than the highest in the folder, and the screen names that file. If it can't be read or copied, it isn't replaced, and the screen says why.
+- The Quote screen says "Not written yet", "quote.txt is up to date" or "quote.txt is out of date", by what the file holds, which it reads every second. A different date alone doesn't make it out of date, but having nothing to quote does. If the file can't be read, it says that instead, and why.
