@@ -779,3 +779,27 @@ test "a weather table on the 24-hour clock opens, even with columns for the nigh
 
   expect screen_after(security_light_keys).contains("Recommended: Nyumba 50")
 }
+
+test "quote.txt may have another date and be up to date, but nothing after its date" {
+  run_as_written()
+  _ = screen_after("l18-22\r4w")
+  (first_line, some(rest)) = io.read_text("amina/quote.txt").cut('\n') else panic("it has lines")
+  io.save("amina/quote.txt", "{first_line} paid\n{rest}")
+  expect screen_after("4").contains("quote.txt is out of date")
+  io.save("amina/quote.txt", "SOLAR KIT QUOTE, 2026-12-25\n{rest}")
+  expect screen_after("4").contains("quote.txt is up to date")
+}
+
+test "a price that's changed while the form is open counts only once it's reopened" {
+  run_as_written()
+  io.save("kits.csv", kits.sample_table)
+  Env.arguments = ["amina", "--kits", "kits.csv"]
+  Stdin.after(1s, "l18-22\r")
+  raised = kits.sample_table.replace("Taa 10,6500", "Taa 10,7500")
+  screen = screen_after_fault("4w", () => Fs.write_file("kits.csv", raised))
+  expect screen.contains("Taa 10: KSh 6,500") and screen.contains("quote.txt is up to date")
+  expect io.read_text("amina/quote.txt").contains("Taa 10: KSh 6,500")
+
+  reopened = screen_after("4")
+  expect reopened.contains("Taa 10: KSh 7,500") and reopened.contains("quote.txt is out of date")
+}

@@ -87,6 +87,15 @@ test "an essential that a timetable drops isn't just left off the list" {
     == "SAMPLE quote: Nyumba 50, KSh 27,500. {with_changes} no Refrigerator; Television 19-21."
 }
 
+test "the order of entry can decide whether an essential is dropped" {
+  phone = Appliance { ..two_phones, count: 1 }
+  noon_television = essential("Television", 30, "12-13")
+  expect sample_message(visit_to("", [lamp, phone, noon_television], "Taa 20"))
+    .ends_with("{with_changes} Phone 11-13; no Television.")
+  expect sample_message(visit_to("", [lamp, noon_television, phone], "Taa 20"))
+    .ends_with("{with_changes} Phone 11-12, 13-14.")
+}
+
 const four_essentials: List<Appliance> = [
   essential("Kitchen lamp", 3, "18-21"),
   essential("Bedroom lamp", 3, "20-22"),

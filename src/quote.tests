@@ -814,3 +814,13 @@ test "whoever keeps to the hours on the page has light, and was told of every ch
   expect trial.hours_out(kit, kept, visit.conditions(all_weather)) == 0
   expect fixtures.runs_for_good(kit, kept, all_weather, visit.shade)
 }
+
+test "the order of entry can decide whether a way to pay less is found" {
+  phone = Appliance { ..two_phones, count: 1 }
+  noon_television = essential("Television", 30, "12-13")
+  phone_first = body_of(sample_visit([small_lamp, phone, noon_television]))
+  expect phone_first.starts_with("Nyumba 50: KSh 27,500") and not phone_first.contains("PAY LESS")
+  expect body_of(sample_visit([small_lamp, noon_television, phone])).contains(
+    "HOW TO PAY LESS\nYou could buy Taa 20, at KSh 12,900. That's a saving of KSh 14,600."
+  )
+}

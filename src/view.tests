@@ -811,3 +811,39 @@ test "the first essential with no hours is named, and a long name doesn't hide t
   line = line_with(form.press("{each(1..=4)}"), "is essential")
   expect line.starts_with("Jua Home") and line.ends_with("bundle is essential, but has no hours.")
 }
+
+test "while an essential has no hours, the Kits table shows its trials but marks no kit" {
+  var form = Form([lamp, essential("Refrigerator", 60, "")])
+  expect form.press("4")
+    .contains("There's nothing to quote until every essential has hours. Press 1 to add them.")
+  screen = form.press("3")
+  expect form.app.supplied.kits.size == 6 and not screen.contains("►")
+  for kit in form.app.supplied.kits {
+    expect line_with(screen, kit.name) == "{kit.name} {kit.price_text()} stays on stays on"
+  }
+}
+
+test "each hour's harvest is rounded down, so the same sunlight in all may not be enough" {
+  (sunlight, row, advice) = each(
+    ("1000,1000", "► Ndogo KSh 1,000 test days only test days only", "Recommended: Ndogo"),
+    ("999,1001", "Ndogo KSh 1,000 flat day 1, 13:00 flat day 1, 13:00", "No listed kit carries"),
+  )
+  var form = Form([essential("Lamp", 2, "12-14")])
+  form.app.supplied.kits = [Kit { ..fixtures.kit(2, 1, 10), name: "Ndogo" }]
+  form.app.supplied.weather = weather.parse("name,12,13\nfair,{sunlight}\n")
+  form.app.visit.test_days = ["fair"]
+  screen = form.press("3")
+  expect line_with(screen, "Ndogo") == row and screen.contains(advice)
+}
+
+test "the test ends at 06:00, even if a light is still on" {
+  var form = Form([essential("Security light", 2, "21-7")])
+  page = form.read_quote()
+  expect page.contains("Taa 10: KSh 6,500") and page.contains("never falls below 0%")
+  expect not page.contains("WARNING")
+
+  form.app.visit.test_days.push("sunny")
+  screen = form.press("3")
+  expect line_with(screen, "Taa 10") == "Taa 10 KSh 6,500 flat day 4, 06:00 flat day 4, 06:00"
+  expect screen.contains("Recommended: Taa 20")
+}
