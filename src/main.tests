@@ -8,6 +8,8 @@ import unix { FakeTerminal }
 import extra/tui
 import ./fixtures { unwrapped }
 import ./kits
+import ./quote
+import ./visit { Visit }
 import ./weather
 
 with Env = FakeEnv { vars: Map(), arguments: ["amina"] },
@@ -19,8 +21,9 @@ with Env = FakeEnv { vars: Map(), arguments: ["amina"] },
   Terminal = FakeTerminal.new()
 
 fn saved_visit() -> Visit {
-  records.load_visit(io.Folder.open_to_read("amina"), Supplied.samples().weather)
+  (visit, :saved(_)) = visit_file.load(io.Folder.open_to_read("amina"), Supplied.samples().weather)
     else panic("it's been saved")
+  visit
 }
 
 fn saved_names() -> List<Text> { saved_visit().appliances.map(item => item.name) }
@@ -606,7 +609,7 @@ fn Mishap.happen(self) {
   }
 }
 
-fn visit_file() -> List<u8>? { copy Fs.files.get("amina/visit.json") }
+fn visit_bytes() -> List<u8>? { copy Fs.files.get("amina/visit.json") }
 
 fn screen_in_two_seconds() -> Text {
   _ = tasks.sleep(2s)
@@ -624,7 +627,7 @@ test "a visit that's replaced or damaged after the last edit is reported, and pr
       _ = tasks.sleep(1500ms)
       before = io.read_text("amina/visit.json")
       mishap.happen()
-      after = visit_file()
+      after = visit_bytes()
       expect quits_at_once or screen_in_two_seconds().contains(not_saved)
       Stdin.after(0s, "q")
       (before, after)
@@ -632,7 +635,7 @@ test "a visit that's replaced or damaged after the last edit is reported, and pr
   )
 
   expect code == 1 and entered.contains("19-21") and Stdout.out.contains(entered)
-  expect visit_file() == left
+  expect visit_bytes() == left
 }
 
 test "a visit.json that goes missing after the last edit is saved again" {
@@ -641,7 +644,7 @@ test "a visit.json that goes missing after the last edit is saved again" {
   Stdin.after(500ms, lamp_and_phone_keys)
   Stdin.after(6s, "q")
   code = run_while(() => {
-    entered = visit_file()
+    entered = visit_bytes()
     if is_replaced_first {
       Mishap.replaced.happen()
       _ = tasks.sleep(2s)
@@ -651,7 +654,7 @@ test "a visit.json that goes missing after the last edit is saved again" {
     }
 
     expect not screen_in_two_seconds().contains(not_saved)
-    expect visit_file() == entered
+    expect visit_bytes() == entered
   })
 
   expect code == 0 and saved_names() == ["Lamp", "Phone"]
@@ -679,9 +682,9 @@ fn some_session(edit rng: random.Rng, take opened: Visit) -> (Visit, List<u8>?) 
       [("1", ""), ("2", ""), ("3", ""), ("4", ""), ("4s", ""), ("1c", "\r")][rng.below(6)]
     Stdin.after(1ms, keys)
     _ = tasks.sleep(Duration.from_ms(2 + rng.below(500)))
-    if visit_file() is not none {
+    if visit_bytes() is not none {
       Mishap.all[rng.below(Mishap.all.size)].happen()
-      foreign = visit_file()
+      foreign = visit_bytes()
     }
 
     if rng.below(2) == 0 {
@@ -713,7 +716,7 @@ test "whatever happens to its file, and whenever, a visit ends up in its folder 
   if foreign is none and io.exists("amina") {
     expect code != 1 and io.read_text("amina/visit.json") == visit.to_json()
   } else {
-    expect code == 1 and Stdout.out.contains(visit.to_json()) and visit_file() == foreign
+    expect code == 1 and Stdout.out.contains(visit.to_json()) and visit_bytes() == foreign
     expect Log.lines.any(line => line.contains("it's printed above"))
   }
 }

@@ -1,7 +1,7 @@
 // The tables that the agent brings to every visit.
 import io
 import ./kits { Kit }
-import ./records { Problem }
+import ./problem { Problem }
 import ./tables { BadTable }
 import ./weather { Day }
 
