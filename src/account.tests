@@ -1,5 +1,7 @@
 import random
-import ./fixtures { at, between, bright, dark, dull, essential, extra, kit, obeying, through }
+import ./fixtures { at, bright, dark, dull, essential, extra, kit, through }
+import ./generators
+import ./readers { between, obeying }
 
 const lamp = essential("Lamp", 10, "18-22")
 
@@ -91,9 +93,9 @@ test "a customer who follows the words gets what they promise" {
   var seen = Set<Text>()
   for seed in 0..400 {
     var rng = random.new(seed)
-    household = fixtures.some_household(edit rng)
-    small = fixtures.some_kit(edit rng)
-    days = fixtures.some_conditions(edit rng)
+    household = generators.some_household(edit rng)
+    small = generators.some_kit(edit rng)
+    days = generators.some_conditions(edit rng)
     text = in_words(small, household, days)
     lasts = trial.carries(small, household, days)
     expect text.starts_with(if lasts { "The lights stay on" } else { "The lights go out" })
@@ -101,7 +103,7 @@ test "a customer who follows the words gets what they promise" {
       == (not lasts and trial.carries(small, household, through(days.days)))
 
     if text.contains(" and the lights stay on.") {
-      expect trial.carries(small, fixtures.taking_advice(household, text), days)
+      expect trial.carries(small, readers.taking_advice(household, text), days)
     } else if text.contains("helps most") {
       changed = obeying(household, between(text, "Going without ", " helps most"), text)
       expect between(text, "fall from ", ".")
@@ -178,14 +180,14 @@ test "where the kit carries the essentials, the advice takes the least that it c
   var seen = Set<Text>()
   for seed in 0..1500 {
     var rng = random.new(seed)
-    household = fixtures.some_household(edit rng)
-    small = fixtures.some_kit(edit rng)
-    days = fixtures.some_conditions(edit rng)
+    household = generators.some_household(edit rng)
+    small = generators.some_kit(edit rng)
+    days = generators.some_conditions(edit rng)
     needs = appliances.essentials(household)
     if trial.carries(small, household, days) or not trial.carries(small, needs, days) { continue }
 
     text = in_words(small, household, days)
-    changed = fixtures.taking_advice(household, text)
+    changed = readers.taking_advice(household, text)
     expect appliances.essentials(changed) == needs and trial.carries(small, changed, days)
 
     extras = household.filter(item => not item.is_essential)

@@ -6,9 +6,10 @@ import system { FakeDisk, FakeEnv, FakeLog, FakeStdin, FakeStdout }
 import tasks
 import unix { FakeTerminal }
 import extra/tui
-import ./fixtures { unwrapped }
+import ./fixtures
 import ./kits
 import ./quote
+import ./readers { unwrapped }
 import ./visit { Visit }
 import ./weather
 
@@ -525,7 +526,7 @@ test "every screen says which tables are samples" {
     ("--kits kits.csv --weather days.csv", ""),
   )
   Env.arguments = "amina {options}".words().map(word => copy word)
-  expect fixtures.sample_notice(screen_after("l18-22\r{each(1..=4)}")) == expected
+  expect readers.sample_notice(screen_after("l18-22\r{each(1..=4)}")) == expected
 }
 
 test "a visit from before hours could move still opens" {

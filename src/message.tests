@@ -1,8 +1,10 @@
 import random
 import ./appliances { Name }
-import ./fixtures { at, between, essential, extra, two_lamps, two_phones, unwrapped }
+import ./fixtures { at, essential, extra, two_lamps, two_phones }
+import ./generators
 import ./hours { Hours }
 import ./quote
+import ./readers { between, unwrapped }
 
 const lamp = essential("Lamp", 3, "18-22")
 const television = extra("Television", 30, "19-23")
@@ -216,14 +218,14 @@ fn some_visit(seed: Int) -> (Visit, Supplied) {
   var rng = random.new(seed)
   longest = [3, 20, 120][rng.below(3)]
   kits = List.filled_by(4, index => Kit {
-    ..fixtures.some_kit(edit rng),
+    ..generators.some_kit(edit rng),
     name: "Kit{some_letters(edit rng, longest)}{index}",
     price: 1 + rng.below([100_000, 1_000_000_000][rng.below(2)]),
   })
 
-  var household = fixtures.some_flexible_household(edit rng)
+  var household = generators.some_flexible_household(edit rng)
   for edit item in household { item.name = "{item.name}{some_letters(edit rng, 12)}" }
-  days = fixtures.some_conditions(edit rng)
+  days = generators.some_conditions(edit rng)
   visit = Visit {
     customer: some_letters(edit rng, 30),
     appliances: household,

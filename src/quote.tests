@@ -1,11 +1,13 @@
 import random
 import ./appliances { essentials }
+import ./fixtures {
+  all_weather, at, bright, dark, dull, essential, extra, kit, through, today, two_lamps, two_phones,
+}
+import ./generators
 import ./hours { Hours }
 import ./kits { Kit }
-import ./fixtures {
-  all_weather, at, between, bright, dark, dull, essential, extra, kit, through, today, two_lamps,
-  two_phones, unwrapped,
-}
+import ./readers { between, unwrapped }
+import ./slow_models
 
 const lamp = essential("Lamp", 10, "18-22")
 const stock = [kit(100, 400, 100, price: 40_000), kit(20, 100, 50, price: 12_000)]
@@ -249,9 +251,9 @@ test "the page says what the rules give, for homes of every kind" {
   var seen = Set<Text>()
   for seed in 0..300 {
     var rng = random.new(seed)
-    household = fixtures.some_household(edit rng)
-    days = fixtures.some_conditions(edit rng)
-    kits = List.filled_by(4, index => Kit { ..fixtures.some_kit(edit rng), name: "Kit{index}" })
+    household = generators.some_household(edit rng)
+    days = generators.some_conditions(edit rng)
+    kits = List.filled_by(4, index => Kit { ..generators.some_kit(edit rng), name: "Kit{index}" })
     visit = Visit {
       appliances: household,
       shade: days.shade,
@@ -411,9 +413,9 @@ test "a kit that can't last from one sunset to the next day's sun comes with a w
 
 test "what a kit is said to run with no warning, it runs for a month of the best weather" {
   var rng = random.new(each(0..400))
-  household = fixtures.some_household(edit rng)
-  days = fixtures.some_conditions(edit rng)
-  kits = List.filled_by(4, index => Kit { ..fixtures.some_kit(edit rng), name: "Kit{index}" })
+  household = generators.some_household(edit rng)
+  days = generators.some_conditions(edit rng)
+  kits = List.filled_by(4, index => Kit { ..generators.some_kit(edit rng), name: "Kit{index}" })
   visit = Visit {
     appliances: household,
     shade: days.shade,
@@ -654,10 +656,10 @@ test "the way to pay less is the first listed of two that tie, and must really c
 
 fn some_visit(seed: Int) -> (Visit, Supplied) {
   var rng = random.new(seed)
-  kits = List.filled_by(4, index => Kit { ..fixtures.some_kit(edit rng), name: "Kit{index}" })
-  days = fixtures.some_conditions(edit rng)
+  kits = List.filled_by(4, index => Kit { ..generators.some_kit(edit rng), name: "Kit{index}" })
+  days = generators.some_conditions(edit rng)
   visit = Visit {
-    appliances: fixtures.some_flexible_household(edit rng),
+    appliances: generators.some_flexible_household(edit rng),
     shade: days.shade,
     test_days: days.days.map(day => day.name),
     chosen_kit: if seed % 2 == 0 { none } else { "Kit{rng.below(4)}" },
@@ -692,7 +694,7 @@ fn expected_choice(kit: Kit, by_price: [Kit], household: [Appliance], days: Cond
   }
 
   ordered = household.sorted_by(item => not item.is_essential)
-  given = fixtures.plain_timetable(kit, ordered, days, all_weather)
+  given = slow_models.plain_timetable(kit, ordered, days, all_weather)
   if not essentials(given).any(item => item.is_used()) {
     return "{kit.name} can't run any of your essential appliances. {listed(needs)} {advice}"
   }
@@ -714,7 +716,7 @@ fn expected_choice(kit: Kit, by_price: [Kit], household: [Appliance], days: Cond
 
 fn expected_saving(best: Kit?, by_price: [Kit], household: [Appliance], days: Conditions) -> Text {
   for kit in by_price {
-    given = fixtures.plain_timetable(kit, household, days, all_weather)
+    given = slow_models.plain_timetable(kit, household, days, all_weather)
     pairs = List
       .filled_by(household.size, index => (copy given[index], copy household[index]))
       .filter(((_, entered)) => entered.is_essential)
@@ -812,7 +814,7 @@ test "whoever keeps to the hours on the page has light, and was told of every ch
   }
 
   expect trial.hours_out(kit, kept, visit.conditions(all_weather)) == 0
-  expect fixtures.runs_for_good(kit, kept, all_weather, visit.shade)
+  expect slow_models.runs_for_good(kit, kept, all_weather, visit.shade)
 }
 
 test "the order of entry can decide whether a way to pay less is found" {

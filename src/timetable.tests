@@ -1,5 +1,7 @@
 import random
 import ./fixtures { all_weather, at, bright, dark, essential, extra, kit, through }
+import ./generators
+import ./slow_models
 import ./supplied { Supplied }
 
 // Returns each appliance's hours from a kit that's limited only by its output of 10 W.
@@ -46,14 +48,14 @@ test "what has no hours gets none, even if it could move" {
 
 test "the timetable is the one that the rules give, for homes of every kind" {
   var rng = random.new(each(0..300))
-  household = fixtures.some_flexible_household(edit rng)
-  small = fixtures.some_kit(edit rng)
+  household = generators.some_flexible_household(edit rng)
+  small = generators.some_kit(edit rng)
   weather = if rng.below(2) == 0 { all_weather } else { Supplied.samples().weather }
   conditions = Conditions {
     days: List.filled_by(1 + rng.below(3), _ => weather[rng.below(3)]),
-    shade: fixtures.some_conditions(edit rng).shade,
+    shade: generators.some_conditions(edit rng).shade,
   }
 
   expect draw_up(small, household, conditions, weather)
-    == fixtures.plain_timetable(small, household, conditions, weather)
+    == slow_models.plain_timetable(small, household, conditions, weather)
 }

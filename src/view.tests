@@ -1,9 +1,10 @@
 // A Session runs the view with no terminal.
 import random
+import ./fixtures { at, caution, essential, extra, two_lamps, two_phones }
+import ./generators
 import ./quote
-import ./fixtures {
-  at, between, caution, essential, extra, runs_for_good, two_lamps, two_phones, unwrapped,
-}
+import ./readers { between, unwrapped }
+import ./slow_models { runs_for_good }
 import ./supplied { Supplied }
 import ./visit { Visit }
 
@@ -251,7 +252,7 @@ fn some_change(edit visit: Visit, edit rng: random.Rng) -> Text {
   day = rng.below(visit.test_days.size)
   on_row = "{home}{down.repeat(index + 1)}"
   on_day = "2{home}{down.repeat(day)}"
-  item = fixtures.some_household(edit rng)[1]
+  item = generators.some_household(edit rng)[1]
   match rng.below(9) {
     0 => {
       visit.appliances.push(item)
@@ -340,11 +341,11 @@ test "the box is ready for the next appliance after one is added from the tick b
 // A form for a home of any kind, on a screen that's tall enough to show all of it.
 fn some_form(seed: Int) -> Form {
   var rng = random.new(seed)
-  var form = Form(fixtures.some_household(edit rng))
-  form.app.visit.shade = fixtures.some_hours(edit rng)
+  var form = Form(generators.some_household(edit rng))
+  form.app.visit.shade = generators.some_hours(edit rng)
   form.app.visit.test_days = List.filled_by(6, _ => form.app.supplied.weather[rng.below(3)].name)
   form.app.supplied.kits =
-    List.filled_by(7, index => { Kit { ..fixtures.some_kit(edit rng), name: "Kit{index}" } })
+    List.filled_by(7, index => { Kit { ..generators.some_kit(edit rng), name: "Kit{index}" } })
 
   form.session.resize((80, 80))
   form
@@ -516,7 +517,7 @@ fn check_promises(
   for ending in ["%.", "and the lights stay on.", "enough by itself."] {
     rest = text.cut_text(ending).1 else continue
     load = if ending == "and the lights stay on." {
-      fixtures.taking_advice(household, text)
+      readers.taking_advice(household, text)
     } else {
       copy household
     }
@@ -584,11 +585,11 @@ test "no keys, boxes or crowding hide the notice of samples" (choices: List<u8>)
   var form = Form(List.filled(25, Appliance { ..lamp, name: "Lamp ".repeat(60) }) + [television])
   form.app.visit.test_days = List.filled(25, "cloudy")
   form.app.save_failure = "The visit isn't saved. ".repeat(10)
-  expect fixtures.sample_notice(form.press("")) == "SAMPLE KITS AND WEATHER"
+  expect readers.sample_notice(form.press("")) == "SAMPLE KITS AND WEATHER"
   for choice in choices.first_items(30) {
     events = form.session.active_events()
     form.session.send_event(events[choice % events.size])
-    expect fixtures.sample_notice(form.press("")) == "SAMPLE KITS AND WEATHER"
+    expect readers.sample_notice(form.press("")) == "SAMPLE KITS AND WEATHER"
   }
 }
 

@@ -1,0 +1,43 @@
+// Reads screens, pages and advice as a customer would, knowing only their words.
+import ./appliances { Appliance }
+import ./fixtures { at }
+
+// Returns the text after the first `opening`, as far as the next `closing`.
+pub fn between(text: Str, opening: Str, closing: Str) -> Str {
+  rest = text.cut_text(opening).1 else panic("{opening} isn't in: {text}")
+  rest.cut_text(closing).0
+}
+
+pub fn unwrapped(text: Str) -> Text { text.words().list().join(" ") }
+
+// The household of a customer who knows only the words "the APPLIANCE from HH:00 to HH:00" and
+// "the always-on APPLIANCE", and what the rest of the text says to do about that habit.
+pub fn obeying(household: [Appliance], named_habit: Str, text: Str) -> List<Appliance> {
+  is_always_on = named_habit.starts_with("the always-on ")
+  var from = if is_always_on { "0" } else { between(named_habit, " from ", ":") }
+  var to = if is_always_on { "24" } else { between(named_habit, " to ", ":") }
+  if text.contains("Wait until ") { to = between(text, "Wait until ", ":") }
+  if text.contains("Switch it off at ") { from = between(text, "Switch it off at ", ":") }
+
+  var changed = copy household
+  edit item = changed.first_where(item => named_habit.contains(item.name)) else panic("it's named")
+  for span in at("{from}-{to}").spans() { item.hours = item.hours.minus(span) }
+  changed
+}
+
+// The household of a customer who does what the text says will keep the lights on.
+pub fn taking_advice(household: [Appliance], text: Str) -> List<Appliance> {
+  if text.contains("Go without the extras") { return household.filter(item => item.is_essential) }
+  if text.contains(" altogether") {
+    title = between(text, "Go without the ", " altogether")
+    return household.filter(item => item.title() != title)
+  }
+
+  obeying(household, between(text, "makes the difference is ", "."), text)
+}
+
+// Returns the fullest notice of sample tables that's on a screen, or "" if there's none.
+pub fn sample_notice(screen: Str) -> Text {
+  notices: List<Text> = ["SAMPLE KITS AND WEATHER", "SAMPLE KITS", "SAMPLE WEATHER", "SAMPLE"]
+  notices.first_where(notice => screen.contains(notice)) else ""
+}
