@@ -1,9 +1,7 @@
 import random
-import ./fixtures { at, bright, dark, dull, essential, extra, kit, through }
+import ./fixtures { at, bright, dark, dull, essential, extra, kit, ten_watt_lamp, through }
 import ./generators
 import ./readers { between, obeying }
-
-const lamp = essential("Lamp", 10, "18-22")
 
 // A panel of 1 W can't keep up with the lamp in any of this weather, so its promises have a
 // caution.
@@ -12,19 +10,20 @@ fn in_words(small: Kit, household: [Appliance], days: Conditions) -> Text {
 }
 
 test "a kit that lasts has its reserve given, rounded down" {
-  expect in_words(kit(1, 60, 50), [lamp], through([dark]))
+  expect in_words(kit(1, 60, 50), [ten_watt_lamp], through([dark]))
     == "The lights stay on, and the battery never falls below 33%. {caution}"
 }
 
 test "a flat battery is explained, with the habit to change" {
-  expect in_words(kit(1, 260, 50), [lamp, extra("TV", 30, "19-23")], through([bright, dark]))
+  household = [ten_watt_lamp, extra("TV", 30, "19-23")]
+  expect in_words(kit(1, 260, 50), household, through([bright, dark]))
     == "The lights go out between 21:00 and 22:00 on day 2 (dark), when the battery runs flat. "
       + "The habit that makes the difference is the TV from 19:00 to 23:00. "
       + "Switch it off at 22:00 each day, and the lights stay on. {caution}"
 }
 
 test "an overload is explained in watts" {
-  expect in_words(kit(1, 999, 50), [lamp, extra("TV", 40.5, "21-1")], through([dark]))
+  expect in_words(kit(1, 999, 50), [ten_watt_lamp, extra("TV", 40.5, "21-1")], through([dark]))
     == "The lights go out at 21:00 on day 1 (dark), "
       + "when 50.5 W is needed at once and the kit gives only 50 W. "
       + "The habit that makes the difference is the TV from 21:00 to 01:00. "
@@ -39,7 +38,7 @@ test "an overload counts the full watts of every appliance on a row" {
 }
 
 test "an outage after midnight belongs to the night of the day before" {
-  text = in_words(kit(1, 45, 50), [lamp, extra("Fan", 10, "2-3")], through([dark, dark]))
+  text = in_words(kit(1, 45, 50), [ten_watt_lamp, extra("Fan", 10, "2-3")], through([dark, dark]))
   expect text.starts_with(
     "The lights go out between 02:00 and 03:00 in the night after day 1 (dark),"
   )
@@ -49,25 +48,27 @@ test "an outage after midnight belongs to the night of the day before" {
 }
 
 test "when no one habit is enough, the one that helps most is named" {
-  text = in_words(kit(1, 35, 50), [lamp, extra("TV", 40, "16-18")], through([dark]))
+  text = in_words(kit(1, 35, 50), [ten_watt_lamp, extra("TV", 40, "16-18")], through([dark]))
   expect text.ends_with(
     "Going without the TV from 16:00 to 18:00 helps most: the hours with a power cut fall from 6 to 1."
   )
 }
 
 test "the shade is blamed only when it's the cause" {
-  expect in_words(kit(20, 50, 50), [lamp], through([bright, bright], "11-17")).contains("shade")
-  expect not in_words(kit(20, 50, 50), [lamp], through([bright, dark], "11-17")).contains("shade")
+  expect in_words(kit(20, 50, 50), [ten_watt_lamp], through([bright, bright], "11-17"))
+    .contains("shade")
+  expect not in_words(kit(20, 50, 50), [ten_watt_lamp], through([bright, dark], "11-17"))
+    .contains("shade")
 }
 
 test "what's never switched off has no hours to name" {
-  expect in_words(kit(1, 50, 50), [lamp, extra("Fridge", 20, "0-24")], through([dark]))
+  expect in_words(kit(1, 50, 50), [ten_watt_lamp, extra("Fridge", 20, "0-24")], through([dark]))
     .ends_with("is the always-on Fridge. Go without it and the lights stay on. {caution}")
 }
 
 test "of two appliances with one name and the same hours, the advice says which" {
   bulb = essential("lamp", 1, "18-22, 5-6")
-  expect in_words(kit(1, 35, 50), [bulb, lamp], through([dark]))
+  expect in_words(kit(1, 35, 50), [bulb, ten_watt_lamp], through([dark]))
     .contains("is the Lamp (10 W) from 18:00 to 22:00. Switch it off at 21:00")
 
   fridge = extra("Fridge", 10, "0-24")
@@ -77,10 +78,12 @@ test "of two appliances with one name and the same hours, the advice says which"
 }
 
 test "a rating isn't given if the hours tell two appliances apart, or either would do" {
-  other = each(essential("Lamp", 1, "18-23"), lamp)
-  expect in_words(kit(1, 44, 50), [Appliance { ..lamp, is_essential: false }, other], through([
-    dark,
-  ])).contains("is the Lamp from 18:00 to 22:00.")
+  other = each(essential("Lamp", 1, "18-23"), ten_watt_lamp)
+  expect in_words(
+    kit(1, 44, 50),
+    [Appliance { ..ten_watt_lamp, is_essential: false }, other],
+    through([dark]),
+  ).contains("is the Lamp from 18:00 to 22:00.")
 }
 
 test "a later start is named however many hours must go, even past midnight" {
@@ -135,14 +138,14 @@ test "an outage is put on the right day, at the turn of the day and of the night
 }
 
 test "the reserve is the lowest charge of the whole test, rounded down" {
-  expect in_words(kit(100, 120, 50), [lamp], through([bright, dark, bright]))
+  expect in_words(kit(100, 120, 50), [ten_watt_lamp], through([bright, dark, bright]))
     .ends_with("below 33%.")
-  expect in_words(kit(100, 120, 50), [lamp], through([bright])).ends_with("below 66%.")
+  expect in_words(kit(100, 120, 50), [ten_watt_lamp], through([bright])).ends_with("below 66%.")
 }
 
 test "of two rows with one name and the same hours, the advice says which, whatever their counts" {
   bulbs = Appliance { ..essential("Lamp", 0.5, "18-22"), count: 2 }
-  expect in_words(kit(1, 35, 50), [bulbs, lamp], through([dark]))
+  expect in_words(kit(1, 35, 50), [bulbs, ten_watt_lamp], through([dark]))
     .contains("is the Lamp (10 W) from 18:00 to 22:00. Switch it off at 21:00")
 }
 
@@ -155,11 +158,12 @@ fn given_up(battery: kits.Rating, household: [Appliance]) -> Text {
 test "of the extras that would do, it's the fewest hours, the most energy, and then the first" {
   radio = extra("Radio", 6, "7-8, 9-10")
   fan = extra("Fan", 6, "11-12, 13-14")
-  expect given_up(60, [lamp, extra("Pump", 6, "6-7, 8-9, 10-11"), radio]) == "the Radio altogether"
-  expect given_up(56, [lamp, radio, Appliance { ..fan, watts: 7 }]) == "the Fan altogether"
-  expect given_up(54, [lamp, radio, fan]) == "the Radio altogether"
-  expect given_up(54, [fan, lamp, radio]) == "the Fan altogether"
-  expect given_up(51, [lamp, radio, fan]) == "the extras"
+  expect given_up(60, [ten_watt_lamp, extra("Pump", 6, "6-7, 8-9, 10-11"), radio])
+    == "the Radio altogether"
+  expect given_up(56, [ten_watt_lamp, radio, Appliance { ..fan, watts: 7 }]) == "the Fan altogether"
+  expect given_up(54, [ten_watt_lamp, radio, fan]) == "the Radio altogether"
+  expect given_up(54, [fan, ten_watt_lamp, radio]) == "the Fan altogether"
+  expect given_up(51, [ten_watt_lamp, radio, fan]) == "the extras"
 }
 
 test "an extra that's to go altogether is told apart from its namesakes" {

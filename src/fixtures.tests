@@ -1,9 +1,10 @@
 // Sample values that several modules' tests share.
 import time
-import ./appliances { Appliance, Watts }
+import ./appliances { Appliance, Name, Watts }
 import ./hours { Hours }
 import ./kits { Kit, Rating, Shillings }
 import ./trial { Conditions }
+import ./visit { Visit }
 import ./weather { Day, Sunlight }
 
 pub const today = time.Date.read("2027-01-07") else panic("that's a date")
@@ -18,13 +19,30 @@ pub fn extra(name: Str, watts: Watts, ranges: Str) -> Appliance {
   Appliance { name, watts, hours: at(ranges), is_essential: false }
 }
 
-// With the sample tables, this needs Nyumba 50, or Taa 20 if the phones are charged by day.
-pub const two_lamps = Appliance { ..essential("Lamp", 3, "18-22"), count: 2 }
+pub const lamp = essential("Lamp", 3, "18-22")
+pub const ten_watt_lamp = essential("Lamp", 10, "18-22")
+pub const television = extra("Television", 30, "19-23")
+pub const security_light = essential("Security light", 2, "19-6")
+pub const refrigerator = Appliance { ..essential("Refrigerator", 60, "0-24"), running_percent: 35 }
+
+// With the sample tables, these need Nyumba 50, or Taa 20 if the phones are charged by day.
+pub const two_lamps = Appliance { ..lamp, count: 2 }
 
 pub const two_phones = Appliance {
   ..essential("Phone", 5, "19-21"),
   count: 2,
   could_move_to: at("9-17"),
+}
+
+pub const fixed_phones = Appliance { ..two_phones, could_move_to: at("") }
+
+// A visit for the sample tables, with the test days that a new one has.
+pub fn sample_visit(
+  household: [Appliance],
+  take chosen_kit: Name? = none,
+  customer: Str = "",
+) -> Visit {
+  Visit { customer, appliances: household, test_days: ["sunny", "cloudy", "cloudy"], chosen_kit }
 }
 
 pub fn kit(panel: Rating, battery: Rating, output: Rating, price: Shillings = 1000) -> Kit {

@@ -1,6 +1,5 @@
-import ./fixtures { dark, essential, extra, kit, through }
+import ./fixtures { dark, essential, extra, kit, ten_watt_lamp, through }
 
-const lamp = essential("Lamp", 10, "18-22")
 const one_night = through([dark])
 
 // Returns the appliance and the hours that it should give up.
@@ -10,7 +9,7 @@ fn cure(battery: kits.Rating, household: [Appliance]) -> Text {
 }
 
 test "a habit is shortened by as little as will do" {
-  household = [lamp, extra("TV", 30, "19-23")]
+  household = [ten_watt_lamp, extra("TV", 30, "19-23")]
   expect cure(130, household) == "TV 22:00-23:00"
   expect cure(129, household) == "TV 21:00-23:00"
   expect cure(40, household) == "TV 19:00-23:00"
@@ -18,8 +17,8 @@ test "a habit is shortened by as little as will do" {
 }
 
 test "an extra gives way before an essential, even if it loses more hours" {
-  expect cure(50, [lamp, extra("Radio", 5, "12-16")]) == "Radio 14:00-16:00"
-  expect cure(45, [lamp, extra("Radio", 5, "12-13, 15-16"), extra("Phone", 5, "7-8")])
+  expect cure(50, [ten_watt_lamp, extra("Radio", 5, "12-16")]) == "Radio 14:00-16:00"
+  expect cure(45, [ten_watt_lamp, extra("Radio", 5, "12-13, 15-16"), extra("Phone", 5, "7-8")])
     == "Lamp 21:00-22:00"
 }
 
@@ -32,7 +31,7 @@ test "of two equally short changes, the one that saves more energy is chosen" {
 }
 
 test "starting later can avoid an overload" {
-  expect cure(1000, [lamp, extra("TV", 45, "21-1")]) == "TV 21:00-22:00"
+  expect cure(1000, [ten_watt_lamp, extra("TV", 45, "21-1")]) == "TV 21:00-22:00"
 }
 
 test "a habit that crosses midnight is one habit" {
@@ -40,11 +39,11 @@ test "a habit that crosses midnight is one habit" {
 }
 
 test "a refrigerator is given up whole or not at all" {
-  expect cure(270, [lamp, extra("Fridge", 10, "0-24")]) == "Fridge all day and night"
+  expect cure(270, [ten_watt_lamp, extra("Fridge", 10, "0-24")]) == "Fridge all day and night"
 }
 
 test "when no one change is enough, the habit that matters most is found" {
-  household = [lamp, extra("TV", 30, "17-19"), extra("Radio", 5, "22-23")]
+  household = [ten_watt_lamp, extra("TV", 30, "17-19"), extra("Radio", 5, "22-23")]
   expect cure(40, household) == "none"
   expect greatest_help(kit(1, 40, 50), household, one_night)?.appliance == 1
 

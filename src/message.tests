@@ -1,20 +1,12 @@
 import random
-import ./appliances { Name }
-import ./fixtures { at, essential, extra, two_lamps, two_phones }
+import ./fixtures {
+  at, essential, extra, fixed_phones, lamp, refrigerator, sample_visit, security_light, television,
+  two_lamps, two_phones,
+}
 import ./generators
 import ./hours { Hours }
 import ./quote
 import ./readers { between, unwrapped }
-
-const lamp = essential("Lamp", 3, "18-22")
-const television = extra("Television", 30, "19-23")
-const security_light = essential("Security light", 2, "19-6")
-const refrigerator = Appliance { ..essential("Refrigerator", 60, "0-24"), running_percent: 35 }
-const fixed_phones = Appliance { ..two_phones, could_move_to: at("") }
-
-fn visit_to(customer: Str, household: [Appliance], take chosen_kit: Name? = none) -> Visit {
-  Visit { customer, appliances: household, test_days: ["sunny", "cloudy", "cloudy"], chosen_kit }
-}
 
 fn sample_message(visit: Visit) -> Text { write(visit, Supplied.samples()) else "none" }
 
@@ -31,70 +23,73 @@ test "a message is a sample while either table is" {
     "Solar"
   }
 
-  expect write(visit_to("Amina", [two_lamps, fixed_phones]), supplied)
+  expect write(sample_visit([two_lamps, fixed_phones], customer: "Amina"), supplied)
     == "{first_word} quote for Amina: Nyumba 50, KSh 27,500. "
       + "The lights stay on with Lamp x2 18-22; Phone x2 19-21."
 }
 
 test "it lists what the offered kit can run, in the full quote's order" {
   household = [television, essential("Lamp", 3, "5-7, 18-22"), extra("Radio", 1, "")]
-  expect sample_message(visit_to("", household))
+  expect sample_message(sample_visit(household))
     == "SAMPLE quote: Taa 10, KSh 6,500. The lights stay on with Lamp 18-22, 5-7."
-  expect sample_message(visit_to("", household, "Nyumba 100"))
+  expect sample_message(sample_visit(household, "Nyumba 100"))
     == "SAMPLE quote: Nyumba 100, KSh 48,000. The lights stay on with Lamp 18-22, 5-7; Television 19-23."
 }
 
 test "hours may cross midnight, end at it or last all day" {
-  expect sample_message(visit_to("Otieno", [security_light, refrigerator]))
+  expect sample_message(sample_visit([security_light, refrigerator], customer: "Otieno"))
     == "SAMPLE quote for Otieno: Familia 200, KSh 89,000. "
       + "The lights stay on with Security light 19-6; Refrigerator all day."
-  expect sample_message(visit_to("", [essential("Lamp", 1, "22-0, 2-3")]))
+  expect sample_message(sample_visit([essential("Lamp", 1, "22-0, 2-3")]))
     .ends_with("with Lamp 22-24, 2-3.")
 }
 
 test "it names no kit if the full quote offers none" {
   cooker = essential("Cooker", 2000, "18-19")
-  visit = each(visit_to("Amina", [cooker]), visit_to("Amina", [refrigerator], "Taa 10"))
+  visit = each(
+    sample_visit([cooker], customer: "Amina"),
+    sample_visit([refrigerator], "Taa 10", customer: "Amina"),
+  )
   expect sample_message(visit) == "SAMPLE quote for Amina: no kit to offer."
 }
 
 test "there's no message without a full quote" {
-  visit = each(visit_to("", []), visit_to("", [television]), visit_to("", [lamp], "Taa 15"))
+  visit = each(sample_visit([]), sample_visit([television]), sample_visit([lamp], "Taa 15"))
   expect sample_message(visit) == "none"
 }
 
 test "a kit that gets the full quote's warning gets a caution" {
-  visit = Visit { ..visit_to("", [lamp], each(none, "Taa 20")), shade: at("9-17") }
+  visit = Visit { ..sample_visit([lamp], each(none, "Taa 20")), shade: at("9-17") }
   expect sample_message(visit).ends_with("The lights stay on with Lamp 18-22. {fixtures.caution}")
 }
 
 test "a warning about the kit to run everything isn't put on the one that's offered" {
-  visit = Visit { ..visit_to("", [essential("Lamp", 1, "18-20"), television]), shade: at("9-17") }
+  visit = Visit { ..sample_visit([essential("Lamp", 1, "18-20"), television]), shade: at("9-17") }
   expect sample_message(visit).ends_with("The lights stay on with Lamp 18-20.")
 }
 
 const with_changes = "It works only with these changes:"
 
 test "a timetable's message has the new hours of what's moved or shortened" {
-  expect sample_message(visit_to("Amina", [two_lamps, two_phones], "Taa 20"))
+  expect sample_message(sample_visit([two_lamps, two_phones], "Taa 20", customer: "Amina"))
     == "SAMPLE quote for Amina: Taa 20, KSh 12,900. {with_changes} Phone x2 11-13."
-  expect sample_message(visit_to("", [two_lamps, fixed_phones], "Taa 20"))
+  expect sample_message(sample_visit([two_lamps, fixed_phones], "Taa 20"))
     .ends_with("{with_changes} Lamp x2 18-21.")
-  expect sample_message(visit_to("", [two_lamps, two_phones], "Taa 10"))
+  expect sample_message(sample_visit([two_lamps, two_phones], "Taa 10"))
     .ends_with("{with_changes} Lamp x2 18-20; Phone x2 12-13.")
 }
 
 test "an essential that a timetable drops isn't just left off the list" {
-  expect sample_message(visit_to("", [television, lamp, refrigerator], "Nyumba 50"))
+  expect sample_message(sample_visit([television, lamp, refrigerator], "Nyumba 50"))
     == "SAMPLE quote: Nyumba 50, KSh 27,500. {with_changes} no Refrigerator; Television 19-21."
 }
 
 test "the order of entry can decide whether an essential is dropped" {
   phone = Appliance { ..two_phones, count: 1 }
   noon_television = essential("Television", 30, "12-13")
-  expect sample_message(visit_to("", [lamp, phone, noon_television], "Taa 20"))
+  expect sample_message(sample_visit([lamp, phone, noon_television], "Taa 20"))
     .ends_with("{with_changes} Phone 11-13; no Television.")
-  expect sample_message(visit_to("", [lamp, noon_television, phone], "Taa 20"))
+  expect sample_message(sample_visit([lamp, noon_television, phone], "Taa 20"))
     .ends_with("{with_changes} Phone 11-12, 13-14.")
 }
 
@@ -110,16 +105,17 @@ const four_listed = "Nyumba 50, KSh 27,500. The lights stay on with "
 
 test "the customer's name is left out only if the message would pass 160 characters" {
   name = each("Mary Wanjiku Kamau", "Mary Wanjikũ Kamau")
-  named = sample_message(visit_to(name, four_essentials))
+  named = sample_message(sample_visit(four_essentials, customer: name))
   expect named == "SAMPLE quote for {name}: {four_listed}." and named.char_count() == 160
-  unnamed = sample_message(visit_to("Grace Wanjiku Kamau", four_essentials))
+  unnamed = sample_message(sample_visit(four_essentials, customer: "Grace Wanjiku Kamau"))
   expect unnamed == "SAMPLE quote: {four_listed}." and unnamed.char_count() == 137
 }
 
 test "a message that offers no kit can lose its name too" {
   household = [essential("Cooker", 2000, "18-19")]
-  expect sample_message(visit_to("A".repeat(125), household)).char_count() == 160
-  expect sample_message(visit_to("A".repeat(126), household)) == "SAMPLE quote: no kit to offer."
+  expect sample_message(sample_visit(household, customer: "A".repeat(125))).char_count() == 160
+  expect sample_message(sample_visit(household, customer: "A".repeat(126)))
+    == "SAMPLE quote: no kit to offer."
 }
 
 test "appliances then come off the end of the list" {
@@ -128,26 +124,27 @@ test "appliances then come off the end of the list" {
     extra("Reading lamp", 1, "19-21"),
     extra("Torch", 1, "10-12"),
   ]
-  text = sample_message(visit_to("Mary Wanjiku Kamau", four_essentials + extras))
+  text = sample_message(sample_visit(four_essentials + extras, customer: "Mary Wanjiku Kamau"))
   expect text == "SAMPLE quote: {four_listed} and 3 more." and text.char_count() == 148
 }
 
 test "the name isn't put back once an appliance has come off, though there's then room" {
   household = [lamp, extra("Radio".repeat(30), 1, "12-14")]
-  expect sample_message(visit_to("Amina", household))
+  expect sample_message(sample_visit(household, customer: "Amina"))
     == "SAMPLE quote: Taa 10, KSh 6,500. The lights stay on with Lamp 18-22 and 1 more."
 }
 
 test "if no appliance is left, they're counted" {
   (count, words) = each((1, "1 appliance"), (4, "4 appliances"))
   household = List.filled(count, essential("Lamp".repeat(30), 1, "18-19"))
-  expect sample_message(visit_to("Amina", household))
+  expect sample_message(sample_visit(household, customer: "Amina"))
     == "SAMPLE quote: Taa 10, KSh 6,500. The lights stay on with {words}."
 }
 
 fn message_for_kit(name: Str, household: [Appliance]) -> Text {
   kits = [Kit { ..fixtures.kit(20, 75, 30, price: 1_000_000_000), name }]
-  write(visit_to("Amina", household, name), Supplied { ..Supplied.samples(), kits }) else "none"
+  write(sample_visit(household, name, customer: "Amina"), Supplied { ..Supplied.samples(), kits })
+    else "none"
 }
 
 test "the kit's name is cut last, and only as far as needed" {
@@ -176,14 +173,14 @@ test "the longest wording and the longest price are both kept whole" {
 
 test "a timetable's message lists what changes, and sends the customer to the quote for the rest" {
   household = four_essentials[..3] + [two_phones]
-  expect sample_message(visit_to("", household, "Taa 20"))
+  expect sample_message(sample_visit(household, "Taa 20"))
     == "SAMPLE quote: Taa 20, KSh 12,900. {with_changes} Security light 19-1; Phone x2 11-13."
 
   start = "SAMPLE quote: Taa 10, KSh 6,500. {with_changes} "
     + "Kitchen lamp 18-20; Bedroom lamp 20-21; Security light 19-20"
-  whole = sample_message(visit_to("", household + [television], "Taa 10"))
+  whole = sample_message(sample_visit(household + [television], "Taa 10"))
   expect whole == "{start}; Phone x2 12-13; no Television." and whole.char_count() == 159
-  cut = sample_message(visit_to("", household + [television, extra("Radio", 5, "18-22")], "Taa 10"))
+  cut = sample_message(sample_visit(household + [television, extra("Radio", 5, "18-22")], "Taa 10"))
   expect cut == "{start} and 3 more (see full quote)." and cut.char_count() == 156
 }
 
@@ -192,19 +189,19 @@ test "a timetable's message says that the home loses its lamps" {
     Appliance { ..fixed_phones, count: 3 },
     Appliance { ..two_lamps, hours: at("19-21") },
   ]
-  expect sample_message(visit_to("Amina", household, "Taa 10"))
+  expect sample_message(sample_visit(household, "Taa 10", customer: "Amina"))
     == "SAMPLE quote for Amina: Taa 10, KSh 6,500. {with_changes} Phone x3 19-20; no Lamp x2."
 }
 
 test "a change says which of two rows with one name it's for, whatever their capitals" {
   household = [essential(each("Lamp", "LAMP"), 3, "18-22"), essential("Lamp", 2, "19-6")]
-  expect sample_message(visit_to("", household, "Taa 10"))
+  expect sample_message(sample_visit(household, "Taa 10"))
     == "SAMPLE quote: Taa 10, KSh 6,500. {with_changes} Lamp 19-22 (2 W, was 19-6)."
 }
 
 test "a namesake that's dropped has its watts each and its entered hours too" {
   household = [lamp, Appliance { ..essential("Lamp", 2.5, "0-24"), count: 2 }]
-  expect sample_message(visit_to("", household, "Taa 10"))
+  expect sample_message(sample_visit(household, "Taa 10"))
     .ends_with("{with_changes} no Lamp x2 (2.5 W, was all day).")
 }
 

@@ -1,7 +1,8 @@
 import random
 import ./appliances { essentials }
 import ./fixtures {
-  all_weather, at, bright, dark, dull, essential, extra, kit, through, today, two_lamps, two_phones,
+  all_weather, at, bright, dark, dull, essential, extra, fixed_phones, kit, lamp, refrigerator,
+  sample_visit, security_light, television, ten_watt_lamp, through, today, two_lamps, two_phones,
 }
 import ./generators
 import ./hours { Hours }
@@ -9,7 +10,6 @@ import ./kits { Kit }
 import ./readers { between, unwrapped }
 import ./slow_models
 
-const lamp = essential("Lamp", 10, "18-22")
 const stock = [kit(100, 400, 100, price: 40_000), kit(20, 100, 50, price: 12_000)]
 
 fn quote_for(household: [Appliance], shade: Str = "") -> Text {
@@ -24,7 +24,12 @@ fn quote_for(household: [Appliance], shade: Str = "") -> Text {
 }
 
 test "the whole quote" {
-  household = [extra("TV", 30, "19-21"), lamp, extra("Phone", 5, "12-14"), extra("Fan", 9, "")]
+  household = [
+    extra("TV", 30, "19-21"),
+    ten_watt_lamp,
+    extra("Phone", 5, "12-14"),
+    extra("Fan", 9, ""),
+  ]
   expect quote_for(household, shade: "6-9") == """
     SOLAR KIT QUOTE, 2027-01-07
     For Amina
@@ -62,21 +67,22 @@ test "two extras that each fit aren't both promised" {
   radio = extra("Radio", 10, "20-21")
   fan = extra("Fan", 10, "22-23")
   days = through([bright, dull])
-  expect trial.carries(stock[1], [lamp, fan], days)
+  expect trial.carries(stock[1], [ten_watt_lamp, fan], days)
   supplied = Supplied { kits: stock, weather: [bright, dull] }
-  expect verdict.reach(supplied, [radio, lamp, fan], days) is :offer(offer)
-    and offer.plan == verdict.Plan { runs: [lamp, radio], left_out: [fan] }
+  expect verdict.reach(supplied, [radio, ten_watt_lamp, fan], days) is :offer(offer)
+    and offer.plan == verdict.Plan { runs: [ten_watt_lamp, radio], left_out: [fan] }
 }
 
 test "an extra that would overload the kit is named" {
-  text = unwrapped(quote_for([lamp, extra("Iron", 1000, "7-8")]))
+  text = unwrapped(quote_for([ten_watt_lamp, extra("Iron", 1000, "7-8")]))
   expect text.contains("CANNOT RUN AS WELL - Iron") and text.contains("1,000 W is needed at once")
   expect text.contains("None of our kits can run everything.")
 }
 
 test "a kit that passes on its first charge alone comes with a warning" {
-  expect unwrapped(quote_for([lamp], shade: "6-18")).contains("WARNING: These use 40 Wh a day")
-  expect not quote_for([lamp], shade: "6-11").contains("WARNING")
+  expect unwrapped(quote_for([ten_watt_lamp], shade: "6-18"))
+    .contains("WARNING: These use 40 Wh a day")
+  expect not quote_for([ten_watt_lamp], shade: "6-11").contains("WARNING")
 }
 
 test "when no kit will do, none is offered" {
@@ -91,7 +97,7 @@ test "there's no quote without something essential" {
 
 test "every appliance is accounted for" (household: [Appliance; 3]) {
   named = [0, 1, 2].map(index => Appliance { ..household[index], name: "Thing{index}" })
-  text = quote_for(named + [lamp])
+  text = quote_for(named + [ten_watt_lamp])
   if named.any(item => item.is_essential and item.hours == at("")) {
     expect text == "none"
     return
@@ -104,23 +110,24 @@ test "every appliance is accounted for" (household: [Appliance; 3]) {
 }
 
 test "advice for two extras isn't offered as if both could be followed" {
-  text = quote_for([lamp, extra("TV", 30, "19-21"), extra("Fan", 30, "22-24")])
+  text = quote_for([ten_watt_lamp, extra("TV", 30, "19-21"), extra("Fan", 30, "22-24")])
   expect text.contains("Each was tried alone")
 }
 
 test "the kit for everything allows for every extra" {
-  household = [lamp, extra("TV", 60, "19-20"), extra("Fan", 60, "19-20")]
+  household = [ten_watt_lamp, extra("TV", 60, "19-20"), extra("Fan", 60, "19-20")]
   expect quote_for(household[..2]).contains("you would need Kit 40000")
   expect quote_for(household).contains("None of our kits can run everything.")
 }
 
 test "the warning counts the extras that the kit is said to run, and no others" {
   radio = Appliance { ..extra("Radio", 5, "12-14"), count: 2, running_percent: 50 }
-  text = unwrapped(quote_for([lamp, radio, extra("Iron", 1000, "7-8")], shade: "6-11"))
+  text = unwrapped(quote_for([ten_watt_lamp, radio, extra("Iron", 1000, "7-8")], shade: "6-11"))
   expect text.contains("WARNING: These use 50 Wh a day")
 
   // The panel makes 45 Wh on a bright day, which exactly replaces this.
-  expect not quote_for([lamp, extra("Radio", 5, "12-13")], shade: "6-11").contains("WARNING")
+  expect not quote_for([ten_watt_lamp, extra("Radio", 5, "12-13")], shade: "6-11")
+    .contains("WARNING")
 }
 
 test "a refusal lists the essentials alone, and names the cheaper of two kits that come as close" {
@@ -138,7 +145,7 @@ test "a promise that rests on part-time running says so" {
 }
 
 test "every test day is named, however many there are" {
-  visit = Visit { appliances: [lamp], test_days: List.filled(40, "bright") + ["dull"] }
+  visit = Visit { appliances: [ten_watt_lamp], test_days: List.filled(40, "bright") + ["dull"] }
   text = unwrapped(write(visit, Supplied { kits: stock, weather: [bright, dull] }, today) else "")
   expect between(text, "these days: ", ".") == "{"bright, ".repeat(40)}dull"
 }
@@ -151,7 +158,8 @@ test "the quote says which of its tables are samples" {
     has_sample_weather: each(false, true),
   }
 
-  text = write(Visit { appliances: [lamp], test_days: ["bright"] }, supplied, today) else "none"
+  text =
+    write(Visit { appliances: [ten_watt_lamp], test_days: ["bright"] }, supplied, today) else "none"
   expect text.contains("prices are samples") == supplied.has_sample_kits
   expect text.contains("figures are samples") == supplied.has_sample_weather
 }
@@ -357,7 +365,7 @@ test "an extra that's to go altogether can't be taken for a row that's any diffe
 
 test "a running time or a lack of hours is put on the appliance that has it" {
   household = [
-    lamp,
+    ten_watt_lamp,
     extra("Lamp", 10, ""),
     Appliance { ..extra("Fan", 2, "12-14"), running_percent: 10 },
     extra("Fan", 2, "19-21"),
@@ -391,13 +399,8 @@ test "each line that begins with an appliance gives all that was entered for it"
 }
 
 test "the kit for everything comes with a warning if its panel can't keep up" {
-  household = [essential("Lamp", 1, "18-20"), extra("Television", 30, "19-23")]
-  visit = Visit {
-    appliances: household,
-    shade: at("9-17"),
-    test_days: ["sunny", "cloudy", "cloudy"],
-  }
-
+  household = [essential("Lamp", 1, "18-20"), television]
+  visit = Visit { ..sample_visit(household), shade: at("9-17") }
   text = unwrapped(write(visit, Supplied.samples(), today) else "none")
   expect between(text, "you would need ", " a day")
     == "Nyumba 100, at KSh 48,000. WARNING: All your appliances use 122 Wh"
@@ -436,8 +439,7 @@ test "what a kit is said to run with no warning, it runs for a month of the best
 
 fn fan_quote(percent: appliances.Percent) -> Text {
   fan = Appliance { ..essential("Fan", 10, "13-15"), running_percent: percent }
-  visit = Visit { appliances: [fan], test_days: ["sunny", "cloudy", "cloudy"] }
-  unwrapped(write(visit, Supplied.samples(), today) else "none")
+  unwrapped(write(sample_visit([fan]), Supplied.samples(), today) else "none")
 }
 
 const motor_line =
@@ -458,21 +460,12 @@ test "an appliance that runs all the time has no percentage, and no line about a
 
 test "the line about a motor is given once, for any appliance that has hours" {
   fridge = Appliance { ..extra("Fridge", each(1, 900), each("0-24", "")), running_percent: 35 }
-  need = each(lamp, essential("Iron", 1000, "7-8"))
+  need = each(ten_watt_lamp, essential("Iron", 1000, "7-8"))
   expect unwrapped(quote_for([need, fridge, fridge])).count(motor_line)
     == if fridge.hours == at("") { 0 } else { 1 }
 }
 
 // The tests below use the sample tables.
-
-const television = extra("Television", 30, "19-23")
-const small_lamp = essential("Lamp", 3, "18-22")
-const refrigerator = Appliance { ..essential("Refrigerator", 60, "0-24"), running_percent: 35 }
-const fixed_phones = Appliance { ..two_phones, could_move_to: at("") }
-
-fn sample_visit(household: [Appliance], take chosen_kit: appliances.Name? = none) -> Visit {
-  Visit { appliances: household, test_days: ["sunny", "cloudy", "cloudy"], chosen_kit }
-}
 
 // Returns the page from below its date to above its method.
 fn body_of(visit: Visit) -> Text {
@@ -524,7 +517,7 @@ test "an appliance can both move and lose hours" {
 test "the extras get what the essentials can't use" {
   household = [
     Appliance { ..two_lamps, hours: at("18-22, 5-7") },
-    essential("Security light", 2, "19-6"),
+    security_light,
     extra("Radio", 1, "12-14"),
     television,
   ]
@@ -545,7 +538,7 @@ test "a night's use is shortened from its end, across midnight" {
 }
 
 test "an essential that gets no hours is listed as gone without" {
-  visit = sample_visit([small_lamp, refrigerator, television], "Nyumba 50")
+  visit = sample_visit([lamp, refrigerator, television], "Nyumba 50")
   expect timetable_on(visit).cut_text(" Lowest").0
     == "- Lamp, 3 W, 18:00-22:00 (essential) "
       + "- Television, 30 W, 19:00-21:00 (extra) Instead of 19:00-23:00. 2 hours fewer."
@@ -580,7 +573,7 @@ test "an hour that would get the warning isn't handed out" {
 }
 
 test "a chosen kit that carries the essentials has no timetable" {
-  household = [small_lamp, television]
+  household = [lamp, television]
   expect body_of(sample_visit(household, "Nyumba 100")) == """
     Nyumba 100: KSh 48,000
     100 W panel, 400 Wh battery, up to 120 W at once
@@ -598,13 +591,13 @@ test "a chosen kit that carries the essentials has no timetable" {
 }
 
 test "a chosen kit's quote says so if none is recommended" {
-  text = unwrapped(body_of(sample_visit([small_lamp, essential("Iron", 1000, "7-8")], "Taa 10")))
+  text = unwrapped(body_of(sample_visit([lamp, essential("Iron", 1000, "7-8")], "Taa 10")))
   expect text.contains("You chose this kit. There's no recommended kit")
   expect text.ends_with("07:00-08:00 (essential) None of our kits can run everything.")
 }
 
 test "there's no quote for a choice that the table lacks, or without something essential" {
-  expect body_of(sample_visit([small_lamp], "Taa 15")) == "none"
+  expect body_of(sample_visit([lamp], "Taa 15")) == "none"
   expect body_of(sample_visit([television], "Taa 20")) == "none"
 }
 
@@ -820,9 +813,9 @@ test "whoever keeps to the hours on the page has light, and was told of every ch
 test "the order of entry can decide whether a way to pay less is found" {
   phone = Appliance { ..two_phones, count: 1 }
   noon_television = essential("Television", 30, "12-13")
-  phone_first = body_of(sample_visit([small_lamp, phone, noon_television]))
+  phone_first = body_of(sample_visit([lamp, phone, noon_television]))
   expect phone_first.starts_with("Nyumba 50: KSh 27,500") and not phone_first.contains("PAY LESS")
-  expect body_of(sample_visit([small_lamp, noon_television, phone])).contains(
+  expect body_of(sample_visit([lamp, noon_television, phone])).contains(
     "HOW TO PAY LESS\nYou could buy Taa 20, at KSh 12,900. That's a saving of KSh 14,600."
   )
 }

@@ -1,5 +1,5 @@
 import random
-import ./fixtures { all_weather, at, bright, dark, essential, extra, kit, through }
+import ./fixtures { all_weather, at, bright, dark, essential, extra, kit, ten_watt_lamp, through }
 import ./generators
 import ./slow_models
 import ./supplied { Supplied }
@@ -37,9 +37,8 @@ test "the sunniest hours come first, and ties go to its own and then to the firs
 
 test "what's on all day gets all of it at its first turn, or none" {
   fridge = movable("0-24", each("", "9-17"))
-  lamp = essential("Lamp", 10, "18-22")
-  expect shared_out([fridge, lamp]) == ["0-24", ""]
-  expect shared_out([lamp, fridge]) == ["18-22", ""]
+  expect shared_out([fridge, ten_watt_lamp]) == ["0-24", ""]
+  expect shared_out([ten_watt_lamp, fridge]) == ["18-22", ""]
 }
 
 test "what has no hours gets none, even if it could move" {

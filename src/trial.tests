@@ -1,9 +1,7 @@
-import ./fixtures { bright, dark, dull, essential, extra, kit, through }
-
-const lamp = essential("Lamp", 10, "18-22")
+import ./fixtures { bright, dark, dull, essential, extra, kit, ten_watt_lamp, through }
 
 test "the battery fills by day and drains by night" {
-  readings = run(kit(20, 50, 100), [lamp], through([bright, dull]))
+  readings = run(kit(20, 50, 100), [ten_watt_lamp], through([bright, dull]))
   expect readings.size == 48
   expect readings[11].charge == 50_000  // At 18:00 it's full, and the rest of the sun was lost.
   expect readings[15].charge == 10_000
@@ -16,8 +14,8 @@ test "the battery fills by day and drains by night" {
 }
 
 test "a battery that's exactly used up is enough" {
-  expect carries(kit(1, 40, 100), [lamp], through([dark]))
-  expect first_outage(kit(1, 39, 100), [lamp], through([dark]))
+  expect carries(kit(1, 40, 100), [ten_watt_lamp], through([dark]))
+  expect first_outage(kit(1, 39, 100), [ten_watt_lamp], through([dark]))
     == Outage { elapsed: 15, cause: :flat_battery }
 }
 
@@ -28,8 +26,8 @@ test "the last night is tested to its end, and once" {
 }
 
 test "shade takes away the hours that it covers" {
-  expect carries(kit(20, 50, 100), [lamp], through([bright, bright], shade: "12-17"))
-  expect not carries(kit(20, 50, 100), [lamp], through([bright, bright], shade: "11-17"))
+  expect carries(kit(20, 50, 100), [ten_watt_lamp], through([bright, bright], shade: "12-17"))
+  expect not carries(kit(20, 50, 100), [ten_watt_lamp], through([bright, bright], shade: "11-17"))
 }
 
 test "the panel runs an appliance directly while the sun is up" {
@@ -38,9 +36,9 @@ test "the panel runs an appliance directly while the sun is up" {
 
 test "a kit is rejected if demand at one time is above its output" {
   days = through([bright])
-  expect carries(kit(500, 500, 40), [lamp, essential("TV", 30, "21-23")], days)
-  expect carries(kit(500, 500, 30), [lamp, essential("TV", 30, "22-23")], days)
-  expect first_outage(kit(500, 500, 40), [lamp, essential("TV", 30.1, "21-23")], days)
+  expect carries(kit(500, 500, 40), [ten_watt_lamp, essential("TV", 30, "21-23")], days)
+  expect carries(kit(500, 500, 30), [ten_watt_lamp, essential("TV", 30, "22-23")], days)
+  expect first_outage(kit(500, 500, 40), [ten_watt_lamp, essential("TV", 30.1, "21-23")], days)
     == Outage { elapsed: 15, cause: :overload }
 }
 
@@ -61,13 +59,18 @@ test "the cheapest kit that carries the essentials is recommended, wherever it's
     kit(50, 100, 50, price: 5000),
   ]
   days = through([bright, bright])
-  expect recommend(kits, [lamp, extra("TV", 60, "19-22")], days) == :kit(2)
-  expect recommend(kits, [lamp, essential("TV", 60, "19-22")], days) == :kit(0)
-  expect recommend(kits, [lamp, essential("Iron", 1000, "7-8")], days) is :no_kit
+  expect recommend(kits, [ten_watt_lamp, extra("TV", 60, "19-22")], days) == :kit(2)
+  expect recommend(kits, [ten_watt_lamp, essential("TV", 60, "19-22")], days) == :kit(0)
+  expect recommend(kits, [ten_watt_lamp, essential("Iron", 1000, "7-8")], days) is :no_kit
 }
 
 test "nothing is recommended until something is essential, and every essential has hours" {
-  household = [extra("TV", 30, "19-22"), essential("Lamp", 3, ""), lamp, essential("Fan", 3, "")]
+  household = [
+    extra("TV", 30, "19-22"),
+    essential("Lamp", 3, ""),
+    ten_watt_lamp,
+    essential("Fan", 3, ""),
+  ]
   kits = [kit(50, 100, 50)]
   expect recommend(kits, household[..1], through([bright])) is :nothing_essential
   expect recommend(kits, household[..each(2..=4)], through([bright])) == :missing_hours(1)

@@ -1,6 +1,8 @@
 // A Session runs the view with no terminal.
 import random
-import ./fixtures { at, caution, essential, extra, two_lamps, two_phones }
+import ./fixtures {
+  at, caution, essential, extra, lamp, refrigerator, television, two_lamps, two_phones,
+}
 import ./generators
 import ./quote
 import ./readers { between, unwrapped }
@@ -35,9 +37,6 @@ fn Form.frame(edit self) -> tui.Frame {
   edit state = @app
   @session.render((edit provider) => with ui.View = edit provider { show(edit state) })
 }
-
-const lamp = essential("Lamp", 3, "18-22")
-const television = extra("Television", 30, "19-23")
 
 test "a night's use is one bar on the grid" {
   var form = Form([essential("Yard lamp", 1.5, "22-2")])
@@ -787,8 +786,6 @@ test "a message wraps only at its spaces, so that a price or a range of hours is
   screen = form.press("4s")
   expect unwrapped(screen).contains(form.app.message else "none")
 }
-
-const refrigerator = Appliance { ..essential("Refrigerator", 60, "0-24"), running_percent: 35 }
 
 test "the quote gives up an extra television, and not the essential refrigerator" {
   var form = Form([lamp, refrigerator, extra("Television", 30, "6-8, 18-23")])
