@@ -4,10 +4,12 @@
 // every kit fails. These homes and kits are of like size, so that each outcome is common.
 import random
 import ./appliances { Appliance, Tenths }
-import ./fixtures { at, bright, dark, dull, kit }
+import ./fixtures { all_weather, at, bright, dark, dull, kit }
 import ./hours { Hours, Span }
 import ./kits { Kit }
+import ./supplied { Supplied }
 import ./trial { Conditions }
+import ./visit { Visit }
 
 pub fn some_hours(edit rng: random.Rng) -> Hours {
   if rng.below(10) == 0 { return at("0-24") }
@@ -55,9 +57,41 @@ pub fn some_kit(edit rng: random.Rng) -> Kit {
   )
 }
 
+// They're called Kit0, Kit1 and so on.
+pub fn some_kits(edit rng: random.Rng, count: Size) -> List<Kit> {
+  List.filled_by(count, index => Kit { ..some_kit(edit rng), name: "Kit{index}" })
+}
+
 pub fn some_conditions(edit rng: random.Rng) -> Conditions {
   Conditions {
     days: List.filled_by(1 + rng.below(3), _ => [bright, dull, dark][rng.below(3)]),
     shade: if rng.below(2) == 0 { some_hours(edit rng) } else { Hours.new() },
   }
+}
+
+// No kit is chosen, and nothing could move.
+pub fn some_visit(seed: Int) -> (Visit, Supplied) {
+  var rng = random.new(seed)
+  household = some_household(edit rng)
+  some_visit_to(household, edit rng)
+}
+
+// Its household is a flexible one, and a kit is chosen if the seed is odd.
+pub fn some_flexible_visit(seed: Int) -> (Visit, Supplied) {
+  var rng = random.new(seed)
+  household = some_flexible_household(edit rng)
+  (visit, supplied) = some_visit_to(household, edit rng)
+  if seed % 2 == 0 { return (visit, supplied) }
+  (Visit { ..visit, chosen_kit: supplied.kits[rng.below(supplied.kits.size)].name }, supplied)
+}
+
+fn some_visit_to(household: [Appliance], edit rng: random.Rng) -> (Visit, Supplied) {
+  Conditions { days, shade } = some_conditions(edit rng)
+  visit = Visit { appliances: household, shade, test_days: days.map(day => day.name) }
+  (visit, Supplied { kits: some_kits(edit rng, 4), weather: all_weather })
+}
+
+// Returns fewer than `limit` letters, which differ in their bytes and in their width on a screen.
+pub fn some_letters(edit rng: random.Rng, limit: Int) -> Text {
+  List.filled_by(rng.below(limit), _ => ["a", "b", "ũ", "光"][rng.below(4)]).join("")
 }

@@ -3,10 +3,10 @@ import ./fixtures {
   at, essential, extra, fixed_phones, lamp, refrigerator, sample_visit, security_light, television,
   two_lamps, two_phones,
 }
-import ./generators
+import ./generators { some_letters }
 import ./hours { Hours }
 import ./quote
-import ./readers { between, unwrapped }
+import ./readers { between, listed_hours, unwrapped }
 
 fn sample_message(visit: Visit) -> Text { write(visit, Supplied.samples()) else "none" }
 
@@ -207,31 +207,23 @@ test "a namesake that's dropped has its watts each and its entered hours too" {
 
 // The next part of this file shortens the full quote by hand, as the agent used to.
 
-fn some_letters(edit rng: random.Rng, most: Int) -> Text {
-  List.filled_by(rng.below(most + 1), _ => ["a", "b", "ũ", "光"][rng.below(4)]).join("")
-}
+// Its names and prices are often too long for one message. They come from a seed of their own, so
+// that they don't follow the home.
+fn some_wordy_visit(seed: Int) -> (Visit, Supplied) {
+  (drawn, tables) = generators.some_flexible_visit(seed)
+  var visit = drawn, supplied = tables, rng = random.new(-seed)
+  visit.customer = some_letters(edit rng, 31)
+  for edit item in visit.appliances { item.name = "{item.name}{some_letters(edit rng, 13)}" }
 
-fn some_visit(seed: Int) -> (Visit, Supplied) {
-  var rng = random.new(seed)
-  longest = [3, 20, 120][rng.below(3)]
-  kits = List.filled_by(4, index => Kit {
-    ..generators.some_kit(edit rng),
-    name: "Kit{some_letters(edit rng, longest)}{index}",
-    price: 1 + rng.below([100_000, 1_000_000_000][rng.below(2)]),
-  })
-
-  var household = generators.some_flexible_household(edit rng)
-  for edit item in household { item.name = "{item.name}{some_letters(edit rng, 12)}" }
-  days = generators.some_conditions(edit rng)
-  visit = Visit {
-    customer: some_letters(edit rng, 30),
-    appliances: household,
-    shade: days.shade,
-    test_days: days.days.map(day => day.name),
-    chosen_kit: if seed % 2 == 0 { none } else { kits[rng.below(4)].name },
+  choice = visit.choice(supplied.kits)
+  limit = [4, 21, 121][rng.below(3)]
+  for index, edit kit in supplied.kits {
+    kit.name = "Kit{some_letters(edit rng, limit)}{index}"
+    kit.price = 1 + rng.below([100_000, 1_000_000_000][rng.below(2)])
+    if choice == :kit(index) { visit.chosen_kit = kit.name }
   }
 
-  (visit, Supplied { kits, weather: fixtures.all_weather })
+  (visit, supplied)
 }
 
 // The appliances that the page says that the kit can run, with the hours that it gives them.
@@ -239,8 +231,7 @@ fn list_on(page: Str, household: [Appliance]) -> List<Appliance> {
   rows = page.cut_text("The lights stay on").0.split_text(" - ").list()
   rows[1..].map(row => {
     item = household.first_where(item => row.starts_with(item.name)) else panic("it was entered")
-    ranges = between(row, " W, ", " (").cut_text(", running").0
-    Appliance { ..item, hours: at(if ranges == "all day and night" { "0-24" } else { ranges }) }
+    Appliance { ..item, hours: listed_hours("- {row}", item.name) else panic("it's on this row") }
   })
 }
 
@@ -320,7 +311,7 @@ const phrases: List<Text> = [
 test "the message is the full quote, shortened only as far as needed, for homes of every kind" {
   var seen = Set<Text>()
   for seed in 0..1500 {
-    (visit, supplied) = some_visit(seed)
+    (visit, supplied) = some_wordy_visit(seed)
     page = quote.write(visit, supplied, fixtures.today)
     found = write(visit, supplied)
     expect (found is none) == (page is none)
@@ -347,7 +338,7 @@ fn hours_told(words: Str, item: Appliance) -> Hours? {
 test "whoever makes a message's changes has the timetable, or is sent to the quote for the rest" {
   var seen = Set<Bool>()
   for seed in 0..1500 {
-    (drawn, supplied) = some_visit(seed)
+    (drawn, supplied) = some_wordy_visit(seed)
     var visit = drawn, rng = random.new(seed)
     for edit item in visit.appliances {
       item.name = ["Lamp", "lamp", "Security light", item.name][rng.below(4)]

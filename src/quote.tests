@@ -4,10 +4,9 @@ import ./fixtures {
   all_weather, at, bright, dark, dull, essential, extra, fixed_phones, kit, lamp, refrigerator,
   sample_visit, security_light, television, ten_watt_lamp, through, today, two_lamps, two_phones,
 }
-import ./generators
-import ./hours { Hours }
+import ./generators { some_flexible_visit, some_visit }
 import ./kits { Kit }
-import ./readers { between, unwrapped }
+import ./readers { between, listed_hours, unwrapped }
 import ./slow_models
 
 const stock = [kit(100, 400, 100, price: 40_000), kit(20, 100, 50, price: 12_000)]
@@ -258,22 +257,15 @@ const phrases: List<Text> = [
 test "the page says what the rules give, for homes of every kind" {
   var seen = Set<Text>()
   for seed in 0..300 {
-    var rng = random.new(seed)
-    household = generators.some_household(edit rng)
-    days = generators.some_conditions(edit rng)
-    kits = List.filled_by(4, index => Kit { ..generators.some_kit(edit rng), name: "Kit{index}" })
-    visit = Visit {
-      appliances: household,
-      shade: days.shade,
-      test_days: days.days.map(day => day.name),
-    }
-
+    (visit, supplied) = some_visit(seed)
+    household = visit.appliances
+    days = visit.conditions(all_weather)
     needs = essentials(household)
-    page = write(visit, Supplied { kits, weather: all_weather }, today)
+    page = write(visit, supplied, today)
     expect (page is none) == needs.is_empty()
     text = unwrapped(page else continue)
 
-    by_price = kits.sorted_by(kit => kit.price)
+    by_price = supplied.kits.sorted_by(kit => kit.price)
     expected = match by_price.first_where(kit => trial.carries(kit, needs, days)) {
       some(kit) => expected_offer(kit, by_price, household, days)
       none => expected_refusal(by_price, needs, days)
@@ -415,24 +407,17 @@ test "a kit that can't last from one sunset to the next day's sun comes with a w
 }
 
 test "what a kit is said to run with no warning, it runs for a month of the best weather" {
-  var rng = random.new(each(0..400))
-  household = generators.some_household(edit rng)
-  days = generators.some_conditions(edit rng)
-  kits = List.filled_by(4, index => Kit { ..generators.some_kit(edit rng), name: "Kit{index}" })
-  visit = Visit {
-    appliances: household,
-    shade: days.shade,
-    test_days: days.days.map(day => day.name),
-  }
-
-  supplied = Supplied { kits, weather: all_weather }
+  (visit, supplied) = some_visit(each(0..400))
+  household = visit.appliances
+  days = visit.conditions(all_weather)
   :offer(offer) = verdict.reach(supplied, household, days) else return
   text = unwrapped(write(visit, supplied, today) else "none")
   (first, second) = text.cut_text("you would need ")
   month = Conditions { ..days, days: List.filled(30, bright) }
   expect first.contains("WARNING") or trial.carries(offer.kit, offer.plan.runs, month)
   if second is some(rest) {
-    larger = kits.first_where(kit => rest.starts_with(kit.name)) else panic("it's a listed kit")
+    larger =
+      supplied.kits.first_where(kit => rest.starts_with(kit.name)) else panic("it's a listed kit")
     expect rest.contains("WARNING") or trial.carries(larger, household, month)
   }
 }
@@ -647,20 +632,6 @@ test "the way to pay less is the first listed of two that tie, and must really c
 
 // The rest of this file tries made-up homes in which a kit may be chosen, and hours could move.
 
-fn some_visit(seed: Int) -> (Visit, Supplied) {
-  var rng = random.new(seed)
-  kits = List.filled_by(4, index => Kit { ..generators.some_kit(edit rng), name: "Kit{index}" })
-  days = generators.some_conditions(edit rng)
-  visit = Visit {
-    appliances: generators.some_flexible_household(edit rng),
-    shade: days.shade,
-    test_days: days.days.map(day => day.name),
-    chosen_kit: if seed % 2 == 0 { none } else { "Kit{rng.below(4)}" },
-  }
-
-  (visit, Supplied { kits, weather: all_weather })
-}
-
 fn expected_row(given: Appliance, entered: Appliance) -> Text {
   var row = listed([given])
   if given != entered { row.add(" Instead of {entered.hours.in_words()}.") }
@@ -749,7 +720,7 @@ const choice_phrases: List<Text> = [
 test "the page says what the rules give, whichever kit is chosen and whatever could move" {
   var seen = Set<Text>()
   for seed in 0..600 {
-    (visit, supplied) = some_visit(seed)
+    (visit, supplied) = some_flexible_visit(seed)
     household = visit.appliances.filter(item => item.is_used())
     days = visit.conditions(all_weather)
     needs = essentials(household)
@@ -775,16 +746,9 @@ test "the page says what the rules give, whichever kit is chosen and whatever co
   expect seen == Set.of(choice_phrases)
 }
 
-// The hours that a customer would read for an appliance, if it's on this part of the page.
-fn hours_read(part: Str, item: Appliance) -> Hours? {
-  words = (try part.cut_text("- {item.name}, ").1).cut_text(" W, ").1 else panic("it has a rating")
-  ranges = words.cut_text(" (").0.cut_text(", running").0
-  at(if ranges == "all day and night" { "0-24" } else { ranges })
-}
-
 // This uses nothing but the page, and none of the timetable's rules.
 test "whoever keeps to the hours on the page has light, and was told of every change" {
-  (visit, supplied) = some_visit(each(0..600))
+  (visit, supplied) = some_flexible_visit(each(0..600))
   text = unwrapped(write(visit, supplied, today) else return).cut_text(" HOW IT WAS TESTED").0
   saving = text.cut_text("You could buy ").1
   rest = saving else text.cut_text("KEEP TO THIS TIMETABLE").1 else return
@@ -794,13 +758,13 @@ test "whoever keeps to the hours on the page has light, and was told of every ch
 
   var kept = List<Appliance>()
   for item in visit.appliances.filter(item => item.is_used()) {
-    if hours_read(timetabled, item) is some(given) {
+    if listed_hours(timetabled, item.name) is some(given) {
       row = between(timetabled, "- {item.name}, ", " - ")
       expect row.contains("Instead of {item.hours.in_words()}.") == (given != item.hours)
       expect row.contains(" fewer.") == (given.count() < item.hours.count())
       kept.push(Appliance { ..item, hours: given })
     } else if saving is none {
-      expect hours_read(dropped else "", item) == item.hours
+      expect listed_hours(dropped else "", item.name) == item.hours
     } else if item.is_essential {
       kept.push(item)
     }

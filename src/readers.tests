@@ -1,6 +1,7 @@
 // Reads screens, pages and advice as a customer would, knowing only their words.
 import ./appliances { Appliance }
 import ./fixtures { at }
+import ./hours { Hours }
 
 // Returns the text after the first `opening`, as far as the next `closing`.
 pub fn between(text: Str, opening: Str, closing: Str) -> Str {
@@ -9,6 +10,13 @@ pub fn between(text: Str, opening: Str, closing: Str) -> Str {
 }
 
 pub fn unwrapped(text: Str) -> Text { text.words().list().join(" ") }
+
+// The hours that this part of an unwrapped page gives an appliance, if it lists that name.
+pub fn listed_hours(part: Str, name: Str) -> Hours? {
+  row = try part.cut_text("- {name}, ").1
+  ranges = between(row, " W, ", " (").cut_text(", running").0
+  at(if ranges == "all day and night" { "0-24" } else { ranges })
+}
 
 // The household of a customer who knows only the words "the APPLIANCE from HH:00 to HH:00" and
 // "the always-on APPLIANCE", and what the rest of the text says to do about that habit.

@@ -343,9 +343,7 @@ fn some_form(seed: Int) -> Form {
   var form = Form(generators.some_household(edit rng))
   form.app.visit.shade = generators.some_hours(edit rng)
   form.app.visit.test_days = List.filled_by(6, _ => form.app.supplied.weather[rng.below(3)].name)
-  form.app.supplied.kits =
-    List.filled_by(7, index => { Kit { ..generators.some_kit(edit rng), name: "Kit{index}" } })
-
+  form.app.supplied.kits = generators.some_kits(edit rng, 7)
   form.session.resize((80, 80))
   form
 }
@@ -634,8 +632,7 @@ test "a kit's name gets all the room that its price and results leave, and never
   var rng = random.new(seed), form = some_form(seed)
   form.app.visit.test_days = List.filled([1, 3, 120][rng.below(3)], "sunny") + ["cloudy"]
   for index, edit kit in form.app.supplied.kits {
-    letters = List.filled_by(rng.below(70), _ => ["a", "b", "ũ", "光"][rng.below(4)])
-    kit.name = "Jua{letters.join("")}{index}"
+    kit.name = "Jua{generators.some_letters(edit rng, 70)}{index}"
     kit.price = 1 + rng.below([10, 100_000, 1_000_000_000][seed % 3])
   }
 
