@@ -1,33 +1,15 @@
 // These tests run the real main on a fake terminal. Time is simulated, so waiting takes no time.
 import file_details
 import random
-import sockets { FakeSignals }
-import system { FakeDisk, FakeEnv, FakeLog, FakeStdin, FakeStdout }
 import tasks
-import unix { FakeTerminal }
-import extra/tui
 import ./fixtures
 import ./kits
 import ./quote
-import ./readers { unwrapped }
+import ./readers
 import ./visit { Visit }
 import ./weather
 
-with Env = FakeEnv { vars: Map(), arguments: ["amina"] },
-  Fs, Disk, FileInfo, FileControl = FakeDisk.new(),
-  Log = FakeLog.new(),
-  Signals = FakeSignals.new(),
-  Stdin = FakeStdin { input: [], stays_open: true },
-  Stdout, Console = FakeStdout.new(),
-  Terminal = FakeTerminal.new()
-
-fn saved_visit() -> Visit {
-  (visit, :saved(_)) = visit_file.load(io.Folder.open_to_read("amina"), Supplied.samples().weather)
-    else panic("it's been saved")
-  visit
-}
-
-fn saved_names() -> List<Text> { saved_visit().appliances.map(item => item.name) }
+with main
 
 test "q quits, and the terminal is put back" {
   // If the q were lost, the program would rightly keep running.
@@ -198,26 +180,13 @@ test "a table that isn't supplied is still called a sample" {
   expect page.contains("figures are samples") == (option != "--weather")
 }
 
-// Runs the form, and does something else a second and a half after it has opened.
-fn run_while(meanwhile: fn() fails io.Error) -> u8 {
-  (code, _) = tasks.all(
-    () => main(),
-    () => {
-      _ = tasks.sleep(1500ms)
-      meanwhile()
-    },
-  )
-
-  code
-}
-
 const other_visit = `{"customer": "Baraka", "test_days": ["sunny"]}`
 
 test "a visit whose folder is renamed isn't saved over the one that takes its old name" {
   run_as_written()
   Stdin.after(1s, "l18-22\r")
   Stdin.after(2s, "t19-23\r4wq")
-  code = run_while(() => {
+  (code, _) = run_while(() => {
     io.rename("amina", "embu")
     io.make_folders("amina")
     io.save("amina/visit.json", other_visit)
@@ -233,7 +202,7 @@ test "a visit that's copied in while the form is open isn't saved over" {
   Stdin.after(1s, "l18-22\r")
   Stdin.after(2s, "t19-23\r")
   Stdin.after(3s, "q")
-  code = run_while(() => io.save("amina/visit.json", other_visit))
+  (code, _) = run_while(() => io.save("amina/visit.json", other_visit))
   expect Fs.files["amina/visit.json"] == other_visit
   expect Stdout.out.contains("The visit isn't saved")
   expect code == 1 and Stdout.out.contains(`"hours": "19-23"`)
@@ -250,7 +219,7 @@ test "whatever else is put in visit.json stays, and the form's own visit isn't l
   Stdin.after(1s, "l18-22\r")
   Stdin.after(2s, "t19-23\r")
   Stdin.after(each(2001ms, 3s), each("q", "\x03"))
-  code = run_while(() => {
+  (code, _) = run_while(() => {
     if not is_in_place { return io.save("amina/visit.json", contents) }
     file = io.open_to_write("amina/visit.json")
     file.resize(0)
@@ -265,7 +234,7 @@ test "the form saves again once the other file has been renamed" {
   run_as_written()
   Stdin.after(2s, "l18-22\r")
   Stdin.after(4s, "q")
-  code = run_while(() => {
+  (code, _) = run_while(() => {
     io.save("amina/visit.json", other_visit)
     _ = tasks.sleep(1500ms)
     io.rename("amina/visit.json", "amina/baraka.json")
@@ -288,39 +257,6 @@ test "the form never takes its own half-finished saves for someone else's" {
   expect main() == 0 and saved_names() == ["Lamp", "Television", "Phone", "Refrigerator"]
 }
 
-// Runs the form, types the keys, and returns what's then on its screen of 80 by 24, as one line.
-fn screen_after(keys: Str) -> Text {
-  screen_after_fault(keys, () => {})
-}
-
-// `set_fault` is called once the form has opened, just before the first key.
-fn screen_after_fault(keys: Str, set_fault: fn()) -> Text {
-  Stdin.after(1600ms, keys)
-  Stdin.after(2200ms, "\x03")
-  (_, output) = tasks.all(
-    () => main(),
-    () => {
-      _ = tasks.sleep(1500ms)
-      set_fault()
-      _ = tasks.sleep(600ms)
-      copy Stdout.out
-    },
-  )
-
-  screen_of(output)
-}
-
-fn screen_of(output: [u8]) -> Text {
-  var pane = tui.Pane.new(80, 24, 0)
-  _ = pane.push(output)
-  unwrapped(pane.frame(0).text())
-}
-
-// Returns the names of the visit's files, apart from hidden ones.
-fn file_names() -> List<Text> {
-  io.list_names("amina").filter(name => not name.starts_with("."))
-}
-
 test "a quote that was given is kept when another is written" {
   run_as_written()
   Stdin.after(1s, "l18-22\r4wwq")
@@ -332,13 +268,6 @@ test "a quote that was given is kept when another is written" {
   expect main() == 0 and file_names() == ["quote-1.txt", "quote.txt", "visit.json"]
   expect io.read_text("amina/quote-1.txt") == given
   expect io.read_text("amina/quote.txt").contains("Nyumba 100: KSh 48,000")
-}
-
-// Saves a visit with a lamp, and puts these files beside it.
-fn visit_with(files: [(Str, Str)]) {
-  Stdin.after(1s, "l18-22\rq")
-  expect main() == 0
-  for (name, contents) in files { io.save("amina/{name}", contents) }
 }
 
 const old_quotes: [(Str, Str)] = [
@@ -384,7 +313,7 @@ test "no quote is lost whichever call to the disk fails, even if w is pressed ag
   run_as_written()
   visit_with(old_quotes)
   call = each(0..90)
-  screen = screen_after_fault(each("4w", "4ww"), () => Fs.failing_calls = [call])
+  screen = screen_after(each("4w", "4ww"), () => Fs.failing_calls = [call])
   Fs.failing_calls = []
   check_nothing_lost(screen)
 }
@@ -395,7 +324,7 @@ test "no quote is lost wherever the power fails" {
 
   // Each of the two saves is up to six changes to the disk.
   changes = each(0..=13)
-  screen = screen_after_fault("4w", () => Disk.power_loss_after = changes)
+  screen = screen_after("4w", () => Disk.power_loss_after = changes)
   Disk.restart(each(0..6))
   check_nothing_lost(screen)
 }
@@ -502,7 +431,7 @@ test "quote.txt is called up to date exactly if it's this visit's quote, from an
 test "a quote.txt that's edited while it's on the screen is soon called out of date" {
   run_as_written()
   Stdin.after(1s, "l18-22\r4w")
-  screen = screen_after_fault("", () => Fs.write_file("amina/quote.txt", "edited"))
+  screen = screen_after("", () => io.save("amina/quote.txt", "edited"))
   expect screen.contains("quote.txt is out of date")
 }
 
@@ -612,28 +541,19 @@ fn Mishap.happen(self) {
 
 fn visit_bytes() -> List<u8>? { copy Fs.files.get("amina/visit.json") }
 
-fn screen_in_two_seconds() -> Text {
-  _ = tasks.sleep(2s)
-  screen_of(copy Stdout.out)
-}
-
 test "a visit that's replaced or damaged after the last edit is reported, and printed at the end" {
   run_as_written()
   mishap = each(Mishap.replaced, Mishap.cut_short, Mishap.folder_deleted)
   quits_at_once = each(false, true)
   Stdin.after(500ms, lamp_and_phone_keys)
-  (code, (entered, left)) = tasks.all(
-    () => main(),
-    () => {
-      _ = tasks.sleep(1500ms)
-      before = io.read_text("amina/visit.json")
-      mishap.happen()
-      after = visit_bytes()
-      expect quits_at_once or screen_in_two_seconds().contains(not_saved)
-      Stdin.after(0s, "q")
-      (before, after)
-    },
-  )
+  (code, (entered, left)) = run_while(() => {
+    before = io.read_text("amina/visit.json")
+    mishap.happen()
+    after = visit_bytes()
+    expect quits_at_once or screen_in(2s).contains(not_saved)
+    Stdin.after(0s, "q")
+    (before, after)
+  })
 
   expect code == 1 and entered.contains("19-21") and Stdout.out.contains(entered)
   expect visit_bytes() == left
@@ -644,7 +564,7 @@ test "a visit.json that goes missing after the last edit is saved again" {
   is_replaced_first = each(false, true)
   Stdin.after(500ms, lamp_and_phone_keys)
   Stdin.after(6s, "q")
-  code = run_while(() => {
+  (code, _) = run_while(() => {
     entered = visit_bytes()
     if is_replaced_first {
       Mishap.replaced.happen()
@@ -654,7 +574,7 @@ test "a visit.json that goes missing after the last edit is saved again" {
       Mishap.deleted.happen()
     }
 
-    expect not screen_in_two_seconds().contains(not_saved)
+    expect not screen_in(2s).contains(not_saved)
     expect visit_bytes() == entered
   })
 
@@ -689,7 +609,7 @@ fn some_session(edit rng: random.Rng, take opened: Visit) -> (Visit, List<u8>?) 
     }
 
     if rng.below(2) == 0 {
-      is_warned = screen_in_two_seconds().contains(not_saved)
+      is_warned = screen_in(2s).contains(not_saved)
       expect is_warned == (foreign is not none or not io.exists("amina"))
       expect is_warned or io.read_text("amina/visit.json") == visit.to_json()
     }
@@ -706,13 +626,10 @@ test "whatever happens to its file, and whenever, a visit ends up in its folder 
   visit_with([])
   seed = each(0..150)
   opened = saved_visit()
-  (code, (visit, foreign)) = tasks.all(
-    () => main(),
-    () => {
-      var rng = random.new(seed)
-      some_session(edit rng, opened)
-    },
-  )
+  (code, (visit, foreign)) = run_while(delay: 0s, () => {
+    var rng = random.new(seed)
+    some_session(edit rng, opened)
+  })
 
   if foreign is none and io.exists("amina") {
     expect code != 1 and io.read_text("amina/visit.json") == visit.to_json()
@@ -799,8 +716,10 @@ test "a price that's changed while the form is open counts only once it's reopen
   io.save("kits.csv", kits.sample_table)
   Env.arguments = ["amina", "--kits", "kits.csv"]
   Stdin.after(1s, "l18-22\r")
-  raised = kits.sample_table.replace("Taa 10,6500", "Taa 10,7500")
-  screen = screen_after_fault("4w", () => Fs.write_file("kits.csv", raised))
+  screen = screen_after(
+    "4w",
+    () => io.save("kits.csv", kits.sample_table.replace("Taa 10,6500", "Taa 10,7500")),
+  )
   expect screen.contains("Taa 10: KSh 6,500") and screen.contains("quote.txt is up to date")
   expect io.read_text("amina/quote.txt").contains("Taa 10: KSh 6,500")
 

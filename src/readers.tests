@@ -1,4 +1,5 @@
 // Reads screens, pages and advice as a customer would, knowing only their words.
+import extra/tui
 import ./appliances { Appliance }
 import ./fixtures { at }
 import ./hours { Hours }
@@ -42,6 +43,13 @@ pub fn taking_advice(household: [Appliance], text: Str) -> List<Appliance> {
   }
 
   obeying(household, between(text, "makes the difference is ", "."), text)
+}
+
+// What a terminal of 80 by 24 shows after this output.
+pub fn screen_of(output: [u8]) -> Text {
+  var pane = tui.Pane.new(80, 24, 0)
+  _ = pane.push(output)
+  pane.frame(0).text()
 }
 
 // Returns the fullest notice of sample tables that's on a screen, or "" if there's none.

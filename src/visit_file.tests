@@ -1,15 +1,11 @@
 // These tests run the real main on a simulated machine.
-import extra/tui
 import server/scenarios {
   HostProcess, becomes_true, main_host, power_loss, read_file, run_command, start_command, wait,
 }
 import ./main as program
+import ./readers
 
-fn screen(form: HostProcess) -> Text {
-  var pane = tui.Pane.new(80, 24, 0)
-  _ = pane.push(form.terminal_output().bytes)
-  pane.frame(0).text()
-}
+fn screen(form: HostProcess) -> Text { readers.screen_of(form.terminal_output().bytes) }
 
 fn press(form: HostProcess, keys: Str, expected: Str) {
   form.type_text(keys)
