@@ -45,6 +45,8 @@ pub fn sample_visit(
   Visit { customer, appliances: household, test_days: ["sunny", "cloudy", "cloudy"], chosen_kit }
 }
 
+pub const long_name = "Jua Home System 500X with 24 inch television and radio bundle"
+
 pub fn kit(panel: Rating, battery: Rating, output: Rating, price: Shillings = 1000) -> Kit {
   Kit {
     name: "Kit {price}",

@@ -165,8 +165,7 @@ test "a kit's name that's shorter than the dots stays whole in a full message" {
 
 test "the longest wording and the longest price are both kept whole" {
   household = [Appliance { ..two_lamps, hours: at("18-24") }, two_phones, refrigerator]
-  name = "Jua Home System 500X with 24 inch television and radio bundle"
-  expect message_for_kit("{name} B", household)
+  expect message_for_kit("{fixtures.long_name} B", household)
     == "SAMPLE quote: Jua Home System 500X with 24 ...television and radio bundle B, "
       + "KSh 1,000,000,000. {with_changes} 3 appliances (see full quote)."
 }

@@ -52,6 +52,18 @@ pub fn screen_of(output: [u8]) -> Text {
   pane.frame(0).text()
 }
 
+// Returns the line that has this text, with single spaces between its words.
+pub fn line_with(screen: Str, text: Str) -> Text {
+  unwrapped(screen.lines().first_where(line => line.contains(text)) else "")
+}
+
+// Returns the first character of each hour's cell, from dawn, on the line that has this text.
+pub fn cells_on(screen: Str, text: Str) -> List<Char> {
+  line = screen.lines().first_where(line => line.contains(text)) else panic("{text} is shown")
+  chars = line.char_list()
+  List.filled_by(24, elapsed => chars[30 + 2 * elapsed])
+}
+
 // Returns the fullest notice of sample tables that's on a screen, or "" if there's none.
 pub fn sample_notice(screen: Str) -> Text {
   notices: List<Text> = ["SAMPLE KITS AND WEATHER", "SAMPLE KITS", "SAMPLE WEATHER", "SAMPLE"]
