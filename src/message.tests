@@ -10,6 +10,8 @@ import ./readers { between, listed_hours, unwrapped }
 
 fn sample_message(visit: Visit) -> Text { write(visit, Supplied.samples()) else "none" }
 
+// What a message says.
+
 test "a message is a sample while either table is" {
   supplied = Supplied {
     ..Supplied.samples(),
@@ -68,6 +70,8 @@ test "a warning about the kit to run everything isn't put on the one that's offe
   expect sample_message(visit).ends_with("The lights stay on with Lamp 18-20.")
 }
 
+// A timetable's changes.
+
 const with_changes = "It works only with these changes:"
 
 test "a timetable's message has the new hours of what's moved or shortened" {
@@ -84,6 +88,15 @@ test "an essential that a timetable drops isn't just left off the list" {
     == "SAMPLE quote: Nyumba 50, KSh 27,500. {with_changes} no Refrigerator; Television 19-21."
 }
 
+test "a timetable's message says that the home loses its lamps" {
+  household = [
+    Appliance { ..fixed_phones, count: 3 },
+    Appliance { ..two_lamps, hours: at("19-21") },
+  ]
+  expect sample_message(sample_visit(household, "Taa 10", customer: "Amina"))
+    == "SAMPLE quote for Amina: Taa 10, KSh 6,500. {with_changes} Phone x3 19-20; no Lamp x2."
+}
+
 test "the order of entry can decide whether an essential is dropped" {
   phone = Appliance { ..two_phones, count: 1 }
   noon_television = essential("Television", 30, "12-13")
@@ -92,6 +105,20 @@ test "the order of entry can decide whether an essential is dropped" {
   expect sample_message(sample_visit([lamp, noon_television, phone], "Taa 20"))
     .ends_with("{with_changes} Phone 11-12, 13-14.")
 }
+
+test "a change says which of two rows with one name it's for, whatever their capitals" {
+  household = [essential(each("Lamp", "LAMP"), 3, "18-22"), essential("Lamp", 2, "19-6")]
+  expect sample_message(sample_visit(household, "Taa 10"))
+    == "SAMPLE quote: Taa 10, KSh 6,500. {with_changes} Lamp 19-22 (2 W, was 19-6)."
+}
+
+test "a namesake that's dropped has its watts each and its entered hours too" {
+  household = [lamp, Appliance { ..essential("Lamp", 2.5, "0-24"), count: 2 }]
+  expect sample_message(sample_visit(household, "Taa 10"))
+    .ends_with("{with_changes} no Lamp x2 (2.5 W, was all day).")
+}
+
+// Shortening a message.
 
 const four_essentials: List<Appliance> = [
   essential("Kitchen lamp", 3, "18-21"),
@@ -183,28 +210,7 @@ test "a timetable's message lists what changes, and sends the customer to the qu
   expect cut == "{start} and 3 more (see full quote)." and cut.char_count() == 156
 }
 
-test "a timetable's message says that the home loses its lamps" {
-  household = [
-    Appliance { ..fixed_phones, count: 3 },
-    Appliance { ..two_lamps, hours: at("19-21") },
-  ]
-  expect sample_message(sample_visit(household, "Taa 10", customer: "Amina"))
-    == "SAMPLE quote for Amina: Taa 10, KSh 6,500. {with_changes} Phone x3 19-20; no Lamp x2."
-}
-
-test "a change says which of two rows with one name it's for, whatever their capitals" {
-  household = [essential(each("Lamp", "LAMP"), 3, "18-22"), essential("Lamp", 2, "19-6")]
-  expect sample_message(sample_visit(household, "Taa 10"))
-    == "SAMPLE quote: Taa 10, KSh 6,500. {with_changes} Lamp 19-22 (2 W, was 19-6)."
-}
-
-test "a namesake that's dropped has its watts each and its entered hours too" {
-  household = [lamp, Appliance { ..essential("Lamp", 2.5, "0-24"), count: 2 }]
-  expect sample_message(sample_visit(household, "Taa 10"))
-    .ends_with("{with_changes} no Lamp x2 (2.5 W, was all day).")
-}
-
-// The next part of this file shortens the full quote by hand, as the agent used to.
+// Made-up homes, whose full quotes are shortened by hand as the agent used to.
 
 // Its names and prices are often too long for one message. They come from a seed of their own, so
 // that they don't follow the home.

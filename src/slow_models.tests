@@ -59,3 +59,20 @@ fn plain_wishes(item: Appliance, conditions: Conditions) -> List<List<Hour>> {
 
   order.map(hour => List.filled(1, hour))
 }
+
+// The rows that a page should have for these appliances, on one line.
+pub fn listed(items: [Appliance]) -> Text {
+  items
+    .map(item => {
+      rating =
+        "{if item.count > 1 { "{item.count} × " } else { "" }}{F64(item.watts.units) / 10.0} W"
+      running = if item.running_percent == 100 {
+        ""
+      } else {
+        ", running {item.running_percent}% of the time"
+      }
+
+      "- {item.name}, {rating}, {item.hours.in_words()}{running} ({if item.is_essential { "essential" } else { "extra" }})"
+    })
+    .join(" ")
+}
