@@ -1,12 +1,12 @@
 // Says in plain words how a trial went, for the agent's screen and the customer's quote alike.
 import unicode
 import ./appliances { Appliance, demand_at, in_whole_units }
+import ./endurance
 import ./habits { Cut, Remedy }
 import ./hours { Hour, Hours, Span, clock, hour_after_dawn }
 import ./kits { Kit }
 import ./model
 import ./trial { Conditions, Outage }
-import ./verdict
 import ./weather { Day }
 
 pub const caution = "That lasts through the test days, but not for good."
@@ -73,7 +73,7 @@ fn promise(words: Str, kit: Kit, load: [Appliance], weather: [Day], shade: Hours
     result.starts_with(words) and result.ends_with(caution)
   }
 
-  if verdict.keeps_up(kit, load, weather, shade) { words } else { "{words} {caution}" }
+  if endurance.can_keep_up(kit, load, weather, shade) { words } else { "{words} {caution}" }
 }
 
 // This has no caution, so it's for a caller that gives a warning of its own.

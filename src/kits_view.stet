@@ -125,7 +125,7 @@ fn result_cell(kit: Kit, household: [Appliance], conditions: Conditions, weather
   }
 
   outage = trial.first_outage(kit, household, conditions) else {
-    if verdict.keeps_up(kit, household, weather, conditions.shade) {
+    if endurance.can_keep_up(kit, household, weather, conditions.shade) {
       return ui.label(" stays on", style: good)
     }
 

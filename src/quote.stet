@@ -4,12 +4,13 @@ import unicode
 import unicode/wrapping
 import ./account
 import ./appliances { Appliance, essentials, in_whole_units }
+import ./endurance { Drain }
 import ./kits { Kit }
 import ./model
 import ./supplied { Supplied }
 import ./timetable { Saver }
 import ./trial { Conditions }
-import ./verdict { Alternative, Drain, Offer, Rationing, Refusal, Verdict }
+import ./verdict { Alternative, Offer, Rationing, Refusal, Verdict }
 import ./visit { Visit }
 import ./weather { Day }
 

@@ -4,6 +4,7 @@
 part timetable_rules
 
 import ./appliances { Appliance, Load, is_load_of, load_of }
+import ./endurance
 import ./hours { Hour, Hours, Span }
 import ./kits { Kit }
 import ./model
@@ -215,11 +216,6 @@ fn Setting.fits(self, load: Load, given: ProofOnly<List<Appliance>>) -> Bool {
   proved require is_load_of(load, given)
   claim result == @holds_up(given)
 
-  if not trial.carries_load(@kit, load, @conditions, given) { return false }
-  shade = @conditions.shade
-  used = load.sum(demand => demand.energy)
-  @weather.any(day => {
-    trial.daily_harvest(@kit, day, shade) >= used
-      and trial.carries_load(@kit, load, Conditions { days: [day, day], shade }, given)
-  })
+  trial.carries_load(@kit, load, @conditions, given)
+    and endurance.drain_of_load(@kit, load, @weather, @conditions.shade, given) is none
 }

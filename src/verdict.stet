@@ -1,6 +1,6 @@
 // What a quote says, apart from its wording.
-import ./appliances { Appliance, essentials, load_of }
-import ./hours { Hours }
+import ./appliances { Appliance, essentials }
+import ./endurance { Drain, drain_of, is_drain }
 import ./kits { Kit }
 import ./model
 import ./supplied { Supplied }
@@ -20,10 +20,6 @@ pub type Verdict =
 pub data Refusal { needs: List<Appliance>, closest: Kit, saver: Saver? }
 
 pub data Plan { runs: List<Appliance>, left_out: List<Appliance> }
-
-// Why a kit that passes the test, which it starts full, would run flat even in the best weather.
-// `small_panel` has what's used in a day.
-pub type Drain = small_panel(Size) | small_battery
 
 // The cheapest kit that runs the whole household, or else the cheapest that runs its essentials.
 pub data Alternative { kit: Kit, drain: Drain? }
@@ -172,19 +168,6 @@ pub spec fn Offer.is_true(
     and is_alternative(@upgrade, supplied, household, conditions)
 }
 
-// A kit is said to drain exactly when it keeps up on no kind of day. The panel is blamed if it
-// never makes enough.
-spec fn is_drain(drain: Drain?, kit: Kit, load: [Appliance], weather: [Day], shade: Hours) -> Bool {
-  used = model.daily_use(load)
-  is_panel_small = every day in weather { model.daily_yield(kit, day, shade) < used }
-  keeps_up = model.can_keep_up(kit, load, weather, shade)
-  match drain {
-    none => keeps_up
-    some(:small_panel(amount)) => is_panel_small and amount == used
-    some(:small_battery) => not keeps_up and not is_panel_small
-  }
-}
-
 spec fn is_alternative(
   upgrade: Alternative?,
   supplied: Supplied,
@@ -329,29 +312,6 @@ proof fn more_use_fails(
   if model.lasts(kit, runs + [added] + [extra], conditions) {
     model.less_use_lasts(kit, runs + [extra], runs + [added] + [extra], conditions)
   }
-}
-
-fn drain_of(kit: Kit, load: [Appliance], weather: [Day], shade: Hours) -> Drain? {
-  claim is_drain(result, kit, load, weather, shade)
-
-  used: Size = load_of(load).sum(demand => demand.energy)
-  var drain = Drain.small_panel(used)
-  prove used == model.daily_use(load)
-  for day in weather {
-    if trial.daily_harvest(kit, day, shade) < used { continue }
-    if trial.carries(kit, load, Conditions { days: [day, day], shade }) { return none }
-    drain = :small_battery
-  }
-
-  drain
-}
-
-// Whether the kit would run the load for good, in at least one kind of weather. This is the rule of
-// the quote's warning, and every other promise that the lights stay on is judged by it too.
-pub fn keeps_up(kit: Kit, load: [Appliance], weather: [Day], shade: Hours) -> Bool {
-  claim result == model.can_keep_up(kit, load, weather, shade)
-
-  drain_of(kit, load, weather, shade) is none
 }
 
 fn alternative_for(

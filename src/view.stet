@@ -8,12 +8,12 @@ import ./account
 import ./app { App, Dialog, Screen }
 import ./appliances { Appliance, essentials, in_whole_units }
 import ./draft { Draft, Preset }
+import ./endurance
 import ./hours { Hour, Hours, hour_after_dawn }
 import ./kits { Kit }
 import ./message
 import ./model
 import ./trial { Conditions }
-import ./verdict
 import ./weather { Day }
 
 // A reversed row would turn its timeline inside out, so `row_title` marks the selection instead.
