@@ -1,11 +1,11 @@
 // Says in plain words how a trial went, for the agent's screen and the customer's quote alike.
-import unicode
 import ./appliances { Appliance, demand_at, in_whole_units }
 import ./endurance
 import ./habits { Cut, Remedy }
 import ./hours { Hour, Hours, Span, clock, hour_after_dawn }
 import ./kits { Kit }
 import ./model
+import ./namesakes { Namesakes }
 import ./trial { Conditions, Outage }
 import ./weather { Day }
 
@@ -13,14 +13,14 @@ pub const caution = "That lasts through the test days, but not for good."
 
 // Says whether the lights stay on. If they don't, it says when, why and what would help.
 // `weather` is the whole table, by which it judges whether a promise holds after the test days.
-// If only a part of the home is on trial, pass all of it as `home`, so that the advice can't be
-// taken to mean an appliance that was left out.
+// `household` may be only a part of the home, so pass the `namesakes` of all of it. Then the advice
+// can't be taken to mean an appliance that was left out.
 pub fn of_trial(
   kit: Kit,
   household: [Appliance],
   conditions: Conditions,
   weather: [Day],
-  home: [Appliance] = [],
+  namesakes: Namesakes,
 ) -> Text {
   // The lights are said to stay on only if they do, and a change is advised only if it works.
   claim before reserve(told, load, tested) {
@@ -56,7 +56,7 @@ pub fn of_trial(
   }
 
   var text = "The lights go out {when(outage, conditions)}, {why(outage, kit, household)}. "
-  text.add(advice(kit, household, conditions, weather, home))
+  text.add(advice(kit, household, conditions, weather, namesakes))
   if trial.carries(kit, household, Conditions { ..conditions, shade: Hours.new() }) {
     remark = " Moving the panel out of the shade would be enough by itself."
     text.add(promise(remark, kit, household, weather, Hours.new()))
@@ -114,7 +114,7 @@ fn advice(
   household: [Appliance],
   conditions: Conditions,
   weather: [Day],
-  home: [Appliance],
+  namesakes: Namesakes,
 ) -> Text {
   claim every instruction(remedy, _, _) returned _ {
     model.can_keep_up(kit, remedy.followed_by(household), weather, conditions.shade)
@@ -122,7 +122,7 @@ fn advice(
   }
 
   if habits.gentlest_remedy(kit, household, conditions) is some(remedy) {
-    words = "{instruction(remedy, household, home)} and the lights stay on."
+    words = "{instruction(remedy, household, namesakes)} and the lights stay on."
     return promise(words, kit, remedy.applied_to(household), weather, conditions.shade)
   }
 
@@ -130,45 +130,37 @@ fn advice(
     else return "No one change of habit is enough."
   before = trial.hours_out(kit, household, conditions)
   after = trial.hours_out(kit, cut.applied_to(household), conditions)
-  "No one change of habit is enough. Going without {habit(cut, household, home)} helps most: "
+  "No one change of habit is enough. Going without {habit(cut, household, namesakes)} helps most: "
     + "the hours with a power cut fall from {before} to {after}."
 }
 
-fn instruction(remedy: Remedy, household: [Appliance], home: [Appliance]) -> Text {
+fn instruction(remedy: Remedy, household: [Appliance], namesakes: Namesakes) -> Text {
   proved require if remedy is :one_habit(cut) { cut.is_well_formed() }
 
   match remedy {
     :one_habit(cut) =>
-      "The habit that makes the difference is {habit(cut, household, home)}. {change(cut)}"
-    :one_extra(index) =>
-      "Go without the {extra_title(household[index], household + home)} altogether"
+      "The habit that makes the difference is {habit(cut, household, namesakes)}. {change(cut)}"
+    :one_extra(index) => "Go without the {extra_title(household[index], namesakes)} altogether"
     :all_extras => "Go without the extras"
   }
 }
 
-fn habit(cut: Cut, household: [Appliance], home: [Appliance]) -> Text {
+fn habit(cut: Cut, household: [Appliance], namesakes: Namesakes) -> Text {
   item = household[cut.appliance]
-  rivals = namesakes(item, household + home).filter(other => other.hours.spans().has(cut.habit))
+  rivals = namesakes.rivals_of(item).filter(other => other.hours.spans().has(cut.habit))
   title = title_with(item, distinct_draw(item, rivals))
   if cut.habit.length == 24 { return "the always-on {title}" }
   "the {title} from {clock(cut.habit.start)} to {clock(cut.habit.end())}"
 }
 
 // No habit is named with this, so a namesake that draws the same has to be ruled out too.
-fn extra_title(item: Appliance, others: [Appliance]) -> Text {
-  rivals = namesakes(item, others)
+fn extra_title(item: Appliance, namesakes: Namesakes) -> Text {
+  rivals = namesakes.rivals_of(item)
   var details = distinct_draw(item, rivals)
   alike = rivals.filter(other => distinct_draw(item, [other]).is_empty())
   if alike.any(other => other.hours != item.hours) { details.push(item.hours.in_words()) }
   if alike.any(other => other.hours == item.hours and other.is_essential) { details.push("extra") }
   title_with(item, details)
-}
-
-// Rows may have the same name, as every lamp starts out as "Lamp", and the advice wouldn't work on
-// the wrong one.
-fn namesakes(item: Appliance, others: [Appliance]) -> List<Appliance> {
-  key = unicode.name_key(item.name)
-  others.filter(other => unicode.name_key(other.name) == key)
 }
 
 // Says as much of what the appliance draws as sets it apart from its rivals.

@@ -6,7 +6,7 @@ import ./readers { between, obeying }
 // A panel of 1 W can't keep up with the lamp in any of this weather, so its promises have a
 // caution.
 fn in_words(small: Kit, household: [Appliance], days: Conditions) -> Text {
-  of_trial(small, household, days, fixtures.all_weather)
+  of_trial(small, household, days, fixtures.all_weather, Namesakes(household))
 }
 
 // Whether, when and why the lights go out.

@@ -62,9 +62,8 @@ fn selected_trial(app: App) {
   conditions = app.conditions()
   kit_heading(kit)
   ui.scroll("trial", takes_focus: false, () => {
-    ui.text(
-      account.of_trial(kit, household, conditions, app.supplied.weather, app.visit.appliances)
-    )
+    namesakes = Namesakes(app.visit.appliances)
+    ui.text(account.of_trial(kit, household, conditions, app.supplied.weather, namesakes))
     timeline_heading("Battery, with {if app.shows_extras { "everything" } else { "essentials" }}")
     battery_chart(kit, household, conditions)
     ui.label("Bars: charge at the hour's end   xx battery flat   !! overload", style: muted)

@@ -1,10 +1,10 @@
 // The quote as one text message, which for most customers is the only one that they keep.
-import unicode
 import ./account
 import ./appliances { Appliance, essentials }
 import ./hours { Hours }
 import ./kits { Kit }
 import ./model
+import ./namesakes { Namesakes }
 import ./supplied { Supplied }
 import ./verdict
 import ./visit { Visit }
@@ -153,14 +153,12 @@ fn what_changes(timetable: [Appliance], household: [Appliance]) -> Listing {
     }
   }
 
-  var rows_named = Map<Text, Int>()
-  for item in household { rows_named.increment(unicode.name_key(item.name)) }
-
+  namesakes = Namesakes(household)
   var of_essentials = List<Text>(), of_extras = List<Text>()
   for index, entered in household {
     if timetable[index].hours == entered.hours { continue }
     var words = entry(timetable[index])
-    if rows_named[unicode.name_key(entered.name)] > 1 {
+    if namesakes.exist_for(entered) {
       words.add(" ({entered.watts_text()}, was {hours_text(entered.hours)})")
     }
 

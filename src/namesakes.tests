@@ -1,10 +1,18 @@
-// Quotes for homes in which several rows have one name.
 import random
-import ./appliances { Appliance }
-import ./fixtures { at, essential, extra, ten_watt_lamp }
+import ./fixtures { at, essential, extra, lamp, television, ten_watt_lamp }
 import ./quote { quote_for }
 import ./readers { unwrapped }
 import ./slow_models { listed }
+
+test "a row isn't its own namesake, and one that's just the same is no rival" {
+  shouted = essential("LAMP", 3, "18-22")
+  namesakes = Namesakes([lamp, television, shouted, lamp])
+  expect not namesakes.exist_for(television) and namesakes.rivals_of(television).is_empty()
+  expect namesakes.exist_for(lamp) and namesakes.rivals_of(lamp) == [shouted]
+  expect Namesakes([lamp, lamp]).exist_for(lamp)
+}
+
+// Quotes for homes in which several rows have one name.
 
 test "the advice says which appliance it means when a namesake is on the other list" {
   household = [

@@ -7,6 +7,7 @@ import ./appliances { Appliance, essentials, in_whole_units }
 import ./endurance { Drain }
 import ./kits { Kit }
 import ./model
+import ./namesakes { Namesakes }
 import ./supplied { Supplied }
 import ./timetable { Saver }
 import ./trial { Conditions }
@@ -57,6 +58,7 @@ pub fn write(visit: Visit, supplied: Supplied, today: time.Date) -> Text? {
   var page = Page {
     text: "{page_title}{today}\n",
     home: visit.appliances,
+    namesakes: Namesakes(visit.appliances),
     weather: supplied.weather,
   }
 
@@ -80,7 +82,7 @@ pub fn is_same_apart_from_date(file: [u8], quote: Str) -> Bool {
   time.Date.parse(date) is not none and rest == quote.bytes.cut('\n').1
 }
 
-type Page { text: Text, home: List<Appliance>, weather: List<Day> }
+type Page { text: Text, home: List<Appliance>, namesakes: Namesakes, weather: List<Day> }
 
 // Adds a paragraph. Its first line begins with `bullet`, and the others line up after that.
 fn Page.add(edit self, paragraph: Str, bullet: Str = "") {
@@ -146,7 +148,7 @@ fn Page.add_left_out(edit self, offer: Offer, conditions: Conditions) {
 
   for item in plan.left_out {
     @add(describe(item), "- ")
-    @add(account.of_trial(kit, copy plan.runs + [item], conditions, @weather, @home), "  ")
+    @add(account.of_trial(kit, copy plan.runs + [item], conditions, @weather, @namesakes), "  ")
   }
 
   @add_upgrade(offer.upgrade)
@@ -245,7 +247,7 @@ fn Page.add_refusal(edit self, refusal: Refusal, conditions: Conditions) {
   for item in needs { @add(describe(item), "- ") }
 
   @add_heading("The closest is {closest.name}, at {closest.price_text()}.")
-  @add(account.of_trial(closest, needs, conditions, @weather, @home))
+  @add(account.of_trial(closest, needs, conditions, @weather, @namesakes))
   if refusal.saver is some(saver) { @add_saver(saver, none) }
 }
 

@@ -5,6 +5,7 @@ import ./appliances { Appliance, essentials, in_whole_units }
 import ./fixtures { all_weather, at, bright, today }
 import ./generators { some_flexible_visit, some_visit }
 import ./kits { Kit }
+import ./namesakes { Namesakes }
 import ./quote
 import ./readers { between, unwrapped }
 import ./slow_models { listed }
@@ -16,8 +17,9 @@ fn priced(kit: Kit) -> Text { "{kit.name}, at KSh {kit.price.with_commas()}." }
 
 fn expected_refusal(by_price: [Kit], needs: [Appliance], days: Conditions) -> Text {
   closest = by_price.sorted_by(kit => trial.hours_out(kit, needs, days))[0]
+  told = account.of_trial(closest, needs, days, all_weather, Namesakes(needs))
   "None of our kits keeps your essential appliances on through the test days: {listed(needs)} "
-    + "The closest is {priced(closest)} {account.of_trial(closest, needs, days, all_weather)}"
+    + "The closest is {priced(closest)} {told}"
 }
 
 // Returns the page's warning for this load after a space, or "" if it needs none.
@@ -78,7 +80,8 @@ fn expected_offer(
   }
 
   for item in left_out {
-    parts.push("{listed([item])} {account.of_trial(kit, runs + [item], days, all_weather)}")
+    told = account.of_trial(kit, runs + [item], days, all_weather, Namesakes(household))
+    parts.push("{listed([item])} {told}")
   }
 
   "{parts.join(" ")} {expected_upgrade(by_price, household, days)}"

@@ -13,6 +13,7 @@ import ./hours { Hour, Hours, hour_after_dawn }
 import ./kits { Kit }
 import ./message
 import ./model
+import ./namesakes { Namesakes }
 import ./trial { Conditions }
 import ./weather { Day }
 
