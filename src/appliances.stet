@@ -107,6 +107,20 @@ pub fn essentials(appliances: [Appliance]) -> List<Appliance> {
   appliances.filter(appliance => appliance.is_essential)
 }
 
+// Returns the appliances' positions in the order that a customer is told of them. The essentials
+// come first, and otherwise they're as entered.
+pub fn listing_order(appliances: [Appliance]) -> List<Size> {
+  claim every index in result { index < appliances.size }
+  claim every index in 0..appliances.size { result.has(index) }
+
+  var of_essentials = List<Size>(), of_extras = List<Size>()
+  for index, appliance in appliances {
+    if appliance.is_essential { of_essentials.push(index) } else { of_extras.push(index) }
+  }
+
+  of_essentials + of_extras
+}
+
 // Formats milliwatts as watts, or milliwatt-hours as watt-hours. It rounds up to a tenth, so a
 // demand is never shown as less than it is.
 pub fn in_whole_units(thousandths: Size) -> Text {

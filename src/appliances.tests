@@ -1,4 +1,4 @@
-import ./fixtures { essential, extra }
+import ./fixtures { essential, extra, refrigerator, television, two_lamps }
 
 test "appliances that share an hour add up" {
   load =
@@ -18,6 +18,10 @@ test "a refrigerator needs its full power, but only part of the energy" {
 test "a lamp that's on through midnight is counted once, in full" {
   lamp = essential("Lamp", 5, each("19-6", "19-24, 0-6", "19-1, 23-6"))
   expect load_of([lamp]).sum(demand => demand.energy) == 11 * 5000
+}
+
+test "the essentials are listed first, and otherwise the order is as entered" {
+  expect listing_order([television, refrigerator, television, two_lamps]) == [1, 3, 0, 2]
 }
 
 test "amounts are shown rounded up" {

@@ -1,6 +1,6 @@
 // The quote as one text message, which for most customers is the only one that they keep.
 import ./account
-import ./appliances { Appliance, essentials }
+import ./appliances { Appliance, listing_order }
 import ./hours { Hours }
 import ./kits { Kit }
 import ./model
@@ -138,10 +138,9 @@ fn name_within(name: Str, room: Int) -> Text {
   "{start}...{end}"
 }
 
-// As on the full quote, the essentials come first, and what has no hours is left out.
+// As on the full quote, what has no hours is left out.
 fn what_runs(load: [Appliance], ending: Str) -> Listing {
-  in_order = essentials(load) + load.filter(item => not item.is_essential)
-  entries = in_order.filter(item => item.is_used()).map(entry)
+  entries = load.filter(item => item.is_used()).map(entry)
   Listing { opening: "The lights stay on with", entries, ending }
 }
 
@@ -154,20 +153,21 @@ fn what_changes(timetable: [Appliance], household: [Appliance]) -> Listing {
   }
 
   namesakes = Namesakes(household)
-  var of_essentials = List<Text>(), of_extras = List<Text>()
-  for index, entered in household {
+  var entries = List<Text>()
+  for index in listing_order(household) {
+    entered = household[index]
     if timetable[index].hours == entered.hours { continue }
     var words = entry(timetable[index])
     if namesakes.exist_for(entered) {
       words.add(" ({entered.watts_text()}, was {hours_text(entered.hours)})")
     }
 
-    if entered.is_essential { of_essentials.push(words) } else { of_extras.push(words) }
+    entries.push(words)
   }
 
   Listing {
     opening: "It works only with these changes:",
-    entries: of_essentials + of_extras,
+    entries,
     if_shortened: " (see full quote)",
   }
 }

@@ -3,7 +3,7 @@ import time
 import unicode
 import unicode/wrapping
 import ./account
-import ./appliances { Appliance, essentials, in_whole_units }
+import ./appliances { Appliance, essentials, in_whole_units, listing_order }
 import ./endurance { Drain }
 import ./kits { Kit }
 import ./model
@@ -173,12 +173,11 @@ fn Page.add_rationing(edit self, rationing: Rationing, conditions: Conditions) {
 
   @add_heading("ONLY IF YOU KEEP TO THIS TIMETABLE")
   var dropped = List<Appliance>()
-  for is_essential in [true, false] {
-    for index, given in rationing.timetable {
-      entered = @home[index]
-      if entered.is_essential != is_essential or not entered.is_used() { continue }
-      if given.is_used() { @add_timetabled(given, entered) } else { dropped.push(@home[index]) }
-    }
+  for index in listing_order(@home) {
+    entered = @home[index]
+    given = rationing.timetable[index]
+    if not entered.is_used() { continue }
+    if given.is_used() { @add_timetabled(given, entered) } else { dropped.push(entered) }
   }
 
   @add(account.reserve(kit, rationing.timetable, conditions))

@@ -21,6 +21,7 @@ pub type Verdict =
 
 pub data Refusal { needs: List<Appliance>, closest: Kit, saver: Saver? }
 
+// The quote and its message list both as they are. `runs` starts with the essentials.
 pub data Plan { runs: List<Appliance>, left_out: List<Appliance> }
 
 // The cheapest kit that runs the whole household, or else the cheapest that runs its essentials.
