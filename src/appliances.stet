@@ -25,7 +25,8 @@ pub data Appliance {
   could_move_to: Hours = Hours.new(),
 }
 
-// Power is in milliwatts and energy in milliwatt-hours, so that nothing is ever rounded.
+// Power is in milliwatts and energy in milliwatt-hours, so that an appliance's demand is always a
+// whole number.
 pub data Demand { power: Size, energy: Size }
 
 // The demand in each hour on the clock.

@@ -58,14 +58,6 @@ pub fn Hours.has(self, hour: Hour) -> Bool { @is_on[hour] }
 
 pub fn Hours.count(self) -> Size { @is_on.count(is_on => is_on) }
 
-pub fn Hours.is_within(self, other: Hours) -> Bool {
-  for hour in 0..24 {
-    if @has(hour) and not other.has(hour) { return false }
-  }
-
-  true
-}
-
 pub fn Hours.toggle(edit self, hour: Hour) { @is_on[hour] = not @is_on[hour] }
 
 pub fn Hours.plus(self, span: Span) -> Hours {

@@ -161,7 +161,7 @@ test "a promise on the quote has a caution or a warning exactly if it wouldn't b
     app.supplied.kits.truncate(2)
     page = unwrapped(quote.write(app.visit, app.supplied, app.today) else continue)
     text = page.cut_text("HOW IT WAS TESTED").0.cut_text("To run everything").0
-    match verdict.reach(app.supplied, app.visit.appliances, app.conditions()) {
+    match verdict.reach(app.supplied, app.visit.appliances, app.conditions(), :undecided) {
       :incomplete => panic("there's a quote")
       :unlisted_choice | :rationing(_) | :too_small(_, _) => panic("no kit is chosen")
       :refusal(refusal) => check_promises(text, refusal.closest, refusal.needs, app, edit seen)

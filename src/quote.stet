@@ -96,13 +96,14 @@ fn Page.add(edit self, paragraph: Str, bullet: Str = "") {
   }
 }
 
-fn Page.add_heading(edit self, heading: Str) {
+// Leaves a blank line, and adds the section's heading, or its first paragraph if it has none.
+fn Page.begin_section(edit self, opening: Str) {
   @text.add("\n")
-  @add(heading)
+  @add(opening)
 }
 
 fn Page.add_kit(edit self, kit: Kit) {
-  @add_heading("{kit.name}: {kit.price_text()}")
+  @begin_section("{kit.name}: {kit.price_text()}")
   @add(kit.ratings_text())
 }
 
@@ -130,10 +131,10 @@ fn Page.add_offer(edit self, offer: Offer, conditions: Conditions) {
     :chosen(recommended) => @add_choice(recommended)
   }
 
-  @add_heading("WHAT IT CAN RUN, ALL TOGETHER, EVERY DAY")
+  @begin_section("WHAT IT CAN RUN, ALL TOGETHER, EVERY DAY")
   for item in plan.runs.filter(item => item.is_used()) { @add(describe(item), "- ") }
   @add(account.reserve(kit, plan.runs, conditions))
-  if offer.drain is some(drain) { @add_heading(drain_warning(drain, "These", "the")) }
+  if offer.drain is some(drain) { @begin_section(drain_warning(drain, "These", "the")) }
 
   if not plan.left_out.is_empty() { @add_left_out(offer, conditions) }
   if offer.grounds is :cheapest(some(saver)) { @add_saver(saver, kit) }
@@ -141,7 +142,7 @@ fn Page.add_offer(edit self, offer: Offer, conditions: Conditions) {
 
 fn Page.add_left_out(edit self, offer: Offer, conditions: Conditions) {
   Offer { kit, plan, .. } = offer
-  @add_heading("WHAT IT CANNOT RUN AS WELL")
+  @begin_section("WHAT IT CANNOT RUN AS WELL")
   if plan.left_out.size > 1 {
     @add("Each was tried alone with the list above, so its advice doesn't allow for the others.")
   }
@@ -155,8 +156,8 @@ fn Page.add_left_out(edit self, offer: Offer, conditions: Conditions) {
 }
 
 fn Page.add_upgrade(edit self, found: Alternative?) {
-  upgrade = found else return @add_heading("None of our kits can run everything.")
-  @add_heading(
+  upgrade = found else return @begin_section("None of our kits can run everything.")
+  @begin_section(
     "To run everything, you would need {upgrade.kit.name}, at {upgrade.kit.price_text()}."
   )
   if upgrade.drain is some(drain) {
@@ -171,7 +172,7 @@ fn Page.add_rationing(edit self, rationing: Rationing, conditions: Conditions) {
   @add_kit(kit)
   @add_choice(rationing.recommended)
 
-  @add_heading("ONLY IF YOU KEEP TO THIS TIMETABLE")
+  @begin_section("ONLY IF YOU KEEP TO THIS TIMETABLE")
   var dropped = List<Appliance>()
   for index in listing_order(@home) {
     entered = @home[index]
@@ -182,7 +183,7 @@ fn Page.add_rationing(edit self, rationing: Rationing, conditions: Conditions) {
 
   @add(account.reserve(kit, rationing.timetable, conditions))
 
-  if not dropped.is_empty() { @add_heading("WHAT YOU WOULD GO WITHOUT") }
+  if not dropped.is_empty() { @begin_section("WHAT YOU WOULD GO WITHOUT") }
   for item in dropped { @add(describe(item), "- ") }
   @add_upgrade(rationing.upgrade)
 }
@@ -194,7 +195,7 @@ fn Page.add_saver(edit self, saver: Saver, recommended: Kit?) {
     none => ""
   }
 
-  @add_heading("HOW TO PAY LESS")
+  @begin_section("HOW TO PAY LESS")
   @add("You could buy {kit.name}, at {kit.price_text()}.{saving}")
   @add("None of your essential appliances would lose an hour, if you moved these:")
   for index, entered in essentials(@home) {
@@ -217,10 +218,10 @@ fn Page.add_timetabled(edit self, given: Appliance, entered: Appliance) {
 }
 
 fn Page.add_too_small(edit self, kit: Kit, recommended: Alternative?) {
-  @add_heading("{kit.name} can't run any of your essential appliances.")
+  @begin_section("{kit.name} can't run any of your essential appliances.")
   for item in essentials(@home) { @add(describe(item), "- ") }
 
-  @add_heading(recommendation_text(recommended))
+  @begin_section(recommendation_text(recommended))
 }
 
 // Rows may share a name, so each is given in full.
@@ -242,16 +243,16 @@ fn drain_warning(drain: Drain, subject: Str, whose: Str) -> Text {
 
 fn Page.add_refusal(edit self, refusal: Refusal, conditions: Conditions) {
   Refusal { needs, closest, .. } = refusal
-  @add_heading("None of our kits keeps your essential appliances on through the test days:")
+  @begin_section("None of our kits keeps your essential appliances on through the test days:")
   for item in needs { @add(describe(item), "- ") }
 
-  @add_heading("The closest is {closest.name}, at {closest.price_text()}.")
+  @begin_section("The closest is {closest.name}, at {closest.price_text()}.")
   @add(account.of_trial(closest, needs, conditions, @weather, @namesakes))
   if refusal.saver is some(saver) { @add_saver(saver, none) }
 }
 
 fn Page.add_method(edit self, visit: Visit, supplied: Supplied) {
-  @add_heading("HOW IT WAS TESTED")
+  @begin_section("HOW IT WAS TESTED")
   @add(
     "Hour by hour, from a full battery at 06:00, through these days: {visit.test_days.join(", ")}.",
     "- ",

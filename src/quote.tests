@@ -86,7 +86,7 @@ test "two extras that each fit aren't both promised" {
   days = through([bright, dull])
   expect trial.carries(stock[1], [ten_watt_lamp, fan], days)
   supplied = Supplied { kits: stock, weather: [bright, dull] }
-  expect verdict.reach(supplied, [radio, ten_watt_lamp, fan], days) is :offer(offer)
+  expect verdict.reach(supplied, [radio, ten_watt_lamp, fan], days, :undecided) is :offer(offer)
     and offer.plan == verdict.Plan { runs: [ten_watt_lamp, radio], left_out: [fan] }
 }
 
@@ -159,7 +159,7 @@ test "what a kit is said to run with no warning, it runs for a month of the best
   (visit, supplied) = some_visit(each(0..400))
   household = visit.appliances
   days = visit.conditions(all_weather)
-  :offer(offer) = verdict.reach(supplied, household, days) else return
+  :offer(offer) = verdict.reach(supplied, household, days, :undecided) else return
   text = unwrapped(write(visit, supplied, today) else "none")
   (first, second) = text.cut_text("you would need ")
   month = Conditions { ..days, days: List.filled(30, bright) }

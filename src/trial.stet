@@ -23,7 +23,8 @@ pub data Outage { elapsed: Size, cause: Cause }
 pub fn capacity(kit: Kit) -> Size { kit.battery_watt_hours * 1000 }
 
 // A panel's rating is for 1,000 W/m², so its watts times the sunlight are milliwatts. A little
-// shade can stop a whole panel, so a shaded hour gives nothing.
+// shade can stop a whole panel, so a shaded hour gives nothing. Each hour is rounded down to a
+// whole milliwatt-hour, so a trial never counts on more than the panel makes.
 fn harvest(kit: Kit, day: Day, shade: Hours, hour: Hour) -> Size {
   if shade.has(hour) { 0 } else { kit.panel_watts * day.sunlight[hour] * harvest_percent / 100 }
 }

@@ -44,7 +44,7 @@ pub fn reach(
   supplied: Supplied,
   household: [Appliance],
   conditions: Conditions,
-  choice: Choice = :undecided,
+  choice: Choice,
 ) -> Verdict {
   claim result.is_true(supplied, household, conditions, choice)
 
