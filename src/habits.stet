@@ -46,15 +46,6 @@ spec fn Cut.is_gentler(self, other: Cut, household: [Appliance]) -> Bool {
 
 pub fn Cut.applied_to(self, household: [Appliance]) -> List<Appliance> {
   claim result == @followed_by(household)
-  claim result.size == household.size
-  claim every index in 0..household.size {
-    if index == @appliance {
-      result[index]
-        == Appliance { ..household[index], hours: household[index].hours.minus(@dropped) }
-    } else {
-      result[index] == household[index]
-    }
-  }
 
   var changed = copy household
   changed[@appliance].hours = household[@appliance].hours.minus(@dropped)

@@ -11,6 +11,17 @@ import ./visit { Visit }
 
 pub const max_length = 160
 
+const real_title = "Solar quote"
+const sample_title = "SAMPLE quote"
+const runs_opening = "The lights stay on with"
+const dots = "..."
+
+// The proof of a message's length counts on these. The longest wording around a list is that of
+// what runs, when it has the caution.
+const longest_title = max(real_title.size, sample_title.size)
+const longest_wording = "{runs_opening} {account.caution}".size
+const longest_count = "{Int.max_value()} appliances".size
+
 // What follows the price. `if_shortened` comes after a list that has lost entries.
 type Listing { opening: Text, entries: List<Text>, if_shortened: Text = "", ending: Text = "" }
 
@@ -56,7 +67,7 @@ pub fn write(visit: Visit, supplied: Supplied) -> Text? {
   }
 
   is_sample = supplied.has_sample_kits or supplied.has_sample_weather
-  title = if is_sample { "SAMPLE quote" } else { "Solar quote" }
+  title = if is_sample { sample_title } else { real_title }
   conditions = visit.conditions(supplied.weather)
   match verdict.reach(supplied, visit.appliances, conditions, visit.choice(supplied.kits)) {
     :incomplete | :unlisted_choice => none
@@ -82,8 +93,9 @@ fn addressed(title: Str, customer: Str, body: Str) -> Text? {
 // The customer's name gives way first, then the list, and then the kit's name. The price and the
 // ending never do.
 fn offer_text(title: Str, customer: Str, kit: Kit, listing: Listing) -> Text {
-  proved require title.size <= 12
-  proved require listing.opening.size + listing.if_shortened.size + listing.ending.size <= 90
+  proved require title.size <= longest_title
+  proved require listing.opening.size + listing.if_shortened.size + listing.ending.size
+    <= longest_wording
   claim result.char_count() <= 160
   claim result.contains(", {kit.price_text()}. ") and result.ends_with(listing.ending)
   claim result.ends_with("{listing.whole()}.{listing.ending}")
@@ -97,7 +109,7 @@ fn offer_text(title: Str, customer: Str, kit: Kit, listing: Listing) -> Text {
   room = max_length - "{title}: {middle}.{ending}".char_count()
 
   // That's enough for any number of appliances, and a name's three dots.
-  prove room >= 33 + listing.if_shortened.size
+  prove room >= longest_count + listing.if_shortened.size + dots.size
   list = listing.within(room - kit.name.char_count())
   "{title}: {name_within(kit.name, room - list.char_count())}{middle}{list}.{ending}"
 }
@@ -106,14 +118,14 @@ fn Listing.whole(self) -> Text { @entries.join("; ") }
 
 // Keeps as many entries as fit. If none does, it gives their number, which may not fit either.
 fn Listing.within(self, room: Int) -> Text {
-  claim result.char_count() <= max(room, 30 + @if_shortened.size)
+  claim result.char_count() <= max(room, longest_count + @if_shortened.size)
   claim result == @whole() or result.ends_with(@if_shortened)
 
   whole = @whole()
   if whole.char_count() <= room { return whole }
 
   number: Text = if @entries.size == 1 { "1 appliance" } else { "{@entries.size} appliances" }
-  prove number.size <= 30  // A number has 19 digits at most.
+  prove number.size <= longest_count
   var list = "{number}{@if_shortened}"
   for kept in 1..@entries.size {
     longer = "{@entries[..kept].join("; ")} and {@entries.size - kept} more{@if_shortened}"
@@ -126,22 +138,22 @@ fn Listing.within(self, room: Int) -> Text {
 
 // The screen's way of cutting a name won't do here, since it counts columns and not characters.
 fn name_within(name: Str, room: Int) -> Text {
-  proved require room >= min(name.char_count(), "...".size)
+  proved require room >= min(name.char_count(), dots.size)
   claim result.char_count() <= room
 
   chars = name.char_list()
   if chars.size <= room { return name }
 
-  kept = room - "...".size
+  kept = room - dots.size
   start = Text.from_chars(chars[..kept - kept / 2])
   end = Text.from_chars(chars[chars.size - kept / 2..])
-  "{start}...{end}"
+  "{start}{dots}{end}"
 }
 
 // As on the full quote, what has no hours is left out.
 fn what_runs(load: [Appliance], ending: Str) -> Listing {
   entries = load.filter(item => item.is_used()).map(entry)
-  Listing { opening: "The lights stay on with", entries, ending }
+  Listing { opening: runs_opening, entries, ending }
 }
 
 fn what_changes(timetable: [Appliance], household: [Appliance]) -> Listing {

@@ -203,7 +203,7 @@ pub proof fn lasts_unless_out(kit: Kit, household: [Appliance], conditions: Cond
   charge_follows_balance(kit, household, conditions, conditions.days.size * 24)
 }
 
-proof fn charge_follows_balance(
+pub proof fn charge_follows_balance(
   kit: Kit,
   household: [Appliance],
   conditions: Conditions,

@@ -48,20 +48,6 @@ fn run_hour(kit: Kit, available: Size, demand: Demand) -> Reading {
   }
 }
 
-// Up to and including the first outage, each reading says whether the power stayed on.
-spec fn is_true_record(
-  readings: [Reading],
-  kit: Kit,
-  appliances: [Appliance],
-  conditions: Conditions,
-) -> Bool {
-  every elapsed in 0..readings.size {
-    if model.stays_on_until(kit, appliances, conditions, elapsed) {
-      (readings[elapsed].outage is none) == model.stays_on(kit, appliances, conditions, elapsed)
-    }
-  }
-}
-
 // The reading has the hour's closing charge, and says whether and why the power failed in it.
 pub spec fn is_reading_of(
   reading: Reading,
@@ -78,7 +64,6 @@ pub spec fn is_reading_of(
 // Returns a reading for each hour of the trial.
 pub fn run(kit: Kit, appliances: [Appliance], conditions: Conditions) -> List<Reading> {
   claim result.size == conditions.days.size * 24
-  claim is_true_record(result, kit, appliances, conditions)
   claim every elapsed, reading in result {
     is_reading_of(reading, kit, appliances, conditions, elapsed)
   }
@@ -87,11 +72,6 @@ pub fn run(kit: Kit, appliances: [Appliance], conditions: Conditions) -> List<Re
   var readings = List<Reading>(), charge = capacity(kit)
   for elapsed in 0..conditions.days.size * 24 {
     invariant readings.size == elapsed
-    invariant is_true_record(readings, kit, appliances, conditions)
-    invariant if model.stays_on_until(kit, appliances, conditions, elapsed) {
-      charge == model.balance(kit, appliances, conditions, elapsed)
-    }
-
     invariant charge == model.charge(kit, appliances, conditions, elapsed)
     invariant every at, earlier in readings {
       is_reading_of(earlier, kit, appliances, conditions, at)
@@ -117,6 +97,10 @@ pub fn first_outage(kit: Kit, appliances: [Appliance], conditions: Conditions) -
   }
 
   for elapsed, reading in run(kit, appliances, conditions) {
+    invariant model.stays_on_until(kit, appliances, conditions, elapsed)
+
+    // Until the first outage, the charge that a reading has is the balance that `lasts` is about.
+    proof model.charge_follows_balance(kit, appliances, conditions, elapsed)
     if reading.outage is some(cause) { return Outage { elapsed, cause } }
   }
 
