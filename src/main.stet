@@ -73,13 +73,21 @@ fn run_on_screen(folder: io.Folder, edit state: State) -> ui.Ending {
   ending
 }
 
+fn finish(folder: io.Folder, edit state: State) {
+  // What's saved or printed is the visit as the form left it.
+  claim before VisitFile.save_or_print(_, _, visit) { visit == old state.app.visit }
+  claim if succeeds { VisitFile.save_or_print returned _ } else { VisitFile.save_or_print failed _ }
+
+  state.visit_file.save_or_print(folder, state.app.visit)
+}
+
 fn run(options: Options) -> ui.Ending {
   // Nothing is saved over a visit that couldn't be locked and read.
   claim before VisitFile.save(_, _, _) { claim_folder returned _ and visit_file.load returned _ }
 
   // However the form ends, short of a panic, its visit is then saved or printed.
-  claim after run_on_screen(_, _) returned _ { VisitFile.save_or_print called }
-  claim after run_on_screen(_, _) failed _ { VisitFile.save_or_print called }
+  claim after run_on_screen(_, _) returned _ { finish called }
+  claim after run_on_screen(_, _) failed _ { finish called }
 
   supplied = Supplied.load(options.kits?.path(), options.weather?.path())
   (folder, _lock) = claim_folder(options.folder.path())
@@ -87,11 +95,11 @@ fn run(options: Options) -> ui.Ending {
   today = time.date(Clock.now() + kenya_offset)
   var state = State { app: App.new(supplied, visit, today), visit_file: file }
   ending = run_on_screen(folder, edit state) catch problem {
-    state.visit_file.save_or_print(folder, state.app.visit)
+    finish(folder, edit state)
     fail problem
   }
 
-  state.visit_file.save_or_print(folder, state.app.visit)
+  finish(folder, edit state)
   ending
 }
 

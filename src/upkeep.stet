@@ -16,6 +16,7 @@ const check_interval = 1s
 
 // The agent can carry on while saves fail, and each is tried again.
 pub fn tend_visit(folder: io.Folder, edit file: VisitFile, edit app: App) {
+  claim before VisitFile.keep_saved(_, _, visit) { visit == old app.visit }
   claim app.visit == old app.visit
 
   is_due = if file.is_up_to_date(app.visit) {
