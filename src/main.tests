@@ -1,8 +1,9 @@
+// Tests of the whole program, on the fake machine of main.fakes. Those of saving are in
+// visit_file.tests, quote_file.tests and upkeep.tests, and those of the tables in supplied.tests.
 import ./kits
+import ./readers
 import ./weather
 
-// Tests of the whole program, on the fake machine of main.fakes. Those of saving are in
-// visit_file.tests and quote_file.tests, and those of the tables in supplied.tests.
 with main
 
 // Starting and ending.
@@ -51,6 +52,33 @@ test "a folder that can't be made stops the program before anything is typed" {
 }
 
 // From the keys to the quote.
+
+test "the example in README.md runs as shown" {
+  run_as_written()
+  expect screen_after("cAmina\rl18-22\r").contains("Recommended: Taa 10, KSh 6,500")
+  expect screen_after("t19-23\r3").contains("► Taa 10 KSh 6,500 stays on overload at 19:00")
+  expect screen_after("4w").contains("quote.txt is up to date")
+  expect readers.between(io.read_text("amina/quote.txt"), "\n", "\n\nHOW IT WAS TESTED") == """
+    For Amina
+
+    Taa 10: KSh 6,500
+    10 W panel, 35 Wh battery, up to 15 W at once
+    This is the cheapest of our kits that keeps your essential appliances on
+    through the test days.
+
+    WHAT IT CAN RUN, ALL TOGETHER, EVERY DAY
+    - Lamp, 3 W, 18:00-22:00 (essential)
+    The lights stay on, and the battery never falls below 63%.
+
+    WHAT IT CANNOT RUN AS WELL
+    - Television, 30 W, 19:00-23:00 (extra)
+      The lights go out at 19:00 on day 1 (sunny), when 33 W is needed at once
+      and the kit gives only 15 W. The habit that makes the difference is the
+      Television from 19:00 to 23:00. Go without it and the lights stay on.
+
+    To run everything, you would need Nyumba 100, at KSh 48,000.
+    """
+}
 
 test "a visit carries on where it was, and w writes its quote" {
   run_as_written()
